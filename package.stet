@@ -6,3 +6,5 @@ limits src/main.stet
 
 // The policy engine only computes. It can't reach a file, or import the rest of the program.
 folder src/engine restricted
+
+folder src/units trusted

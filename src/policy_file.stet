@@ -1,0 +1,75 @@
+// Reads the admin's policies from CSV.
+import csv
+import units
+import engine/policy { Bytes, Minutes, Policy }
+
+pub data Invalid { message: Text }
+
+const columns: List<Text> = ["name", "soft", "hard", "grace", "recovery"]
+
+// Returns at least one policy, in the order of the file.
+pub fn parse(text: Str) -> List<Policy> {
+  policies = read_rows(text) catch csv.ParseError(e) { fail Invalid { message: "{e}" } }
+  if policies.is_empty() { fail Invalid { message: "there are no policies" } }
+  policies
+}
+
+fn read_rows(text: Str) -> List<Policy> {
+  var reader = csv.named_reader(text, ',')
+  reader.rename_columns(name => name.trim().lower_ascii())
+  if reader.names.sorted() != columns.sorted() {
+    fail Invalid { message: "the first line has to name the columns {columns.join(",")}" }
+  }
+
+  var policies = List<Policy>()
+  while reader.next() {
+    next = read_policy(reader)
+    if policies.any(earlier => earlier.name == next.name) {
+      fail invalid_row(reader, "an earlier policy has the same name")
+    }
+
+    policies.push(next)
+  }
+
+  policies
+}
+
+fn read_policy(row: csv.Reader) -> Policy {
+  name = cell(row, "name")
+  if name.is_empty() { fail invalid_row(row, "the name is empty") }
+  if name.char_list().any(c => c.is_unsafe_to_print()) {
+    fail invalid_row(row, "the name has a control character")
+  }
+
+  soft_limit = read_bytes(row, "soft")
+  hard_limit = read_bytes(row, "hard")
+  if soft_limit > hard_limit {
+    fail invalid_row(row, "the soft limit is above the hard limit")
+  }
+
+  Policy {
+    name,
+    soft_limit,
+    hard_limit,
+    grace_length: read_minutes(row, "grace"),
+    recovery_window: read_minutes(row, "recovery"),
+  }
+}
+
+fn read_bytes(row: csv.Reader, column: Str) -> Bytes {
+  units.parse_bytes(cell(row, column))
+    else fail invalid_row(row, "{column} has to be a size, such as 4096, 500M or 1.5G")
+}
+
+fn read_minutes(row: csv.Reader, column: Str) -> Minutes {
+  units.parse_minutes(cell(row, column))
+    else fail invalid_row(row, "{column} has to be whole minutes, such as 90, 12h or 1d12h")
+}
+
+fn cell(row: csv.Reader, column: Str) -> Text {
+  (row.get(column) else panic("the header was checked for every column")).trim()
+}
+
+fn invalid_row(row: csv.Reader, problem: Str) -> Invalid {
+  Invalid { message: "line {row.line}: {problem}" }
+}

@@ -1,0 +1,58 @@
+const header = "name,soft,hard,grace,recovery\n"
+
+fn problem_with(text: Str) -> Text {
+  _ = parse(text) catch e { return e.message }
+  "nothing"
+}
+
+test "policies are read in order" {
+  expect parse("{header}week,1K,2K,7d,12h\n\"none, at all\",5,5,0,0\n") == [
+    Policy {
+      name: "week",
+      soft_limit: 1024,
+      hard_limit: 2048,
+      grace_length: 10080,
+      recovery_window: 720,
+    },
+    Policy {
+      name: "none, at all",
+      soft_limit: 5,
+      hard_limit: 5,
+      grace_length: 0,
+      recovery_window: 0,
+    },
+  ]
+}
+
+test "a spreadsheet's or a hand-aligned file is accepted" {
+  expect parse(
+    "\u{feff}Recovery, Grace, Hard, Soft, Name\r\n\r\n4,        3,     2,    1,    a\r\n"
+  ) == parse("{header}a,1,2,3,4")
+}
+
+test "a file needs the five columns and a policy" {
+  expect problem_with(
+    each("", "a,1,2,3,4\n", "name,soft,hard,grace\n", "name,soft,hard,grace,recovery,x\n")
+  ) == "the first line has to name the columns name,soft,hard,grace,recovery"
+  expect problem_with(header) == "there are no policies"
+}
+
+test "a bad row is reported with its line" {
+  expect problem_with("{header}a,1,2,3,4\n\na,1,2,3,4")
+    == "line 4: an earlier policy has the same name"
+  expect problem_with("{header} ,1,2,3,4") == "line 2: the name is empty"
+  expect problem_with("{header}\"a\nb\",1,2,3,4") == "line 2: the name has a control character"
+  expect problem_with("{header}a,3,2,3,4") == "line 2: the soft limit is above the hard limit"
+  expect problem_with("{header}a,-1,2,3,4")
+    == "line 2: soft has to be a size, such as 4096, 500M or 1.5G"
+  expect problem_with("{header}a,1,2,3,30s")
+    == "line 2: recovery has to be whole minutes, such as 90, 12h or 1d12h"
+  expect problem_with("{header}a,1,2,3")
+    == "a row has a different number of cells than the header, on line 2"
+}
+
+test "a damaged file is read or refused, and never panics" (position: u16, new_char: Char?) {
+  text = "{header}a,1.5K,2M,1d 2h,4\n\"b\",0,0,0,0\n"
+  at = Int(position) % text.size
+  _ = problem_with(if new_char is some(c) { "{text[..at]}{c}{text[at + 1..]}" } else { text[..at] })
+}
