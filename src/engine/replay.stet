@@ -93,7 +93,7 @@ fn admit(policy: Policy, previous: Minute, now: Size, requested: Bytes) -> (Byte
   (requested, none)
 }
 
-fn Minute.is_out_of_grace(self, policy: Policy, now: Size) -> Bool {
+internal fn Minute.is_out_of_grace(self, policy: Policy, now: Size) -> Bool {
   @grace_start is some(start) and now - start >= policy.grace_length
 }
 

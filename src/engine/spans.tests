@@ -1,0 +1,36 @@
+import ./policy { Bytes }
+import ./replay
+
+const short_grace = Policy {
+  name: "test",
+  soft_limit: 10,
+  hard_limit: 20,
+  grace_length: 3,
+  recovery_window: 2,
+}
+
+// Usage is 5, 11, 10, 12, 12, 12, 6, 6, 6, 20, 20.
+const demand: List<Bytes> = [5, 11, 10, 12, 13, 14, 7, 7, 7, 30, 31]
+
+fn bounds(spans: [Span]) -> List<(Int, Int)> { spans.map(span => (Int(span.start), Int(span.end))) }
+
+fn bounds_of(condition: Condition) -> List<(Int, Int)> {
+  bounds(find(short_grace, replay.replay(short_grace, demand), condition))
+}
+
+expect bounds_of(:above_soft_limit) == [(1, 2), (3, 6), (9, 11)]
+expect bounds_of(:in_grace) == [(1, 4), (9, 11)]
+expect bounds_of(:out_of_grace) == [(4, 7)]
+expect bounds_of(:refused) == [(4, 6), (9, 11)]
+expect bounds_of(:refused_for(:grace_ran_out)) == [(4, 6)]
+expect bounds_of(:refused_for(:hard_limit)) == [(9, 11)]
+expect find(short_grace, [], :refused).is_empty()
+
+test "only a completed recovery window is a reset" {
+  expect bounds(recoveries(short_grace, replay.replay(short_grace, demand))) == [(6, 8)]
+}
+
+test "with no recovery window, a reset takes the first minute of a dip" {
+  lenient = Policy { ..short_grace, recovery_window: 0 }
+  expect bounds(recoveries(lenient, replay.replay(lenient, [11, 10, 11, 9, 9]))) == [(1, 2), (3, 4)]
+}
