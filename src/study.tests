@@ -1,0 +1,35 @@
+fn policy_with(
+  soft_limit: Bytes,
+  grace_length: Size = 1440,
+  recovery_window: Size = 720,
+) -> Policy {
+  Policy { name: "test", soft_limit, hard_limit: 1_500_000, grace_length, recovery_window }
+}
+
+fn study_of(policies: [Policy]) -> Study {
+  Study { policies, population: Population { seed: 1, scale: 1_000_000, days: 20 }, user_count: 12 }
+}
+
+test "a policy's results don't depend on the policies beside it" {
+  strict = policy_with(600_000)
+  loose = policy_with(900_000)
+  together = study_of([strict, loose, strict]).run().totals
+  expect together[0] == study_of([strict]).run().totals[0]
+  expect together[1] == study_of([loose]).run().totals[0]
+  expect together[2] == together[0] and together[1] != together[0]
+}
+
+test "every user is counted once, though they're replayed at the same time" {
+  total = study_of([policy_with(0, grace_length: 0)]).run().totals[0]
+  expect total.blocked_users == 12
+  expect total.minutes_above_soft_limit == 12 * 20 * 1440
+}
+
+test "longer grace refuses less and leaves usage above the soft limit for longer" {
+  totals = study_of([policy_with(700_000, 60), policy_with(700_000, 7 * 1440)]).run().totals
+  expect totals[0].minutes_refused_for_grace > totals[1].minutes_refused_for_grace
+  expect totals[0].minutes_above_soft_limit < totals[1].minutes_above_soft_limit
+}
+
+expect median_soft_limit([policy_with(9), policy_with(1), policy_with(5)]) == 5
+expect median_soft_limit([policy_with(9), policy_with(1)]) == 1

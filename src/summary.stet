@@ -1,0 +1,78 @@
+// Writes the table that compares the policies.
+import unicode
+import units { format_bytes, format_minutes, minutes_per_day }
+import engine/policy { Policy }
+import engine/tally { Tally }
+import ./study { Results, Study }
+
+pub fn text(study: Study, results: Results) -> Text {
+  population = study.population
+  users = study.user_count.with_noun("user", "users")
+  days = population.days.with_noun("day", "days")
+  heading = "{users} over {days}, at a scale of {format_bytes(population.scale)}, with seed {population.seed}"
+  """
+    {heading}
+
+    {policy_table(study.policies)}
+    {results_table(study, results)}
+    A block is an unbroken stretch of refused writes. Times are totals over all users,
+    apart from the longest stay above the soft limit.
+
+    """
+}
+
+fn policy_table(policies: [Policy]) -> Text {
+  header: List<Text> = ["Policy", "Soft limit", "Hard limit", "Grace", "Recovery"]
+  align([header] + policies.map(policy => policy_row(policy)))
+}
+
+fn policy_row(policy: Policy) -> List<Text> {
+  [
+    policy.name,
+    format_bytes(policy.soft_limit),
+    format_bytes(policy.hard_limit),
+    format_minutes(policy.grace_length),
+    format_minutes(policy.recovery_window),
+  ]
+}
+
+fn results_table(study: Study, results: Results) -> Text {
+  var rows: List<List<Text>> = [
+    ["", "Users", "", "Refused as", "Refused at", "Time above", "Share", "Longest", "Grace"],
+    [
+      "Policy", "blocked", "Blocks", "grace ran out", "hard limit", "soft limit", "of time",
+      "stay above", "resets",
+    ],
+  ]
+  all_minutes = study.user_count * study.population.days * minutes_per_day
+  for at, policy in study.policies {
+    rows.push(results_row(policy, results.totals[at], all_minutes))
+  }
+
+  align(rows)
+}
+
+fn results_row(policy: Policy, total: Tally, all_minutes: Int) -> List<Text> {
+  [
+    policy.name,
+    total.blocked_users.with_commas(),
+    total.blocks.with_commas(),
+    format_minutes(total.minutes_refused_for_grace),
+    format_minutes(total.minutes_refused_at_hard_limit),
+    format_minutes(total.minutes_above_soft_limit),
+    "{(100.0 * F64(total.minutes_above_soft_limit) / F64(all_minutes)).to_fixed(1)}%",
+    format_minutes(total.longest_above_soft_limit),
+    total.resets.with_commas(),
+  ]
+}
+
+// Puts the names on the left, and lines up the numbers on the right.
+fn align(rows: [List<Text>]) -> Text {
+  alignments = List.filled_by(rows[0].size, at => if at == 0 {
+    unicode.Align.left
+  } else {
+    unicode.Align.right
+  })
+
+  unicode.format_table(rows, alignments)
+}

@@ -1,0 +1,42 @@
+import ./population { Population }
+
+test "each number is in its own column" {
+  week = Policy {
+    name: "week",
+    soft_limit: 1024,
+    hard_limit: 2048,
+    grace_length: 10080,
+    recovery_window: 90,
+  }
+
+  plan = Study {
+    policies: [week],
+    population: Population { seed: 5, scale: 512, days: 10 },
+    user_count: 4,
+  }
+
+  total = Tally {
+    blocked_users: 3,
+    blocks: 1200,
+    minutes_refused_for_grace: 1441,
+    minutes_refused_at_hard_limit: 1,
+    minutes_above_soft_limit: 7200,
+    longest_above_soft_limit: 125,
+    resets: 7,
+  }
+
+  expect text(plan, Results { totals: [total] }) == """
+    4 users over 10 days, at a scale of 512 B, with seed 5
+
+    Policy  Soft limit  Hard limit  Grace  Recovery
+    week       1.0 KiB     2.0 KiB     7d    1h 30m
+
+              Users             Refused as  Refused at  Time above    Share     Longest   Grace
+    Policy  blocked  Blocks  grace ran out  hard limit  soft limit  of time  stay above  resets
+    week          3   1,200          1d 1m          1m          5d    12.5%       2h 5m       7
+
+    A block is an unbroken stretch of refused writes. Times are totals over all users,
+    apart from the longest stay above the soft limit.
+
+    """
+}
