@@ -8,3 +8,6 @@ limits src/main.stet
 folder src/engine restricted
 
 folder src/units trusted
+
+// The plotting layer imports the engine, so the engine can never import it.
+folder src/plot trusted

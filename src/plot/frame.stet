@@ -1,0 +1,71 @@
+// The geometry of a panel: where a minute and a size go, and which of them get a tick.
+import units { minutes_per_day, minutes_per_hour }
+import engine/policy { Bytes }
+
+internal const plot_width = 1080
+internal const plot_height = 170
+
+// A plot of `length` minutes, with `peak` bytes just below its top. Its origin is its top left.
+internal data Frame { length: Size, peak: Bytes } where length > 0, peak > 0
+
+const headroom = 1.1
+
+internal fn Frame.x(self, minute: Int) -> F64 { F64(plot_width) * F64(minute) / F64(@length) }
+
+internal fn Frame.y(self, bytes: Bytes) -> F64 {
+  F64(plot_height) * (1.0 - F64(bytes) / (F64(@peak) * headroom))
+}
+
+internal fn Frame.time_ticks(self) -> List<Int> {
+  step = if @length <= 3 * minutes_per_day {
+    6 * minutes_per_hour
+  } else {
+    round_step(@length / minutes_per_day, 12) * minutes_per_day
+  }
+
+  multiples(step, @length)
+}
+
+internal fn Frame.size_ticks(self) -> List<Int> {
+  var unit = 1
+  while @peak / unit >= 2 * 1024 { unit *= 1024 }
+  multiples(round_step(@peak / unit, 5) * unit, @peak)
+}
+
+// Returns the first of 1, 2, 5, 10, 20, 50 and so on that fits in `extent` at most `most` times.
+fn round_step(extent: Int, most: Int) -> Int {
+  var power = 1
+  loop {
+    for digit in [1, 2, 5] {
+      if extent / (digit * power) <= most { return digit * power }
+    }
+
+    power *= 10
+  }
+}
+
+fn multiples(step: Int, last: Int) -> List<Int> { List.filled_by(last / step + 1, at => at * step) }
+
+// Returns the points of an SVG polyline through a value for each minute.
+internal fn Frame.curve(self, values: [Bytes]) -> Text {
+  extremes(values, plot_width)
+    .map(minute => "{@x(minute).to_fixed(1)},{@y(values[minute]).to_fixed(1)}")
+    .join(" ")
+}
+
+// Splits the values into columns, and returns the positions of each column's lowest and highest, in
+// order. That keeps the file small, and unlike sampling or averaging, it loses no brief dip or
+// peak.
+fn extremes(values: [Bytes], columns: Int) -> List<Int> {
+  var positions = List<Int>()
+  for column in 0..columns {
+    start = values.size * column / columns
+    part = values[start..values.size * (column + 1) / columns]
+    lowest = part.find_min_by(value => value) else continue
+    highest = part.find_max_by(value => value) else panic("a part with a lowest has a highest")
+    positions.push(start + min(lowest, highest))
+    if lowest != highest { positions.push(start + max(lowest, highest)) }
+  }
+
+  positions
+}

@@ -1,0 +1,101 @@
+// Draws a user's timeline as SVG, with a panel for each policy.
+pub module
+
+import markup
+import units { format_bytes, format_minutes }
+import engine/policy { Bytes, Policy }
+import engine/replay { Minute }
+import ./frame { Frame, plot_height, plot_width }
+
+const style: Html = embed "style.html"
+
+const left_margin = 80
+const page_width = left_margin + plot_width + 50
+const header_height = 84
+const panel_title_height = 30
+const panel_height = panel_title_height + plot_height + 34
+
+// Replays each policy over the demand, and returns the SVG file.
+pub fn draw(title: Str, subtitle: Str, policies: [Policy], demand: [Bytes]) -> Text {
+  require not demand.is_empty()
+
+  frame = Frame { length: demand.size, peak: highest_to_show(policies, demand) }
+  demand_curve: Html = "<polyline class='demand' points='{frame.curve(demand)}'/>"
+  var panels = List<Html>()
+  for at, policy in policies {
+    top = header_height + at * panel_height + panel_title_height
+    content = panel(frame, policy, replay.replay(policy, demand), demand_curve)
+    panels.push("<g class='panel' transform='translate({left_margin} {top})'>{content}</g>\n")
+  }
+
+  height = header_height + policies.size * panel_height
+  page: Html = """
+    <svg xmlns="http://www.w3.org/2000/svg" width="{page_width}" height="{height}" viewBox="0 0 {page_width} {height}">
+    <title>{title}</title>
+    {style}
+    <rect class="page" width="{page_width}" height="{height}"/>
+    <text x="{left_margin}" y="36"><tspan class="title">{title}</tspan><tspan dx="14">{subtitle}</tspan></text>
+    {panels}</svg>
+
+    """
+  page.xml()
+}
+
+// The panels share a scale, so that they can be compared. A limit that's far above the demand is
+// left out, since making room for it would flatten the curves.
+fn highest_to_show(policies: [Policy], demand: [Bytes]) -> Bytes {
+  peak = demand.max() else 0
+  var highest: Bytes = max(peak, 1)
+  for policy in policies {
+    for limit in [policy.soft_limit, policy.hard_limit] {
+      if limit / 2 <= peak { highest = max(highest, limit) }
+    }
+  }
+
+  highest
+}
+
+fn panel(frame: Frame, policy: Policy, minutes: [Minute], demand_curve: Html) -> Html {
+  """
+    <text y="-9"><tspan class="name">{policy.name}</tspan><tspan dx="12">{describe(policy)}</tspan></text>
+    <rect class="plot" width="{plot_width}" height="{plot_height}"/>
+    {axes(frame)}
+    {limit_line(frame, policy.soft_limit, "soft")}
+    {limit_line(frame, policy.hard_limit, "hard")}
+    {demand_curve}
+    <polyline class="usage" points="{frame.curve(minutes.map(minute => minute.usage))}"/>
+    """
+}
+
+fn describe(policy: Policy) -> Text {
+  limits = "soft {format_bytes(policy.soft_limit)} · hard {format_bytes(policy.hard_limit)}"
+  grace = "grace {format_minutes(policy.grace_length)}"
+  "{limits} · {grace} · recovery {format_minutes(policy.recovery_window)}"
+}
+
+fn axes(frame: Frame) -> List<Html> {
+  var parts = List<Html>()
+  for minute in frame.time_ticks() {
+    x = frame.x(minute).to_fixed(1)
+    parts.push("""
+      <line class="grid" x1="{x}" x2="{x}" y2="{plot_height}"/>
+      <text x="{x}" y="{plot_height + 16}" text-anchor="middle">{format_minutes(minute)}</text>
+      """)
+  }
+
+  for bytes in frame.size_ticks() {
+    y = frame.y(bytes).to_fixed(1)
+    parts.push("""
+      <line class="grid" x2="{plot_width}" y1="{y}" y2="{y}"/>
+      <text x="-8" y="{y}" dy="4" text-anchor="end">{format_bytes(bytes)}</text>
+      """)
+  }
+
+  parts
+}
+
+fn limit_line(frame: Frame, limit: Bytes, kind: Str) -> Html {
+  if limit > frame.peak { return "" }
+  y = frame.y(limit).to_fixed(1)
+  "<line class='{kind}-limit' x2='{plot_width}' y1='{y}' y2='{y}'/>"
+}
