@@ -1,21 +1,24 @@
 // The command line, and all of the program's input and output.
 import cli
+import cores
 import io
 import system
 import units
 import engine/policy { Policy }
+import plot/timeline
 import ./policy_file
-import ./population { Days, Population, Scale }
+import ./population { Days, Population, Scale, UserNumber }
 import ./study { Study, UserCount }
 import ./summary
 
-// Replays quota grace policies over synthetic users, and compares them.
+// Replays quota grace policies over synthetic users, compares them and draws timelines.
 //
 // POLICIES is a CSV file such as:
 //   name,soft,hard,grace,recovery
 //   week,10G,15G,7d,12h
 data Options {
   policies: cli.File,
+  out: cli.File?,          // the folder for the timelines (default: timelines)
   users: UserCount = 100,  // how many users to make up
   days: Days = 60,         // how long to follow them
   seed: u64 = 1,           // another seed gives other users
@@ -23,7 +26,7 @@ data Options {
 }
 
 Options is cli.Cli {
-  policies as "POLICIES", users as "-u --users", scale as "--scale SIZE"
+  policies as "POLICIES", out as "-o --out FOLDER", users as "-u --users", scale as "--scale SIZE"
 }
 
 // Each case holds the message for the user.
@@ -51,10 +54,26 @@ fn run(options: Options) {
 
   plan = Study { policies, population, user_count: options.users }
   results = plan.run()
-  io.with_stdout(add => add(summary.text(plan, results))) catch e {
+  folder: Path = if options.out is some(out) { out.path() } else { "timelines" }
+  {
+    io.with_stdout(add => add(summary.text(plan, results)))
+    save_timelines(plan, plan.users(), folder)
+  } catch e {
     fail Failure.write_failed("the output is incomplete: {e}")
   }
 }
+
+// Each user is generated again here, so that the study needn't keep anyone's history.
+fn save_timelines(plan: Study, users: [UserNumber], folder: Path) {
+  io.make_folders(folder)
+  subtitle = summary.describe_population(plan.population)
+  _ = cores.map(users, user => {
+    svg = timeline.draw("User {user}", subtitle, plan.policies, plan.population.demand(user))
+    io.save("{folder}/{file_name(user)}", svg, durable: false)
+  })
+}
+
+fn file_name(user: UserNumber) -> Text { "user-{user.zero_pad(4)}.svg" }
 
 fn read_policies(file: cli.File) -> List<Policy> {
   text = io.read_text(file.path()) catch e { fail Failure.bad_input("{e}") }

@@ -1,5 +1,5 @@
 // These tests run the real main on a simulated machine.
-import server/scenarios { CommandResult, run_command, start_command, write_file }
+import server/scenarios { CommandResult, read_file, run_command, start_command, write_file }
 
 const header = "name,soft,hard,grace,recovery\n"
 
@@ -36,6 +36,26 @@ test "the same command gives the same table, and another seed gives another" wit
     expect run_command("in.csv --users 8 --days 20") == first
     reseeded = run_command("in.csv --users 8 --days 20 --seed 2")
     expect results_of("tight", reseeded.stdout) != results_of("tight", first.stdout)
+  })
+}
+
+test "each user gets a timeline, which doesn't depend on how many others there are" with scenarios {
+  with_tool(() => {
+    expect run_command("in.csv --users 2 --days 2").exit_code == 0
+    expect run_command("in.csv --users 3 --days 2 --out a/b").exit_code == 0
+    second = read_file("timelines/user-0002.svg") else panic("it wasn't saved")
+    expect second.contains(">User 2<") and second.contains(">tight<") and second.contains(">loose<")
+    expect read_file("timelines/user-0003.svg") is none
+    expect read_file("a/b/user-0002.svg") == second
+    expect read_file("a/b/user-0003.svg") is not none
+  })
+}
+
+test "a folder that can't be made is reported" with scenarios {
+  with_tool(() => {
+    result = run_command("in.csv --users 1 --days 1 --out in.csv")
+    expect result.exit_code == 3
+    expect result.stderr == "graceplot: the output is incomplete: \"in.csv\": it isn't a folder\n"
   })
 }
 

@@ -12,11 +12,14 @@ pub data Study { policies: List<Policy>, population: Population, user_count: Use
 // `totals` has a tally for each of the study's policies, in their order.
 pub data Results { totals: List<Tally> }
 
+pub fn Study.users(self) -> List<UserNumber> {
+  List.filled_by(@user_count, index => UserNumber(index + 1))
+}
+
 pub fn Study.run(self) -> Results {
-  users = List.filled_by(@user_count, index => UserNumber(index + 1))
   empty = Results { totals: List.filled(@policies.size, Tally {}) }
   cores.fold(
-    users,
+    @users(),
     :in_order,
     empty,
     user => @tally_user(user),

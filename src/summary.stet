@@ -3,15 +3,12 @@ import unicode
 import units { format_bytes, format_minutes, minutes_per_day }
 import engine/policy { Policy }
 import engine/tally { Tally }
+import ./population { Population }
 import ./study { Results, Study }
 
 pub fn text(study: Study, results: Results) -> Text {
-  population = study.population
-  users = study.user_count.with_noun("user", "users")
-  days = population.days.with_noun("day", "days")
-  heading = "{users} over {days}, at a scale of {format_bytes(population.scale)}, with seed {population.seed}"
   """
-    {heading}
+    {study.user_count.with_noun("user", "users")} {describe_population(study.population)}
 
     {policy_table(study.policies)}
     {results_table(study, results)}
@@ -19,6 +16,11 @@ pub fn text(study: Study, results: Results) -> Text {
     apart from the longest stay above the soft limit.
 
     """
+}
+
+pub fn describe_population(population: Population) -> Text {
+  days = population.days.with_noun("day", "days")
+  "over {days}, at a scale of {format_bytes(population.scale)}, with seed {population.seed}"
 }
 
 fn policy_table(policies: [Policy]) -> Text {

@@ -1,5 +1,3 @@
-import ./population { Population }
-
 test "each number is in its own column" {
   week = Policy {
     name: "week",

@@ -8,11 +8,14 @@ classic,10G,15G,7d,0
 strict,10G,12G,1d,2d
 END
 
-# Many users, spread over the real cores, give the same table each time.
+# Many users, spread over the real cores, give the same table and timelines each time.
 "$PROGRAM" policies.csv --users 1000 > first
+mv timelines earlier
 "$PROGRAM" policies.csv --users 1000 > second
 cmp first second
+diff -r earlier timelines
 grep -q '^1,000 users over 60 days' first
+[ "$(ls timelines | wc -l)" -eq 1000 ]
 
 # This is the longest run, at the largest scale.
 "$PROGRAM" policies.csv --users 2 --days 3650 --scale 128P > longest
