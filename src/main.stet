@@ -23,6 +23,7 @@ data Options {
   days: Days = 60,         // how long to follow them
   seed: u64 = 1,           // another seed gives other users
   scale: Text?,            // about what the busier users hold (default: the median soft limit)
+  draw: Size?,             // draw only the N users who were blocked longest, and not everyone
 }
 
 Options is cli.Cli {
@@ -54,10 +55,11 @@ fn run(options: Options) {
 
   plan = Study { policies, population, user_count: options.users }
   results = plan.run()
+  drawn = results.most_blocked(options.draw else options.users)
   folder: Path = if options.out is some(out) { out.path() } else { "timelines" }
   {
     io.with_stdout(add => add(summary.text(plan, results)))
-    save_timelines(plan, plan.users(), folder)
+    if not drawn.is_empty() { save_timelines(plan, drawn, folder) }
   } catch e {
     fail Failure.write_failed("the output is incomplete: {e}")
   }

@@ -51,6 +51,18 @@ test "each user gets a timeline, which doesn't depend on how many others there a
   })
 }
 
+test "--draw picks the most blocked users, and doesn't change the table" with scenarios {
+  with_tool(() => {
+    table = run_command("in.csv --users 8 --days 20 --draw 0")
+    expect run_command("in.csv --users 8 --days 20 --draw 1 --out worst") == table
+    drawn = List
+      .filled_by(8, at => at + 1)
+      .filter(user => read_file("worst/user-000{user}.svg") is not none)
+    expect drawn.size == 1 and table.stdout.contains("all policies: user {drawn[0]}")
+    expect read_file("timelines/user-000{drawn[0]}.svg") is none
+  })
+}
+
 test "a folder that can't be made is reported" with scenarios {
   with_tool(() => {
     result = run_command("in.csv --users 1 --days 1 --out in.csv")

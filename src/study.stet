@@ -9,22 +9,21 @@ pub type UserCount = Int where it >= 1, "has to be at least 1"
 
 pub data Study { policies: List<Policy>, population: Population, user_count: UserCount }
 
-// `totals` has a tally for each of the study's policies, in their order.
-pub data Results { totals: List<Tally> }
-
-pub fn Study.users(self) -> List<UserNumber> {
-  List.filled_by(@user_count, index => UserNumber(index + 1))
+pub data Results {
+  totals: List<Tally>,         // for each of the study's policies, in their order
+  minutes_refused: List<Int>,  // for each user, from user 1 on, under all the policies together
 }
 
 pub fn Study.run(self) -> Results {
-  empty = Results { totals: List.filled(@policies.size, Tally {}) }
+  empty = Results { totals: List.filled(@policies.size, Tally {}), minutes_refused: [] }
   cores.fold(
-    @users(),
+    user_numbers(@user_count),
     :in_order,
     empty,
     user => @tally_user(user),
     (edit results, take tallies) => {
       for at, tally in tallies { results.totals[at].add(tally) }
+      results.minutes_refused.push(tallies.sum(tally => tally.minutes_refused()))
     },
   )
 }
@@ -32,6 +31,17 @@ pub fn Study.run(self) -> Results {
 fn Study.tally_user(self, user: UserNumber) -> List<Tally> {
   demand = @population.demand(user)
   @policies.map(policy => Tally.of_user(policy, replay.replay(policy, demand)))
+}
+
+// Returns the `count` users who were refused for longest, worst first, and by number in a tie.
+pub fn Results.most_blocked(self, count: Size) -> List<UserNumber> {
+  user_numbers(@minutes_refused.size)
+    .sorted_by(user => -@minutes_refused[user - 1])
+    .first_items(count)
+}
+
+fn user_numbers(count: Size) -> List<UserNumber> {
+  List.filled_by(count, index => UserNumber(index + 1))
 }
 
 // Returns the middle soft limit, or the lower of the middle two. Users of that size test the

@@ -31,5 +31,21 @@ test "longer grace refuses less and leaves usage above the soft limit for longer
   expect totals[0].minutes_above_soft_limit < totals[1].minutes_above_soft_limit
 }
 
+test "each user's refusals are kept under their own number" {
+  plan = study_of([policy_with(600_000), policy_with(900_000)])
+  results = plan.run()
+  for user in 1..=12 {
+    expect results.minutes_refused[user - 1]
+      == plan.tally_user(user).sum(tally => tally.minutes_refused())
+  }
+}
+
+test "the most blocked users come first" {
+  results = Results { totals: [], minutes_refused: [5, 0, 9, 5] }
+  expect results.most_blocked(2) == [3, 1]
+  expect results.most_blocked(9) == [3, 1, 4, 2]
+  expect results.most_blocked(0).is_empty()
+}
+
 expect median_soft_limit([policy_with(9), policy_with(1), policy_with(5)]) == 5
 expect median_soft_limit([policy_with(9), policy_with(1)]) == 1

@@ -15,7 +15,16 @@ pub fn text(study: Study, results: Results) -> Text {
     A block is an unbroken stretch of refused writes. Times are totals over all users,
     apart from the longest stay above the soft limit.
 
+    {worst_cases(results)}
+
     """
+}
+
+// Says whose timelines to look at first.
+fn worst_cases(results: Results) -> Text {
+  blocked = results.most_blocked(5).filter(user => results.minutes_refused[user - 1] > 0)
+  if blocked.is_empty() { return "Nobody was blocked." }
+  "Blocked longest, over all policies: {blocked.map(user => "user {user}").join(", ")}."
 }
 
 pub fn describe_population(population: Population) -> Text {

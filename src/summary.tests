@@ -23,7 +23,7 @@ test "each number is in its own column" {
     resets: 7,
   }
 
-  expect text(plan, Results { totals: [total] }) == """
+  expect text(plan, Results { totals: [total], minutes_refused: [1, 0, 1440, 1] }) == """
     4 users over 10 days, at a scale of 512 B, with seed 5
 
     Policy  Soft limit  Hard limit  Grace  Recovery
@@ -36,5 +36,9 @@ test "each number is in its own column" {
     A block is an unbroken stretch of refused writes. Times are totals over all users,
     apart from the longest stay above the soft limit.
 
+    Blocked longest, over all policies: user 3, user 1, user 4.
+
     """
 }
+
+expect worst_cases(Results { totals: [], minutes_refused: [0, 0] }) == "Nobody was blocked."

@@ -6,12 +6,13 @@ import units { format_bytes, format_minutes }
 import engine/policy { Bytes, Policy }
 import engine/replay { Minute }
 import ./frame { Frame, plot_height, plot_width }
+import ./shading { Line }
 
 const style: Html = embed "style.html"
 
 const left_margin = 80
 const page_width = left_margin + plot_width + 50
-const header_height = 84
+const header_height = 108
 const panel_title_height = 30
 const panel_height = panel_title_height + plot_height + 34
 
@@ -35,6 +36,7 @@ pub fn draw(title: Str, subtitle: Str, policies: [Policy], demand: [Bytes]) -> T
     {style}
     <rect class="page" width="{page_width}" height="{height}"/>
     <text x="{left_margin}" y="36"><tspan class="title">{title}</tspan><tspan dx="14">{subtitle}</tspan></text>
+    <g transform="translate({left_margin} 56)">{shading.key()}</g>
     {panels}</svg>
 
     """
@@ -59,9 +61,10 @@ fn panel(frame: Frame, policy: Policy, minutes: [Minute], demand_curve: Html) ->
   """
     <text y="-9"><tspan class="name">{policy.name}</tspan><tspan dx="12">{describe(policy)}</tspan></text>
     <rect class="plot" width="{plot_width}" height="{plot_height}"/>
+    {shading.bands(frame, policy, minutes)}
     {axes(frame)}
-    {limit_line(frame, policy.soft_limit, "soft")}
-    {limit_line(frame, policy.hard_limit, "hard")}
+    {limit_line(frame, policy.soft_limit, :soft_limit)}
+    {limit_line(frame, policy.hard_limit, :hard_limit)}
     {demand_curve}
     <polyline class="usage" points="{frame.curve(minutes.map(minute => minute.usage))}"/>
     """
@@ -94,8 +97,8 @@ fn axes(frame: Frame) -> List<Html> {
   parts
 }
 
-fn limit_line(frame: Frame, limit: Bytes, kind: Str) -> Html {
+fn limit_line(frame: Frame, limit: Bytes, line: Line) -> Html {
   if limit > frame.peak { return "" }
   y = frame.y(limit).to_fixed(1)
-  "<line class='{kind}-limit' x2='{plot_width}' y1='{y}' y2='{y}'/>"
+  "<line class='{line.name}' x2='{plot_width}' y1='{y}' y2='{y}'/>"
 }

@@ -14,13 +14,14 @@ test "each policy has a panel with its own usage, beside the demand" {
   expect panels[1].contains(`class="usage" points="0.0,170.0 540.0,15.5"`)
   expect panels[2].contains(`class="usage" points="0.0,170.0 540.0,85.0"`)
   expect panels[2].contains("class='demand' points='0.0,170.0 540.0,15.5'")
-  expect panels[1].contains("class='soft-limit' x2='1080' y1='85.0'")
-  expect panels[1].contains("class='hard-limit' x2='1080' y1='15.5'")
+  expect panels[1].contains("class='soft_limit' x2='1080' y1='85.0'")
+  expect panels[1].contains("class='hard_limit' x2='1080' y1='15.5'")
 }
 
 test "a limit far above the demand doesn't flatten the plot" {
   svg = draw("", "", [short_grace], [30])
-  expect svg.contains("class='soft-limit'") and not svg.contains("class='hard-limit'")
+  expect svg.contains("class='soft_limit' x2='1080'")
+  expect not svg.contains("class='hard_limit' x2='1080'")
   expect svg.contains("hard 100 B")
 }
 
