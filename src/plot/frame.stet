@@ -10,6 +10,9 @@ internal data Frame { length: Size, peak: Bytes } where length > 0, peak > 0
 
 const headroom = 1.1
 
+// A curve has up to two points in this many pixels.
+const column_width = 3
+
 internal fn Frame.x(self, minute: Int) -> F64 { F64(plot_width) * F64(minute) / F64(@length) }
 
 internal fn Frame.y(self, bytes: Bytes) -> F64 {
@@ -48,7 +51,7 @@ fn multiples(step: Int, last: Int) -> List<Int> { List.filled_by(last / step + 1
 
 // Returns the points of an SVG polyline through a value for each minute.
 internal fn Frame.curve(self, values: [Bytes]) -> Text {
-  extremes(values, plot_width)
+  extremes(values, plot_width / column_width)
     .map(minute => "{@x(minute).to_fixed(1)},{@y(values[minute]).to_fixed(1)}")
     .join(" ")
 }

@@ -4,7 +4,7 @@ pub module
 import markup
 import units { format_bytes, format_minutes }
 import engine/policy { Bytes, Policy }
-import engine/replay { Minute }
+import engine/replay
 import ./frame { Frame, plot_height, plot_width }
 import ./shading { Line }
 
@@ -21,11 +21,10 @@ pub fn draw(title: Str, subtitle: Str, policies: [Policy], demand: [Bytes]) -> T
   require not demand.is_empty()
 
   frame = Frame { length: demand.size, peak: highest_to_show(policies, demand) }
-  demand_curve: Html = "<polyline class='demand' points='{frame.curve(demand)}'/>"
   var panels = List<Html>()
   for at, policy in policies {
     top = header_height + at * panel_height + panel_title_height
-    content = panel(frame, policy, replay.replay(policy, demand), demand_curve)
+    content = panel(frame, policy, demand)
     panels.push("<g class='panel' transform='translate({left_margin} {top})'>{content}</g>\n")
   }
 
@@ -57,7 +56,12 @@ fn highest_to_show(policies: [Policy], demand: [Bytes]) -> Bytes {
   highest
 }
 
-fn panel(frame: Frame, policy: Policy, minutes: [Minute], demand_curve: Html) -> Html {
+fn panel(frame: Frame, policy: Policy, demand: [Bytes]) -> Html {
+  minutes = replay.replay(policy, demand)
+  usage = minutes.map(minute => minute.usage)
+
+  // If nothing was refused, the usage curve would cover the demand's exactly.
+  demand_curve: Html = if usage == demand { "" } else { curve(frame, demand, :demand) }
   """
     <text y="-9"><tspan class="name">{policy.name}</tspan><tspan dx="12">{describe(policy)}</tspan></text>
     <rect class="plot" width="{plot_width}" height="{plot_height}"/>
@@ -66,7 +70,7 @@ fn panel(frame: Frame, policy: Policy, minutes: [Minute], demand_curve: Html) ->
     {limit_line(frame, policy.soft_limit, :soft_limit)}
     {limit_line(frame, policy.hard_limit, :hard_limit)}
     {demand_curve}
-    <polyline class="usage" points="{frame.curve(minutes.map(minute => minute.usage))}"/>
+    {curve(frame, usage, :usage)}
     """
 }
 
@@ -95,6 +99,10 @@ fn axes(frame: Frame) -> List<Html> {
   }
 
   parts
+}
+
+fn curve(frame: Frame, values: [Bytes], line: Line) -> Html {
+  "<polyline class='{line.name}' points='{frame.curve(values)}'/>"
 }
 
 fn limit_line(frame: Frame, limit: Bytes, line: Line) -> Html {
