@@ -29,15 +29,15 @@ fn Shade.find(self, policy: Policy, minutes: [Minute]) -> List<Span> {
 }
 
 internal fn bands(frame: Frame, policy: Policy, minutes: [Minute]) -> List<Html> {
-  var parts = List<Html>()
+  var parts = List<Html>(), markers = List<Html>()
   for shade in Shade.all {
     for span in shade.find(policy, minutes) {
       parts.push(band(frame, shade, span))
-      if shade is :recovery { parts.push(reset_marker(frame.x(span.end))) }
+      if shade is :recovery { markers.push(reset_marker(frame.x(span.end))) }
     }
   }
 
-  parts
+  parts + markers  // The markers go last, so that no band hides one.
 }
 
 // A browser shows the title when the pointer rests on the band.

@@ -25,9 +25,9 @@ test "grace, refusals and resets are shaded where they happened" {
     rect("grace", 810, 270, "Grace running, from 9m to 12m"),
     rect("run_out", 360, 270, "Grace run out, from 4m to 7m"),
     rect("recovery", 540, 180, "Recovery, then reset, from 6m to 8m"),
-    "<path class='reset' d='M720.0 9l-5 -9h10z'/>\n",
     rect("refused_for_grace", 360, 180, "Refused: no grace, from 4m to 6m"),
     rect("refused_at_hard_limit", 810, 180, "Refused: hard limit, from 9m to 11m"),
+    "<path class='reset' d='M720.0 9l-5 -9h10z'/>\n",
   ]
 }
 
