@@ -18,4 +18,24 @@
 4. Once grace has run out, writes are refused until usage is back at the soft limit.
 5. Nobody is refused for any other reason, and deleting always works.
 6. Every policy is tried on the same users, and the same command always gives the same results.
-7. The table and the timelines show what happened in the replay, however briefly it happened.
+7. The table and the timelines show what happened in the replay, down to one refused minute.
+
+## Other rules
+- Grace of N minutes includes the minute in which it starts, and keeps running during a dip. With
+  grace of 0, only the write that crosses the soft limit is accepted.
+- Grace resets in the last minute of the recovery window, even if it hadn't run out. A window of 0
+  acts as one of 1 minute.
+- A minute's growth stands for many small writes. If it would pass the hard limit, usage fills to
+  the limit and the rest is refused. If grace has run out as well, the refusal counts under grace.
+- A minute counts as refused only if the user tried to write in it, so one spell without grace can
+  hold several blocks.
+- When a user's demand falls by a tenth, they delete a tenth of what they really hold.
+- Accounts are empty before the first minute, in which each user writes their starting data.
+- With an even number of policies, the median soft limit is the lower of the middle two.
+- A policy file needs exactly the five columns, in any order, and at least one policy. Names have to
+  be different, and can't be empty or have control characters. A soft limit may equal its hard limit
+  but not exceed it. A limit of 0 allows nothing, and doesn't mean "no limit".
+- A user's panels share one scale. A limit over about twice the user's peak demand may be off it.
+- Every band is at least a pixel wide. Refusals are painted over recovery, and recovery over grace.
+- A run replaces the timelines of the users that it draws, and leaves the folder's other files
+  alone, including timelines from earlier runs.
