@@ -1,7 +1,7 @@
 // Finds the stretches of a replay that the table counts and the timelines shade.
 pub module
 
-import ./policy { Policy }
+import ./policy { Bytes, Policy }
 import ./replay { Minute, Refusal }
 
 // The minutes from `start` up to, but not including, `end`.
@@ -21,11 +21,11 @@ pub fn find(policy: Policy, minutes: [Minute], condition: Condition) -> List<Spa
   claim every span in result { span.start < span.end <= minutes.size }
   claim every at in 1..result.size { result[at - 1].end < result[at].start }
   claim every span in result {
-    every now in span.start..span.end { holds(condition, policy, minutes[now], now) }
+    every now in span.start..span.end { is_met(condition, policy, minutes, now) }
   }
 
   claim every now in 0..minutes.size {
-    if holds(condition, policy, minutes[now], now) { covers(result, now) }
+    if is_met(condition, policy, minutes, now) { covers(result, now) }
   }
 
   var spans = List<Span>(), start: Size = 0
@@ -37,10 +37,6 @@ pub fn find(policy: Policy, minutes: [Minute], condition: Condition) -> List<Spa
 
   if start < minutes.size { spans.push(Span { start, end: minutes.size }) }
   spans
-}
-
-spec fn covers(spans: [Span], now: Int) -> Bool {
-  any span in spans { span.start <= now < span.end }
 }
 
 fn holds(condition: Condition, policy: Policy, minute: Minute, now: Size) -> Bool {
@@ -63,4 +59,40 @@ pub fn recoveries(policy: Policy, minutes: [Minute]) -> List<Span> {
   }
 
   windows
+}
+
+// What follows says what the spans mean, and shares no logic with the code above.
+
+spec fn covers(spans: [Span], now: Int) -> Bool {
+  any span in spans { span.start <= now < span.end }
+}
+
+// No condition is met before the first minute, or after the last.
+spec fn is_met(condition: Condition, policy: Policy, minutes: [Minute], now: Int) -> Bool {
+  minute = minutes.get(now) else return false
+  match condition {
+    :above_soft_limit => policy.soft_limit < minute.usage
+    :in_grace => minute.grace_start is some(start) and now < start + policy.grace_length
+    :out_of_grace => minute.grace_start is some(start) and start + policy.grace_length <= now
+    :refused => minute.refusal is not none
+    :refused_for(reason) => minute.refusal is some(given) and given == reason
+  }
+}
+
+// A reader is never misled about why a write was refused, or whether grace had started.
+pub proof fn spans_explain_replay(policy: Policy, demand: [Bytes], now: Size) {
+  require now < demand.size
+
+  spec minutes = replay.replay(policy, demand)
+  spec was_cut_short = minutes[now].usage != minutes[now].requested
+  spec is_in_grace = covers(find(policy, minutes, :in_grace), now)
+  spec has_run_out = covers(find(policy, minutes, :out_of_grace), now)
+  spec is_for_grace = covers(find(policy, minutes, :refused_for(:grace_ran_out)), now)
+  spec is_at_hard_limit = covers(find(policy, minutes, :refused_for(:hard_limit)), now)
+  claim covers(find(policy, minutes, :refused), now) == was_cut_short
+  claim (is_for_grace or is_at_hard_limit) == was_cut_short
+  claim not (is_for_grace and is_at_hard_limit) and not (is_in_grace and has_run_out)
+  claim if is_for_grace { has_run_out }
+  claim if is_at_hard_limit { minutes[now].usage == policy.hard_limit }
+  claim if minutes[now].usage > policy.soft_limit { is_in_grace or has_run_out }
 }
