@@ -51,6 +51,17 @@ fn holds(condition: Condition, policy: Policy, minute: Minute, now: Size) -> Boo
 
 // Returns each recovery window that was completed. Grace resets at the end of each.
 pub fn recoveries(policy: Policy, minutes: [Minute]) -> List<Span> {
+  claim every span in result {
+    is_reset(minutes, span.end - 1) and span.end - span.start == max(policy.recovery_window, 1)
+  }
+
+  claim every at in 1..result.size { result[at - 1].end < result[at].end }
+  claim every now in 0..minutes.size {
+    if is_reset(minutes, now) {
+      any span in result { span.end == now + 1 }
+    }
+  }
+
   var windows = List<Span>()
   for now in 1..minutes.size {
     if minutes[now - 1].grace_start is not none and minutes[now].grace_start is none {
@@ -79,6 +90,13 @@ spec fn is_met(condition: Condition, policy: Policy, minutes: [Minute], now: Int
   }
 }
 
+// Grace had started by the minute before, and is gone in this one.
+pub spec fn is_reset(minutes: [Minute], now: Int) -> Bool {
+  0 < now < minutes.size
+    and minutes[now - 1].grace_start is not none
+    and minutes[now].grace_start is none
+}
+
 // A reader is never misled about why a write was refused, or whether grace had started.
 pub proof fn spans_explain_replay(policy: Policy, demand: [Bytes], now: Size) {
   require now < demand.size
@@ -95,4 +113,36 @@ pub proof fn spans_explain_replay(policy: Policy, demand: [Bytes], now: Size) {
   claim if is_for_grace { has_run_out }
   claim if is_at_hard_limit { minutes[now].usage == policy.hard_limit }
   claim if minutes[now].usage > policy.soft_limit { is_in_grace or has_run_out }
+}
+
+// Usage was above the soft limit just before the span, and stayed at or below it for one window.
+spec fn is_full_recovery(policy: Policy, minutes: [Minute], span: Span) -> Bool {
+  0 < span.start < span.end <= minutes.size
+    and span.end - span.start == max(policy.recovery_window, 1)
+    and minutes[span.start - 1].usage > policy.soft_limit
+    and every now in span.start..span.end { minutes[now].usage <= policy.soft_limit }
+}
+
+// The recoveries are just what a reader could find from the usage alone, so no brief dip is shown
+// as a reset, and no long one is missed.
+pub proof fn recoveries_follow_usage(policy: Policy, demand: [Bytes], span: Span) {
+  spec minutes = replay.replay(policy, demand)
+  claim if recoveries(policy, minutes) returns windows {
+    windows.has(span) == is_full_recovery(policy, minutes, span)
+  }
+
+  if is_full_recovery(policy, minutes, span) {
+    prove every now in span.start - 1..span.end - 1 { minutes[now].grace_start is not none }
+    prove is_reset(minutes, span.end - 1)
+  }
+
+  if is_reset(minutes, span.end - 1) and span.end - span.start == max(policy.recovery_window, 1) {
+    prove every now in span.start..span.end { minutes[now].usage <= policy.soft_limit }
+    prove if span.start == 0 {
+      every now in 0..span.end { minutes[now].grace_start is none }
+    }
+
+    prove span.start > 0
+    prove minutes[span.start - 1].usage > policy.soft_limit
+  }
 }
