@@ -24,12 +24,25 @@ pub fn find(policy: Policy, minutes: [Minute], condition: Condition) -> List<Spa
     every now in span.start..span.end { is_met(condition, policy, minutes, now) }
   }
 
+  claim every span in result { not is_met(condition, policy, minutes, span.end) }
   claim every now in 0..minutes.size {
     if is_met(condition, policy, minutes, now) { covers(result, now) }
   }
 
+  claim result.size
+    == range_list(0, minutes.size).count(now => begins(condition, policy, minutes, now))
+  claim result.sum(span => span.end - span.start)
+    == range_list(0, minutes.size).count(now => is_met(condition, policy, minutes, now))
+
   var spans = List<Span>(), start: Size = 0
   for now, minute in minutes {
+    invariant start <= now and not is_met(condition, policy, minutes, start - 1)
+    invariant every at in start..now { is_met(condition, policy, minutes, at) }
+    invariant spans.size + (if start < now { 1 } else { 0 })
+      == range_list(0, now).count(at => begins(condition, policy, minutes, at))
+    invariant spans.sum(span => span.end - span.start) + now - start
+      == range_list(0, now).count(at => is_met(condition, policy, minutes, at))
+
     if holds(condition, policy, minute, now) { continue }
     if start < now { spans.push(Span { start, end: now }) }
     start = now + 1
@@ -62,6 +75,8 @@ pub fn recoveries(policy: Policy, minutes: [Minute]) -> List<Span> {
     }
   }
 
+  claim result.size == reset_count(minutes)
+
   var windows = List<Span>()
   for now in 1..minutes.size {
     if minutes[now - 1].grace_start is not none and minutes[now].grace_start is none {
@@ -90,11 +105,19 @@ spec fn is_met(condition: Condition, policy: Policy, minutes: [Minute], now: Int
   }
 }
 
+spec fn begins(condition: Condition, policy: Policy, minutes: [Minute], now: Int) -> Bool {
+  is_met(condition, policy, minutes, now) and not is_met(condition, policy, minutes, now - 1)
+}
+
 // Grace had started by the minute before, and is gone in this one.
-pub spec fn is_reset(minutes: [Minute], now: Int) -> Bool {
+spec fn is_reset(minutes: [Minute], now: Int) -> Bool {
   0 < now < minutes.size
     and minutes[now - 1].grace_start is not none
     and minutes[now].grace_start is none
+}
+
+internal spec fn reset_count(minutes: [Minute]) -> Int {
+  range_list(0, minutes.size).count(now => is_reset(minutes, now))
 }
 
 // A reader is never misled about why a write was refused, or whether grace had started.

@@ -17,15 +17,33 @@ pub data Tally {
 }
 
 pub fn Tally.of_user(policy: Policy, minutes: [Minute]) -> Tally {
+  claim result.blocked_users
+    == if minutes.any(minute => minute.refusal is not none) { 1 } else { 0 }
+  claim result.blocks == range_list(0, minutes.size).count(now => starts_block(minutes, now))
+  claim result.minutes_refused_for_grace
+    == minutes.count(minute => minute.refusal is some(:grace_ran_out))
+  claim result.minutes_refused_at_hard_limit
+    == minutes.count(minute => minute.refusal is some(:hard_limit))
+  claim result.minutes_refused_for_grace + result.minutes_refused_at_hard_limit
+    == minutes.count(minute => minute.refusal is not none)
+  claim result.minutes_above_soft_limit == minutes.count(minute => minute.usage > policy.soft_limit)
+  claim is_longest_stay(policy, minutes, result.longest_above_soft_limit)
+  claim result.resets == spans.reset_count(minutes)
+
   blocks = spans.find(policy, minutes, :refused)
-  stays_above = spans.find(policy, minutes, :above_soft_limit).map(span => span.length())
+  stays_above = spans.find(policy, minutes, :above_soft_limit)
+  lengths = stays_above.map(span => span.length())
+  longest = lengths.max() else 0
+  prove is_stay(policy, minutes, 0, 0)
+  prove every span in stays_above { is_stay(policy, minutes, span.start, span.end - span.start) }
+  prove longest == 0 or any span in stays_above { span.end - span.start == longest }
   Tally {
     blocked_users: if blocks.is_empty() { 0 } else { 1 },
     blocks: blocks.size,
     minutes_refused_for_grace: minutes.count(minute => minute.refusal == :grace_ran_out),
     minutes_refused_at_hard_limit: minutes.count(minute => minute.refusal == :hard_limit),
-    minutes_above_soft_limit: stays_above.sum(),
-    longest_above_soft_limit: stays_above.max() else 0,
+    minutes_above_soft_limit: lengths.sum(),
+    longest_above_soft_limit: longest,
     resets: spans.recoveries(policy, minutes).size,
   }
 }
@@ -42,4 +60,21 @@ pub fn Tally.add(edit self, other: Tally) {
   @minutes_above_soft_limit += other.minutes_above_soft_limit
   @longest_above_soft_limit = max(@longest_above_soft_limit, other.longest_above_soft_limit)
   @resets += other.resets
+}
+
+spec fn starts_block(minutes: [Minute], now: Int) -> Bool {
+  0 <= now < minutes.size
+    and minutes[now].refusal is not none
+    and (now == 0 or minutes[now - 1].refusal is none)
+}
+
+// Some stay above the soft limit is this long, and none is longer.
+spec fn is_longest_stay(policy: Policy, minutes: [Minute], length: Int) -> Bool {
+  (any start in 0..minutes.size + 1 { is_stay(policy, minutes, start, length) })
+    and every start in 0..minutes.size { not is_stay(policy, minutes, start, length + 1) }
+}
+
+spec fn is_stay(policy: Policy, minutes: [Minute], start: Int, length: Int) -> Bool {
+  0 <= start <= start + length <= minutes.size
+    and every now in start..start + length { minutes[now].usage > policy.soft_limit }
 }
