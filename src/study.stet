@@ -15,20 +15,56 @@ pub data Results {
 }
 
 pub fn Study.run(self) -> Results {
+  claim result.totals.size == @policies.size and result.minutes_refused.size == @user_count
+  claim if user_numbers(@user_count).map(user => @tally_user(user)) returns by_user {
+    adds_up(result, by_user)
+  }
+
   empty = Results { totals: List.filled(@policies.size, Tally {}), minutes_refused: [] }
-  cores.fold(
+  progress = cores.fold(
     user_numbers(@user_count),
     :in_order,
-    empty,
+    Progress { results: empty, by_user: proof_only([]) },
     user => @tally_user(user),
-    (edit results, take tallies) => {
-      for at, tally in tallies { results.totals[at].add(tally) }
-      results.minutes_refused.push(tallies.sum(tally => tally.minutes_refused()))
-    },
+    (edit so_far, take tallies) => so_far.add_user(tallies),
   )
+
+  progress.results
+}
+
+// The results of the users so far. Only the proof keeps each one's tallies.
+type Progress { results: Results, by_user: ProofOnly<List<List<Tally>>> }
+  claim adds_up(@results, @by_user)
+
+fn Progress.add_user(edit self, tallies: List<Tally>) {
+  require tallies.size == @results.totals.size
+  claim @by_user == old @by_user + [tallies]
+  claim @results.totals.size == old @results.totals.size
+
+  for at, tally in tallies {
+    invariant @results.totals.size == tallies.size
+    invariant every done in 0..at {
+      is_total(@results.totals[done], old @by_user + [tallies], done)
+    }
+
+    invariant every rest in at..tallies.size {
+      @results.totals[rest] == (old @results.totals)[rest]
+    }
+
+    @results.totals[at].add(tally)
+  }
+
+  @results.minutes_refused.push(tallies.sum(tally => tally.minutes_refused()))
+  @by_user = proof_only(@by_user + [tallies])
 }
 
 fn Study.tally_user(self, user: UserNumber) -> List<Tally> {
+  // Every policy meets the same demand, which is this user's.
+  claim result.size == @policies.size
+  claim every at, policy in @policies {
+    result[at] == Tally.of_user(policy, replay.replay(policy, @population.demand(user)))
+  }
+
   demand = @population.demand(user)
   @policies.map(policy => Tally.of_user(policy, replay.replay(policy, demand)))
 }
@@ -41,6 +77,8 @@ pub fn Results.most_blocked(self, count: Size) -> List<UserNumber> {
 }
 
 fn user_numbers(count: Size) -> List<UserNumber> {
+  claim result == range_list(1, count + 1)
+
   List.filled_by(count, index => UserNumber(index + 1))
 }
 
@@ -51,3 +89,34 @@ pub fn median_soft_limit(policies: [Policy]) -> Bytes {
 
   policies.map(policy => policy.soft_limit).sorted()[(policies.size - 1) / 2]
 }
+
+// `by_user` has a row for each user, with a tally for each policy.
+spec fn adds_up(results: Results, by_user: [List<Tally>]) -> Bool {
+  results.minutes_refused.size == by_user.size
+    and (every at, total in results.totals { is_total(total, by_user, at) })
+    and every at, row in by_user {
+      results.minutes_refused[at]
+        == row.sum(tally => tally.minutes_refused_for_grace + tally.minutes_refused_at_hard_limit)
+    }
+}
+
+// The total adds up the users' tallies for the policy at this position, and has their longest stay.
+spec fn is_total(total: Tally, by_user: [List<Tally>], at: Int) -> Bool {
+  total.blocked_users == by_user.sum(row => share(row, at).blocked_users)
+    and total.blocks == by_user.sum(row => share(row, at).blocks)
+    and total.minutes_refused_for_grace
+      == by_user.sum(row => share(row, at).minutes_refused_for_grace)
+    and total.minutes_refused_at_hard_limit
+      == by_user.sum(row => share(row, at).minutes_refused_at_hard_limit)
+    and total.minutes_above_soft_limit
+      == by_user.sum(row => share(row, at).minutes_above_soft_limit)
+    and total.resets == by_user.sum(row => share(row, at).resets)
+    and (every row in by_user {
+      share(row, at).longest_above_soft_limit <= total.longest_above_soft_limit
+    })
+    and (total.longest_above_soft_limit == 0 or any row in by_user {
+      share(row, at).longest_above_soft_limit == total.longest_above_soft_limit
+    })
+}
+
+spec fn share(row: [Tally], at: Int) -> Tally { row.get(at) else Tally {} }
