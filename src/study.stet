@@ -71,9 +71,22 @@ fn Study.tally_user(self, user: UserNumber) -> List<Tally> {
 
 // Returns the `count` users who were refused for longest, worst first, and by number in a tie.
 pub fn Results.most_blocked(self, count: Size) -> List<UserNumber> {
-  user_numbers(@minutes_refused.size)
-    .sorted_by(user => -@minutes_refused[user - 1])
-    .first_items(count)
+  claim result.size == min(count, @minutes_refused.size)
+  claim every user in result { user <= @minutes_refused.size }
+  claim every at in 1..result.size { @ranks_above(result[at - 1], result[at]) }
+
+  // Nobody is left out in favor of a user who was refused less.
+  claim every user in 1..@minutes_refused.size + 1 {
+    result.has(user) or every listed in result { @ranks_above(listed, user) }
+  }
+
+  ranked = user_numbers(@minutes_refused.size).sorted_by(user => -@minutes_refused[user - 1])
+  prove every later in 0..ranked.size {
+    every earlier in 0..later { @ranks_above(ranked[earlier], ranked[later]) }
+  }
+
+  prove every user in 1..@minutes_refused.size + 1 { ranked.has(user) }
+  ranked.first_items(count)
 }
 
 fn user_numbers(count: Size) -> List<UserNumber> {
@@ -120,3 +133,9 @@ spec fn is_total(total: Tally, by_user: [List<Tally>], at: Int) -> Bool {
 }
 
 spec fn share(row: [Tally], at: Int) -> Tally { row.get(at) else Tally {} }
+
+spec fn Results.ranks_above(self, user: Int, other: Int) -> Bool {
+  minutes = @minutes_refused.get(user - 1) else return false
+  other_minutes = @minutes_refused.get(other - 1) else return false
+  minutes > other_minutes or (minutes == other_minutes and user < other)
+}

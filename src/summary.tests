@@ -42,3 +42,8 @@ test "each number is in its own column" {
 }
 
 expect worst_cases(Results { totals: [], minutes_refused: [0, 0] }) == "Nobody was blocked."
+
+test "the five users who were blocked longest are named, worst first" {
+  expect worst_cases(Results { totals: [], minutes_refused: [4, 0, 9, 1, 4, 7, 2, 3] })
+    == "Blocked longest, over all policies: user 3, user 6, user 1, user 5, user 8."
+}
