@@ -1,0 +1,107 @@
+// Reads a timeline back from its SVG, as a person would see it. It uses none of the drawing code,
+// so what a position means comes only from the picture's own labels.
+pub module
+
+import html
+import units
+
+// An element, with the text inside it. `left` and `top` are where its origin is on the page.
+pub data Element { tag: html.Tag, left: F64, top: F64, text: Text = "", panel: Int? }
+
+pub fn Element.class(self) -> Str { @tag.get("class") else "" }
+
+// A missing attribute counts as 0, as it does in SVG.
+pub fn Element.number(self, attribute: Str) -> F64 { number(@tag.get(attribute) else "0") }
+
+pub fn Element.x(self, attribute: Str = "x") -> F64 { @left + @number(attribute) }
+pub fn Element.y(self, attribute: Str = "y") -> F64 { @top + @number(attribute) }
+
+// The elements are in the order in which they're painted.
+pub data Picture { header: List<Element>, panels: List<Panel> }
+pub data Panel { elements: List<Element> }
+
+// Panics unless every element is closed, in order.
+pub fn parse(svg: Str) -> Picture {
+  var elements = List<Element>(), open = List<Int>(), panel_count = 0
+  for token in html.tokens(svg) {
+    match token {
+      :start(tag) => {
+        (right, down) = translation(tag)
+        var element = Element { tag, left: right, top: down, panel: none }
+        if open.last() is some(parent) {
+          element.left += elements[parent].left
+          element.top += elements[parent].top
+          element.panel = elements[parent].panel
+        }
+
+        if element.class() == "panel" {
+          element.panel = panel_count
+          panel_count += 1
+        }
+
+        if not tag.is_self_closing { open.push(elements.size) }
+        elements.push(element)
+      }
+      :end(name) => {
+        at = open.pop() else panic("nothing is open")
+        if elements[at].tag.name != name { panic("the wrong element is closed") }
+      }
+      :text(text) => for at in open { elements[at].text.add(text) }
+      :comment(_) => {}
+    }
+  }
+
+  if not open.is_empty() { panic("an element is left open") }
+  Picture {
+    header: elements.filter(element => element.panel is none),
+    panels: List.filled_by(panel_count, at => Panel {
+      elements: elements.filter(element => element.panel == at),
+    }),
+  }
+}
+
+fn number(text: Str) -> F64 { text.to_float() else panic("it isn't a number") }
+
+fn pair(text: Str, separator: Str) -> (F64, F64) {
+  (first, some(second)) = text.cut_text(separator) else panic("it isn't a pair")
+  (number(first), number(second))
+}
+
+fn translation(tag: html.Tag) -> (F64, F64) {
+  transform = tag.get("transform") else return (0.0, 0.0)
+  pair(transform.trim_prefix("translate(").trim_suffix(")"), " ")
+}
+
+pub fn named(elements: [Element], name: Str) -> List<Element> {
+  elements.filter(element => element.tag.name == name)
+}
+
+pub fn Panel.of_class(self, class: Str) -> List<Element> {
+  @elements.filter(element => element.class() == class)
+}
+
+pub fn Panel.plot(self) -> Element { @of_class("plot")[0] }
+
+// Returns the policy's name, and what's said of it.
+pub fn Panel.heading(self) -> List<Text> { named(@elements, "tspan").map(part => part.text) }
+
+// A band's exact times, from the title that a browser shows for it.
+pub data Band { label: Text, start: Int, end: Int, rect: Element }
+
+pub fn Panel.bands(self) -> List<Band> {
+  named(@elements, "rect").filter(rect => rect.class() != "plot").map(rect => {
+    (label, some(times)) = rect.text.cut_text(", from ") else panic("the band has no title")
+    (start, some(end)) = times.cut_text(" to ") else panic("the band has no end")
+    Band { label, start: minutes_in(start), end: minutes_in(end), rect }
+  })
+}
+
+pub fn minutes_in(text: Str) -> Int { units.parse_minutes(text) else panic("it isn't a time") }
+
+// Returns the class of the last rectangle to be painted at this x, which is the one that's seen.
+pub fn Panel.shade_at(self, x: F64) -> Text {
+  rects = named(@elements, "rect")
+  rect = rects.last_where(rect => rect.x() <= x < rect.x() + rect.number("width"))
+    else panic("it's outside the plot")
+  rect.class()
+}
