@@ -29,10 +29,12 @@ internal fn Frame.time_ticks(self) -> List<Int> {
   multiples(step, @length)
 }
 
+// A tick has to be exact in the unit that its label uses. One at 1,500 MiB would say "1.5 GiB".
 internal fn Frame.size_ticks(self) -> List<Int> {
   var unit = 1
-  while @peak / unit >= 2 * 1024 { unit *= 1024 }
-  multiples(round_step(@peak / unit, 5) * unit, @peak)
+  while @peak / unit >= 1024 { unit *= 1024 }
+  step = if unit > 1 and @peak / unit < 2 { unit / 2 } else { round_step(@peak / unit, 5) * unit }
+  multiples(step, @peak)
 }
 
 // Returns the first of 1, 2, 5, 10, 20, 50 and so on that fits in `extent` at most `most` times.

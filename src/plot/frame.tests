@@ -11,6 +11,7 @@ test "ticks are round numbers" {
   expect Frame { length: 30 * 1440, peak: 1 }.time_ticks().map(minute => minute / 1440)
     == [0, 5, 10, 15, 20, 25, 30]
   expect Frame { length: 1, peak: 17 * gib }.size_ticks() == [0, 5 * gib, 10 * gib, 15 * gib]
+  expect Frame { length: 1, peak: 1900 }.size_ticks() == [0, 512, 1024, 1536]
 }
 
 test "any size has a few ticks, all within the plot" (size: Bytes) {

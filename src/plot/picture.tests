@@ -105,3 +105,48 @@ pub fn Panel.shade_at(self, x: F64) -> Text {
     else panic("it's outside the plot")
   rect.class()
 }
+
+// An axis's label: where it is on the page, and the minutes or bytes that it says.
+pub data Label { position: F64, value: F64 }
+
+pub fn Panel.time_labels(self) -> List<Label> {
+  @elements
+    .filter(element => element.tag.get("text-anchor") == "middle")
+    .map(text => Label { position: text.x(), value: F64(minutes_in(text.text)) })
+}
+
+pub fn Panel.size_labels(self) -> List<Label> {
+  @elements
+    .filter(element => element.tag.get("text-anchor") == "end")
+    .map(text => Label { position: text.y(), value: bytes_in(text.text) })
+}
+
+const size_units: List<Text> = ["B", "KiB", "MiB", "GiB", "TiB", "PiB", "EiB"]
+
+fn bytes_in(text: Str) -> F64 {
+  (count, some(unit)) = text.cut(' ') else panic("the size has no unit")
+  power = size_units.find_where(name => name == unit) else panic("there's no such unit")
+  number(count) * F64(1 << (10 * power))
+}
+
+// Returns where a value is on the page, going by the axis's first and last labels.
+pub fn position_of(value: F64, labels: [Label]) -> F64 {
+  [first, .., last] = labels else panic("an axis needs two labels")
+  share = (value - first.value) / (last.value - first.value)
+  first.position + share * (last.position - first.position)
+}
+
+// Returns the points of a curve on the page.
+pub fn Element.points(self) -> List<(F64, F64)> {
+  points = @tag.get("points") else panic("it isn't a curve")
+  points.words().map(point => {
+    (x, y) = pair(point, ",")
+    (@left + x, @top + y)
+  })
+}
+
+// Returns the x on the page that a reset's marker points at.
+pub fn Element.tip(self) -> F64 {
+  path = @tag.get("d") else panic("it isn't a path")
+  @left + number(path.trim_prefix("M").cut(' ').0)
+}

@@ -1,4 +1,4 @@
-import ./picture { Panel, named }
+import ./picture { Panel, named, position_of }
 
 const short_grace = Policy {
   name: "short",
@@ -108,4 +108,68 @@ test "one refused minute in 60 days can be seen, even the first or the last" {
   for across in [0.05, 0.5, 0.95] {
     expect panel.shade_at(bands[0].rect.x() + across) == "refused_at_hard_limit"
   }
+}
+
+// Positions are written to a tenth of a pixel, and that error grows beyond an axis's last label.
+fn is_near(position: F64, expected: F64) -> Bool { (position - expected).abs() < 0.3 }
+
+test "by the time labels, bands and resets are where they happened" {
+  length = each(1, 3, 4, 13, 60, 365) * 1440
+  eighth = length / 8
+  steps: List<Bytes> = [0, 60, 60, 0, 0, 200, 0, 0]
+  policy = Policy { ..short_grace, grace_length: eighth, recovery_window: eighth }
+  panel = panel_of(policy, List.filled_by(length, now => steps[now / eighth]))
+  labels = panel.time_labels()
+  expect labels.all(label => is_near(label.position, position_of(label.value, labels)))
+  expect is_near(panel.plot().x(), position_of(0.0, labels))
+  expect is_near(panel.plot().x() + panel.plot().number("width"), position_of(F64(length), labels))
+
+  expect panel.bands().size == 7
+  for band in panel.bands() {
+    start = position_of(F64(band.start), labels)
+    end = max(position_of(F64(band.end), labels), start + 1.0)
+    expect is_near(band.rect.x(), start) and is_near(band.rect.x() + band.rect.number("width"), end)
+  }
+
+  [first, second] = panel.of_class("reset") else panic("there should be two resets")
+  expect is_near(first.tip(), position_of(F64(4 * eighth), labels))
+  expect is_near(second.tip(), position_of(F64(7 * eighth), labels))
+}
+
+fn check_sizes(peak: Bytes) {
+  policy = Policy { ..short_grace, soft_limit: peak / 3, hard_limit: peak / 2 }
+  panel = panel_of(policy, [0, peak])
+  labels = panel.size_labels()
+  expect labels.all(label => is_near(label.position, position_of(label.value, labels)))
+  expect is_near(panel.plot().y() + panel.plot().number("height"), position_of(0.0, labels))
+
+  for (class, limit) in [("soft_limit", policy.soft_limit), ("hard_limit", policy.hard_limit)] {
+    line = panel.of_class(class)[0]
+    expect line.y("y1") == line.y("y2") and is_near(line.y("y1"), position_of(F64(limit), labels))
+  }
+
+  for (class, bytes) in [("usage", policy.hard_limit), ("demand", peak)] {
+    (_, y) = panel.of_class(class)[0].points()[1]
+    expect y > panel.plot().y() and is_near(y, position_of(F64(bytes), labels))
+  }
+}
+
+test "by the size labels, limits and curves are at their sizes" {
+  unit = 1 << each(0, 10, 30, 50)
+  for count in [1, 2, 3, 5, 6, 11, 12, 29, 30, 599, 600, 1023, 1024, 1199, 1200, 1536, 2047, 2048] {
+    check_sizes(count * unit)
+  }
+}
+
+test "a label isn't rounded just above a unit" { check_sizes(each(1500, 1688849860263936000)) }
+
+test "the size labels are right at any size" (peak: Bytes) { check_sizes(max(peak, 1)) }
+
+test "each label has a grid line" {
+  panel = panel_of(short_grace, List.filled(1440, Bytes(100)))
+  grid = panel.of_class("grid")
+  expect grid.filter(line => line.x("x1") == line.x("x2")).map(line => line.x("x1"))
+    == panel.time_labels().map(label => label.position)
+  expect grid.filter(line => line.y("y1") == line.y("y2")).map(line => line.y("y1"))
+    == panel.size_labels().map(label => label.position)
 }
