@@ -150,3 +150,22 @@ pub fn Element.tip(self) -> F64 {
   path = @tag.get("d") else panic("it isn't a path")
   @left + number(path.trim_prefix("M").cut(' ').0)
 }
+
+// Returns each entry of the key, as its swatch and then its label.
+pub fn Picture.key(self) -> List<(Element, Element)> {
+  swatches =
+    @header.filter(element => element.tag.name is "rect" | "line" and element.class() != "page")
+  swatches.map(swatch => {
+    label = named(@header, "text")
+        .first_where(text => text.left == swatch.left and text.top == swatch.top)
+      else panic("the swatch has no label")
+    (swatch, label)
+  })
+}
+
+// Returns what the style sheet sets a class's property to, in a rule for that class alone.
+pub fn Picture.style(self, class: Str, property: Str) -> Text? {
+  (_, rule) = named(@header, "style")[0].text.cut_text("\n  .{class} \{")
+  (_, value) = (try rule).cut('}').0.cut_text(" {property}: ")
+  (try value).cut(';').0.trim()
+}

@@ -173,3 +173,108 @@ test "each label has a grid line" {
   expect grid.filter(line => line.y("y1") == line.y("y2")).map(line => line.y("y1"))
     == panel.size_labels().map(label => label.position)
 }
+
+test "the panels go down the page in order, and none covers another or the key" {
+  policies = List.filled_by(each(1, 2, 5), at => Policy { ..short_grace, name: "policy {at}" })
+  drawing = picture.parse(draw("", "", policies, List.filled(1440, Bytes(100))))
+  page = drawing.header[0]
+  expect page.tag.get("viewbox") == "0 0 {page.number("width")} {page.number("height")}"
+  expect drawing.panels.map(panel => panel.heading()[0]) == policies.map(policy => policy.name)
+
+  // A text's position is its baseline, so each needs about this much room above it.
+  line_height = 12.0
+  var bottom = drawing.key().last()?.1.y() else panic("there's no key")
+  for panel in drawing.panels {
+    plot = panel.plot()
+    [heading, ..] = named(panel.elements, "text") else panic("there's no heading")
+    expect bottom + line_height < heading.y() < plot.y()
+    expect 0.0 < plot.x() and plot.x() + plot.number("width") < page.number("width")
+
+    bottom = named(panel.elements, "text").last_where(text => text.text == "1d")?.y()
+      else panic("the day's end has no label")
+    expect plot.y() + plot.number("height") + line_height < bottom < page.number("height")
+  }
+}
+
+test "the headings say whose timeline it is, and give each policy's own numbers" {
+  week = Policy {
+    name: "week",
+    soft_limit: 1024,
+    hard_limit: 3072,
+    grace_length: 10080,
+    recovery_window: 90,
+  }
+
+  drawing = picture.parse(draw("User 7", "over a day", [week, short_grace], [1]))
+  expect named(drawing.header, "tspan").map(part => part.text) == ["User 7", "over a day"]
+  expect drawing.panels.map(panel => panel.heading()) == [
+    ["week", "soft 1.0 KiB · hard 3.0 KiB · grace 7d · recovery 1h 30m"],
+    ["short", "soft 55 B · hard 100 B · grace 1m · recovery 2m"],
+  ]
+}
+
+test "the panels share one scale, which has room for the limits near the demand" {
+  roomy = Policy { ..short_grace, soft_limit: 150, hard_limit: 200 }
+  panels = picture.parse(draw("", "", [short_grace, roomy], [100])).panels
+  heights = panels.map(panel => {
+    panel.size_labels().map(label => ((label.position - panel.plot().y()).to_fixed(1), label.value))
+  })
+
+  expect heights[0] == heights[1]
+  expect panels[1].of_class("hard_limit")[0].y("y1") > panels[1].plot().y()
+}
+
+test "the key names each shade and line, in a place of its own" {
+  drawing = picture.parse(draw("", "", [short_grace], [1]))
+  key = drawing.key()
+  expect key.map(((swatch, label)) => "{swatch.class()}: {label.text}") == [
+    "grace: Grace running",
+    "run_out: Grace run out",
+    "recovery: Recovery, then reset",
+    "refused_for_grace: Refused: no grace",
+    "refused_at_hard_limit: Refused: hard limit",
+    "usage: Usage",
+    "demand: Usage with no quota",
+    "soft_limit: Soft limit",
+    "hard_limit: Hard limit",
+  ]
+
+  for at, (_, label) in key {
+    right = label.x() + 7.0 * F64(label.text.size)  // That's a wide letter, in pixels.
+    expect right < drawing.header[0].number("width")
+    expect key[at + 1..].all(((next, _)) => next.y() > label.y() or next.x() > right)
+  }
+}
+
+test "the shades have the colors that README.md gives, and the lines can be told apart" {
+  drawing = picture.parse(draw("", "", [short_grace], [1]))
+  expect drawing.style("grace", "fill") == "#fdeab0"                  // yellow
+  expect drawing.style("run_out", "fill") == "#fbcfae"                // orange
+  expect drawing.style("refused_for_grace", "fill") == "#f2837c"      // red
+  expect drawing.style("refused_at_hard_limit", "fill") == "#b794e0"  // purple
+  expect drawing.style("recovery", "fill") == "#c3e9cd"               // green
+
+  strokes = Line.all.filter_map(line => drawing.style(line.name, "stroke"))
+  expect Set.of(strokes).size == Line.all.size
+}
+
+test "a long curve shows a peak and a dip of one minute, where they happened" {
+  minute = each(0, 777, 43_199, 86_398)
+  var demand = List.filled(86_400, Bytes(30))
+  demand[minute] = 50
+  demand[minute + 1] = 10
+  panel = panel_of(short_grace, demand)
+  points = panel.of_class("usage")[0].points()
+  for (now, bytes) in [(minute, 50), (minute + 1, 10)] {
+    expect points.any(((x, y)) => {
+      is_near(x, position_of(F64(now), panel.time_labels()))
+        and is_near(y, position_of(F64(bytes), panel.size_labels()))
+    })
+  }
+
+  // No stretch of the plot is left without a point.
+  xs = [panel.plot().x()]
+    + points.map(((x, _)) => x)
+    + [panel.plot().x() + panel.plot().number("width")]
+  expect (every at in 1..xs.size { 0.0 <= xs[at] - xs[at - 1] < 6.1 })
+}
