@@ -1,4 +1,7 @@
 // These tests run the real main on a simulated machine.
+import engine/policy { Bytes }
+import engine/replay
+import plot/picture { Panel, minutes_in, position_of }
 import server/scenarios { CommandResult, read_file, run_command, start_command, write_file }
 
 const header = "name,soft,hard,grace,recovery\n"
@@ -98,4 +101,119 @@ test "a reader that goes away ends the tool with 141" with scenarios {
     process.close_output()
     expect process.wait_for_exit(1m) == 141
   })
+}
+
+// These users meet both kinds of refusal under each policy, and have resets.
+const compared_policies = "{header}tight,600K,800K,1d,12h\nlonger,700K,900K,2d,0\n"
+const compared_options = "--days 12 --seed 3 --scale 1M"
+const compared_population = Population { seed: 3, scale: 1 << 20, days: 12 }
+
+fn timeline_of(user: Int) -> picture.Picture {
+  picture.parse(read_file("timelines/user-000{user}.svg") else panic("it wasn't saved"))
+}
+
+fn minutes_shaded(panel: Panel, label: Str) -> Int {
+  panel.bands().filter(band => band.label.starts_with(label)).sum(band => band.end - band.start)
+}
+
+// Refusals that touch are one block, even if their reasons differ.
+fn blocks_shaded(panel: Panel) -> Int {
+  refusals = panel.bands().filter(band => band.label.starts_with("Refused"))
+  refusals.count(band => not refusals.any(earlier => earlier.end == band.start))
+}
+
+// Returns the cells of a policy's row in the table of results. They're at least two spaces apart.
+fn cells_of(name: Str, output: Str) -> List<Text> {
+  row = output.lines().last_where(line => line.starts_with(name)) else panic("there's no such row")
+  row.split_text("  ").filter(cell => not cell.is_blank()).map(cell => copy cell.trim())
+}
+
+test "each user adds to the table just what their timeline shows" with scenarios {
+  with_tool(() => {
+    write_file("in.csv", compared_policies)
+    for user_count in 1..=4 {
+      output = run_command("in.csv --users {user_count} {compared_options}").stdout
+      timelines = List.filled_by(user_count, at => timeline_of(at + 1))
+      for at, name in ["tight", "longer"] {
+        panels = timelines.map(drawing => drawing.panels[at])
+        [_, blocked, blocks, for_grace, at_hard_limit, _, _, _, resets] =
+          cells_of(name, output) else panic("a row has nine cells")
+        expect panels.all(panel => panel.heading()[0] == name)
+        expect blocked.to_int() == panels.count(panel => blocks_shaded(panel) > 0)
+        expect blocks.to_int() == panels.sum(panel => blocks_shaded(panel))
+        expect minutes_in(for_grace)
+          == panels.sum(panel => minutes_shaded(panel, "Refused: no grace"))
+        expect minutes_in(at_hard_limit)
+          == panels.sum(panel => minutes_shaded(panel, "Refused: hard limit"))
+        expect resets.to_int() == panels.sum(panel => panel.of_class("reset").size)
+        if user_count == 4 {
+          expect for_grace != "0m" and at_hard_limit != "0m" and resets != "0"
+        }
+      }
+    }
+  })
+}
+
+test "the users who are named and drawn are those whose timelines show most refusals"
+    with scenarios {
+  with_tool(() => {
+    write_file("in.csv", compared_policies)
+    output = run_command("in.csv --users 9 {compared_options}").stdout
+    ranked = List.filled_by(9, at => at + 1).sorted_by(user => {
+      -timeline_of(user).panels.sum(panel => minutes_shaded(panel, "Refused"))
+    })
+
+    names = ranked[..5].map(user => "user {user}").join(", ")
+    expect output.ends_with("Blocked longest, over all policies: {names}.\n")
+
+    expect run_command("in.csv --users 9 {compared_options} --draw 3 --out worst").exit_code == 0
+    for place, user in ranked {
+      name = "user-000{user}.svg"
+      expect read_file("worst/{name}")
+        == if place < 3 { read_file("timelines/{name}") } else { none }
+    }
+  })
+}
+
+test "the curves and the time above the soft limit are those of each user's replay" with scenarios {
+  with_tool(() => {
+    write_file("in.csv", compared_policies)
+    output = run_command("in.csv --users 3 {compared_options}").stdout
+    for at, policy in policy_file.parse(compared_policies) {
+      var minutes_above = 0, longest_stay = 0
+      for user in 1..=3 {
+        drawing = timeline_of(user)
+        expect picture.named(drawing.header, "tspan").map(part => part.text)
+          == ["User {user}", "over 12 days, at a scale of 1.0 MiB, with seed 3"]
+
+        usage = replay.replay(policy, compared_population.demand(user)).map(minute => minute.usage)
+        check_usage_curve(drawing.panels[at], usage)
+        var stay = 0
+        for bytes in usage {
+          stay = if bytes > policy.soft_limit { stay + 1 } else { 0 }
+          minutes_above += min(stay, 1)
+          longest_stay = max(longest_stay, stay)
+        }
+      }
+
+      [.., above, share, longest, _] = cells_of(policy.name, output) else panic("it's too short")
+      expect minutes_above > 0 and minutes_in(above) == minutes_above
+      expect share == "{(F64(minutes_above) / (3.0 * 12.0 * 14.4)).to_fixed(1)}%"
+      expect minutes_in(longest) == longest_stay
+    }
+  })
+}
+
+// A point's x is rounded to a tenth of a pixel, so it could be any of a few minutes.
+fn check_usage_curve(panel: Panel, usage: [Bytes]) {
+  plot = panel.plot()
+  labels = panel.size_labels()
+  points = panel.of_class("usage")[0].points()
+  expect points.size >= 360
+  for (x, y) in points {
+    now = ((x - plot.x()) / plot.number("width") * F64(usage.size)).to_int()
+      else panic("it's a number")
+    nearby = usage[max(now - 1, 0)..min(now + 3, usage.size)]
+    expect nearby.any(bytes => (position_of(F64(bytes), labels) - y).abs() < 0.3)
+  }
 }
