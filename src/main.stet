@@ -33,6 +33,10 @@ Options is cli.Cli {
 // Each case holds the message for the user.
 type Failure = bad_input(Text) | write_failed(Text)
 
+// Nothing is removed or renamed, and the only files that are written are timelines.
+claim never uses files except [files.read, io.make_folders, io.save]
+claim never uses io.save except [save_timeline]
+
 fn main() -> u8 {
   options = cli.read<Options>("graceplot") catch e { return cli.report(e) }
   run(options) catch failure {
@@ -65,17 +69,31 @@ fn run(options: Options) {
   }
 }
 
-// Each user is generated again here, so that the study needn't keep anyone's history.
 fn save_timelines(plan: Study, users: [UserNumber], folder: Path) {
   io.make_folders(folder)
   subtitle = summary.describe_population(plan.population)
-  _ = cores.map(users, user => {
-    svg = timeline.draw("User {user}", subtitle, plan.policies, plan.population.demand(user))
-    io.save("{folder}/{file_name(user)}", svg, durable: false)
-  })
+  _ = cores.map(users, user => save_timeline(plan, user, subtitle, folder))
 }
 
-fn file_name(user: UserNumber) -> Text { "user-{user.zero_pad(4)}.svg" }
+// The user is generated again here, so that the study needn't keep anyone's history.
+fn save_timeline(plan: Study, user: UserNumber, subtitle: Str, folder: Path) {
+  // A user's file is drawn from the same demand and policies as their share of the table.
+  claim before io.save(path, svg, _) {
+    path == timeline_path(folder, user)
+      and svg
+        == timeline.draw("User {user}", subtitle, plan.policies, plan.population.demand(user)).bytes
+  }
+
+  claim if succeeds { io.save returned _ }
+
+  svg = timeline.draw("User {user}", subtitle, plan.policies, plan.population.demand(user))
+  io.save(timeline_path(folder, user), svg, durable: false)
+}
+
+fn timeline_path(folder: Path, user: UserNumber) -> Path {
+  name = "user-{user.zero_pad(4)}.svg"
+  "{folder}/{name}"
+}
 
 fn read_policies(file: cli.File) -> List<Policy> {
   text = io.read_text(file.path()) catch e { fail Failure.bad_input("{e}") }

@@ -66,6 +66,32 @@ test "--draw picks the most blocked users, and doesn't change the table" with sc
   })
 }
 
+test "a run replaces the timelines that it draws, and leaves other files alone" with scenarios {
+  with_tool(() => {
+    expect run_command("in.csv --users 2 --days 1").exit_code == 0
+    first = read_file("timelines/user-0001.svg")
+    second = read_file("timelines/user-0002.svg") else panic("it wasn't saved")
+    write_file("timelines/notes.txt", "mine")
+
+    expect run_command("in.csv --users 1 --days 1 --seed 2").exit_code == 0
+    expect read_file("timelines/user-0001.svg") is some(new)
+      and new != first
+      and new.contains("seed 2")
+    expect read_file("timelines/user-0002.svg") == second
+    expect read_file("timelines/notes.txt") == "mine"
+  })
+}
+
+test "one timeline that can't be saved is reported, though the others can be" with scenarios {
+  with_tool(() => {
+    write_file("timelines/user-0002.svg/in-the-way", "")
+    result = run_command("in.csv --users 3 --days 1")
+    expect result.exit_code == 3
+    expect result.stderr
+      == "graceplot: the output is incomplete: \"timelines/user-0002.svg\": it's a folder\n"
+  })
+}
+
 test "a folder that can't be made is reported" with scenarios {
   with_tool(() => {
     result = run_command("in.csv --users 1 --days 1 --out in.csv")
