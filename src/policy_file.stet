@@ -9,9 +9,18 @@ const columns: List<Text> = ["name", "soft", "hard", "grace", "recovery"]
 
 // Returns at least one policy, in the order of the file.
 pub fn parse(text: Str) -> List<Policy> {
+  // A row of the table or a panel is known only by its name, so no two may share one.
+  claim if succeeds { not result.is_empty() and have_own_names(result) }
+
   policies = read_rows(text) catch csv.ParseError(e) { fail Invalid { message: "{e}" } }
   if policies.is_empty() { fail Invalid { message: "there are no policies" } }
   policies
+}
+
+spec fn have_own_names(policies: [Policy]) -> Bool {
+  every later in 0..policies.size {
+    every earlier in 0..later { policies[earlier].name != policies[later].name }
+  }
 }
 
 fn read_rows(text: Str) -> List<Policy> {

@@ -40,6 +40,8 @@ test "a file needs the five columns and a policy" {
 test "a bad row is reported with its line" {
   expect problem_with("{header}a,1,2,3,4\n\na,1,2,3,4")
     == "line 4: an earlier policy has the same name"
+  expect problem_with("{header}a,1,2,3,4\nb,1,2,3,4\na,5,6,7,8")
+    == "line 4: an earlier policy has the same name"
   expect problem_with("{header} ,1,2,3,4") == "line 2: the name is empty"
   expect problem_with("{header}\"a\nb\",1,2,3,4") == "line 2: the name has a control character"
   expect problem_with("{header}a,3,2,3,4") == "line 2: the soft limit is above the hard limit"
