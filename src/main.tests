@@ -32,6 +32,15 @@ test "the table compares the policies" with scenarios {
   })
 }
 
+test "the defaults are those in README.md" with scenarios {
+  with_tool(() => {
+    write_file("in.csv", "{header}a,1M,9M,0,0\nb,4M,9M,0,0\nc,3M,9M,0,0\nd,2M,9M,0,0\n")
+    expect run_command("in.csv --days 1 --draw 0").stdout.starts_with("100 users over 1 day,")
+    expect run_command("in.csv --users 1 --draw 0").stdout
+      .starts_with("1 user over 60 days, at a scale of 2.0 MiB, with seed 1\n")
+  })
+}
+
 test "the same command gives the same table, and another seed gives another" with scenarios {
   with_tool(() => {
     first = run_command("in.csv --users 8 --days 20")

@@ -9,6 +9,17 @@ test "a user has a value for every minute, which the seed and their number decid
   expect demand != Population { ..two_months, seed: 2 }.demand(7)
 }
 
+test "another seed doesn't just renumber the users" {
+  var demands = Set<List<Bytes>>()
+  for seed in [u64(1), 2, 3] {
+    for user in 1..=4 {
+      demands.add(Population { seed, scale, days: 1 }.demand(user))
+    }
+  }
+
+  expect demands.size == 12
+}
+
 test "more days only add to the end" {
   user = UserNumber(each(1..=5))
   shorter = Population { ..two_months, days: 20 }.demand(user)

@@ -246,6 +246,20 @@ test "the key names each shade and line, in a place of its own" {
   }
 }
 
+test "the key's swatches can be seen, and only the recovery has a reset's marker" {
+  drawing = picture.parse(draw("", "", [short_grace], [1]))
+  for (swatch, label) in drawing.key() {
+    length = swatch.number(if swatch.tag.name == "rect" { "width" } else { "x2" })
+    expect length > 10.0 and swatch.x() + length < label.x()
+    expect swatch.tag.name == "line" or swatch.number("height") > 10.0
+  }
+
+  [marker] = named(drawing.header, "path") else panic("there should be one marker")
+  recovery = drawing.header.first_where(element => element.class() == "recovery")
+    else panic("there's no such swatch")
+  expect marker.class() == "reset" and marker.tip() == recovery.x() + recovery.number("width")
+}
+
 test "the shades have the colors that README.md gives, and the lines can be told apart" {
   drawing = picture.parse(draw("", "", [short_grace], [1]))
   expect drawing.style("grace", "fill") == "#fdeab0"                  // yellow
