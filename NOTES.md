@@ -37,5 +37,8 @@
   but not exceed it. A limit of 0 allows nothing, and doesn't mean "no limit".
 - A user's panels share one scale. A limit over about twice the user's peak demand may be off it.
 - Every band is at least a pixel wide. Refusals are painted over recovery, and recovery over grace.
+  Where both kinds of refusal fall in one pixel, it shows the hard limit's.
+- An axis's labels are exact. The limits in a heading or the table are rounded to one decimal.
+- The summary names up to five of the users who were blocked, with the lower number first in a tie.
 - A run replaces the timelines of the users that it draws, and leaves the folder's other files
   alone, including timelines from earlier runs.

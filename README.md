@@ -54,7 +54,32 @@ For every policy and every history of demand, in the replay (src/engine):
 - Deleting always works, and so does a write that stays within the soft limit. Nobody is refused for
   lack of grace unless they were above the soft limit at least a whole grace length before.
 
+In the numbers behind the table, and the stretches that the timelines shade:
+- A stretch of grace, of grace that has run out or of refusals has every minute in which that was
+  so, and no others. A minute is refused just when a write was cut short, and for only one reason.
+- The resets are exactly the dips that lasted a full recovery window.
+- A user's blocks, refused minutes, time above the soft limit, longest stay and resets are those of
+  their replay, and they count as blocked if any write of theirs was refused.
+- Every policy is replayed over the same demand, and its totals count each user once. That assumes
+  that Stet's `cores.fold` gives a plain loop's result.
+- Users are ranked by their refused minutes under all the policies, and by number in a tie.
+
+These proofs stop at the numbers. Printing them, and drawing the stretches, are only tested.
+
+In the files:
+- A policy file that's accepted has at least one policy, and no two with the same name.
+- The only files that are written are timelines, and none is removed. A user's timeline is drawn
+  from that user's demand, by the same generator as their share of the table. The file's name and
+  what the drawing shows are only tested.
+
 ## What's only tested
-Reading policies, the shape of the synthetic usage, that every policy meets the same users and runs
-repeat exactly, the table's numbers, and the drawing. The replay is also compared with a separate,
-slow model. Overflow is checked at run time.
+- Reading the options and the policies' values, choosing the scale, and the shape of the synthetic
+  usage.
+- That the same command gives the same table and timelines.
+- The table's text, its share of time, and how many of the ranked users are named and drawn.
+- The timelines. Tests read the SVG back, and check the shade that's seen in each minute, the key,
+  the headings and the layout. They check the bands, limits and curves against the axes' labels.
+- That each user adds to the table just the refusals and resets that their timeline shows.
+
+The replay is also compared with a separate, slow model. The proofs cover the calls that return, and
+overflow and indexes are checked at run time.

@@ -34,6 +34,8 @@ pub fn Tally.of_user(policy: Policy, minutes: [Minute]) -> Tally {
   stays_above = spans.find(policy, minutes, :above_soft_limit)
   lengths = stays_above.map(span => span.length())
   longest = lengths.max() else 0
+
+  // The longest stay is one of the spans, or is empty if there are none.
   prove is_stay(policy, minutes, 0, 0)
   prove every span in stays_above { is_stay(policy, minutes, span.start, span.end - span.start) }
   prove longest == 0 or any span in stays_above { span.end - span.start == longest }
