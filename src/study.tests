@@ -31,6 +31,18 @@ test "longer grace refuses less and leaves usage above the soft limit for longer
   expect totals[0].minutes_above_soft_limit < totals[1].minutes_above_soft_limit
 }
 
+// Returns the time above the soft limit, with the limits and the users counted in this unit.
+fn minutes_above_in(unit: Size) -> Int {
+  policy = Policy { ..policy_with(0), soft_limit: 700 * unit, hard_limit: 840 * unit }
+  population = Population { seed: 1, scale: 1000 * unit, days: 20 }
+  Study { policies: [policy], population, user_count: 12 }.run().totals[0].minutes_above_soft_limit
+}
+
+test "small limits give the same time above the soft limit as large ones, to a fiftieth" {
+  large = minutes_above_in(1 << 30)
+  expect (minutes_above_in(each(1, 10, 100)) - large).abs() < large / 50
+}
+
 test "each user's refusals are kept under their own number" {
   plan = study_of([policy_with(600_000), policy_with(900_000)])
   results = plan.run()

@@ -73,6 +73,10 @@ test "a refused write is lost, and a deletion takes its share of what's held" {
   expect usages(policy_with(9, 3), [40, 20, 22, 0, 5]) == [20, 10, 12, 0, 5]
 }
 
+test "a slow fall in demand deletes the same share as a sudden one" {
+  expect usages(policy_with(99, 3), List.filled_by(21, at => Bytes(40 - at))).last() == 10
+}
+
 test "the largest numbers don't overflow" {
   most = Int.max_value()
   policy = Policy { ..policy_with(most, most), hard_limit: most }
