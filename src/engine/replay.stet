@@ -167,3 +167,17 @@ spec fn had_full_grace(policy: Policy, minutes: [Minute], now: Int) -> Bool {
   start = minutes[now].grace_start else return false
   start + policy.grace_length <= now and minutes[start].usage > policy.soft_limit
 }
+
+// However many minutes a fall in demand takes, the user keeps the same share of what they held, to
+// within a byte. So rounding never adds up, and deleting is never taken for a write.
+pub proof fn falls_keep_share(policy: Policy, demand: [Bytes], first: Size, last: Size) {
+  require first <= last < demand.size
+  require every now in first..last { demand[now + 1] <= demand[now] }
+
+  spec minutes = replay(policy, demand)
+  spec held = minutes[first].usage
+  spec kept = minutes[last].usage
+  claim -demand[first] <= kept * demand[first] - held * demand[last] <= demand[first]
+  claim kept <= held
+  claim if first < last { minutes[last].refusal is none }
+}
