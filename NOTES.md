@@ -29,7 +29,8 @@
   the limit and the rest is refused. If grace has run out as well, the refusal counts under grace.
 - A minute counts as refused only if the user tried to write in it, so one spell without grace can
   hold several blocks.
-- When a user's demand falls by a tenth, they delete a tenth of what they really hold.
+- When a user's demand falls by a tenth, they delete a tenth of what they really hold. That's
+  measured from their last write, accepted or not, and rounded to the nearest byte.
 - Accounts are empty before the first minute, in which each user writes their starting data.
 - With an even number of policies, the median soft limit is the lower of the middle two.
 - A policy file needs exactly the five columns, in any order, and at least one policy. Names have to

@@ -23,8 +23,8 @@ Times are minutes, or are written as `90m`, `12h` or `1d12h`. The command above 
                Users             Refused as  Refused at    Time above    Share     Longest   Grace
     Policy   blocked  Blocks  grace ran out  hard limit    soft limit  of time  stay above  resets
     classic       23      56      5d 19h 6m   9d 8h 50m  565d 23h 54m     9.4%   10d 5h 1m     328
-    steady        29      91        18d 58m   9d 8h 50m  531d 15h 23m     8.9%  10d 3h 57m     232
-    strict        65     357     96d 2h 41m  18d 3h 16m      350d 26m     5.8%  8d 23h 44m     222
+    steady        29      91        18d 58m   9d 8h 50m  531d 15h 24m     8.9%  10d 3h 57m     232
+    strict        65     357     96d 2h 41m  18d 3h 16m      350d 33m     5.8%  8d 23h 44m     222
     roomy          7      33     10d 7h 41m          0m   126d 12h 6m     2.1%  8d 23h 11m     108
 
 A block is an unbroken stretch of refused writes, and times are totals over all users, apart from
@@ -53,6 +53,8 @@ For every policy and every history of demand, in the replay (src/engine):
   accepted as far as the hard limit.
 - Deleting always works, and so does a write that stays within the soft limit. Nobody is refused for
   lack of grace unless they were above the soft limit at least a whole grace length before.
+- However long a fall in demand takes, the user keeps the same share of what they held, to within a
+  byte.
 
 In the numbers behind the table, and the stretches that the timelines shade:
 - A stretch of grace, of grace that has run out or of refusals has every minute in which that was

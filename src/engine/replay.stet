@@ -33,15 +33,19 @@ pub fn replay(policy: Policy, demand: [Bytes]) -> List<Minute> {
     if minute.requested <= policy.soft_limit { minute.refusal is none }
   }
 
-  claim every now in 0..result.size { deleting_works(result, now) }
+  claim every now in 0..result.size { deleting_works(demand, result, now) }
   claim every now in 0..result.size { had_full_grace(policy, result, now) }
 
   var minutes = List<Minute>(), previous = empty_account, previous_demand: Bytes = 0
-  var minutes_within_limit = 0
+  var minutes_within_limit = 0, peak = Peak { held: 0, demand: 0 }
   minutes.reserve(demand.size)
   for now, current_demand in demand {
     invariant minutes.size == now and previous == minute_before(minutes, now)
     invariant previous_demand == demand_before(demand, now) and previous.usage <= previous_demand
+    invariant peak.held == minute_before(minutes, fall_start(demand, now)).usage
+    invariant peak.demand == demand_before(demand, fall_start(demand, now))
+    invariant previous_demand <= peak.demand
+    invariant is_share(previous.usage, peak.held, previous_demand, peak.demand)
     invariant is_run_within_limit(policy, minutes, minutes_within_limit)
     invariant if previous.grace_start is some(start) {
       start < now and minutes[start].usage > policy.soft_limit
@@ -51,10 +55,24 @@ pub fn replay(policy: Policy, demand: [Bytes]) -> List<Minute> {
     invariant every at in 0..now { grace_starts_on_time(policy, minutes, at) }
     invariant every at in 0..now { grace_resets_on_recovery(policy, minutes, at) }
     invariant every at in 0..now { writes_follow_policy(policy, minutes, at) }
+    invariant every at in 0..now { deleting_works(demand, minutes, at) }
     invariant every at in 0..now { had_full_grace(policy, minutes, at) }
 
-    requested = request(previous.usage, previous_demand, current_demand)
+    is_write = current_demand > previous_demand
+    requested: Bytes = if is_write {
+      previous.usage + (current_demand - previous_demand)
+    } else {
+      peak.kept_at(current_demand)
+    }
+
+    if not is_write {
+      proof share_shrinks(
+        peak.held, peak.demand, previous_demand, previous.usage, current_demand, requested,
+      )
+    }
+
     (usage, refusal) = admit(policy, previous, now, requested)
+    if is_write { peak = Peak { held: usage, demand: current_demand } }
     minutes_within_limit = if usage > policy.soft_limit { 0 } else { minutes_within_limit + 1 }
     grace_start: Size? = if usage > policy.soft_limit {
       previous.grace_start else now
@@ -72,17 +90,18 @@ pub fn replay(policy: Policy, demand: [Bytes]) -> List<Minute> {
   minutes
 }
 
-// Returns the usage that a user asks for as their demand changes. When it rises, they write the
-// difference. When it falls, they delete the same share of what they hold, since they can't delete
-// the data that was refused.
-fn request(held: Bytes, previous_demand: Bytes, demand: Bytes) -> Bytes {
-  require held <= previous_demand
-  claim result <= demand
-  claim if held == previous_demand { result == demand }
-  claim if demand < previous_demand { result <= held }
+// What a user held, and their demand, when they last tried to write. A fall is measured from here,
+// and not from the minute before, so that its rounding doesn't add up.
+type Peak { held: Bytes, demand: Bytes } where held <= demand
 
-  if demand >= previous_demand { return held + (demand - previous_demand) }
-  Int(i128(held) * demand / previous_demand)
+// Returns what the user keeps when their demand has fallen to `demand`. They delete the same share
+// of what they hold, since they can't delete the data that was refused.
+fn Peak.kept_at(self, demand: Bytes) -> Bytes {
+  require demand <= @demand
+  claim is_share(result, @held, demand, @demand) and result <= demand
+
+  if demand == @demand { return @held }
+  @held.mul_div(demand, @demand, :half_up) else never
 }
 
 // Returns the usage that the policy accepts, and its reason if that's less than was requested.
@@ -117,10 +136,56 @@ spec fn is_run_within_limit(policy: Policy, minutes: [Minute], length: Int) -> B
 
 // A user writes as much as their demand rises, and deletes the share by which it falls.
 spec fn request_follows_demand(demand: [Bytes], minutes: [Minute], now: Int) -> Bool {
-  held = minute_before(minutes, now).usage
-  before = demand_before(demand, now)
-  minutes[now].requested
-    == if demand[now] < before { held * demand[now] / before } else { held + demand[now] - before }
+  rise = demand[now] - demand_before(demand, now)
+  if rise > 0 {
+    return minutes[now].requested == minute_before(minutes, now).usage + rise
+  }
+
+  start = fall_start(demand, now)
+  held = minute_before(minutes, start).usage
+  is_share(minutes[now].requested, held, demand[now], demand_before(demand, start))
+}
+
+// The minute after the last one before `now` in which demand rose, or 0 if there's none.
+spec fn fall_start(demand: [Bytes], now: Int) -> Int {
+  claim 0 <= result <= max(now, 0)
+
+  if now <= 0 { return 0 }
+  if demand_before(demand, now) > demand_before(demand, now - 1) { return now }
+  fall_start(demand, now - 1)
+}
+
+// `kept` is `held * part / whole` to the nearest byte, with a half rounded up.
+spec fn is_share(kept: Int, held: Int, part: Int, whole: Int) -> Bool {
+  if whole == 0 { kept == 0 } else { -whole < 2 * (kept * whole - held * part) <= whole }
+}
+
+// Two shares of the same whole are in order, and in proportion to within a byte.
+proof fn share_shrinks(
+  held: Int,
+  whole: Int,
+  part: Int,
+  kept: Int,
+  later_part: Int,
+  later_kept: Int,
+) {
+  require 0 <= held and 0 <= later_part <= part <= whole
+  require is_share(kept, held, part, whole) and is_share(later_kept, held, later_part, whole)
+  claim later_kept <= kept
+  claim -part <= later_kept * part - kept * later_part <= part
+
+  if whole > 0 {
+    prove held * later_part <= held * part
+    prove (later_kept - kept) * whole < whole
+    spec error = 2 * (kept * whole - held * part)
+    spec later_error = 2 * (later_kept * whole - held * later_part)
+    spec gap = later_kept * part - kept * later_part
+    prove 2 * gap * whole == later_error * part - error * later_part
+    prove -whole * part <= later_error * part <= whole * part
+    prove -whole * later_part <= error * later_part <= whole * later_part
+    prove whole * later_part <= whole * part
+    prove -part * whole <= gap * whole <= part * whole
+  }
 }
 
 // Grace starts the first minute usage exceeds the soft limit.
@@ -155,9 +220,11 @@ spec fn writes_follow_policy(policy: Policy, minutes: [Minute], now: Int) -> Boo
   }
 }
 
-spec fn deleting_works(minutes: [Minute], now: Int) -> Bool {
-  minutes[now].requested > minute_before(minutes, now).usage
-    or minutes[now].usage == minutes[now].requested
+// Unless demand rises, nothing is refused and usage doesn't grow.
+spec fn deleting_works(demand: [Bytes], minutes: [Minute], now: Int) -> Bool {
+  demand[now] > demand_before(demand, now)
+    or (minutes[now].usage == minutes[now].requested
+      and minutes[now].usage <= minute_before(minutes, now).usage)
 }
 
 // Whoever is refused for lack of grace really was above the soft limit a whole grace length ago, or
@@ -180,4 +247,30 @@ pub proof fn falls_keep_share(policy: Policy, demand: [Bytes], first: Size, last
   claim -demand[first] <= kept * demand[first] - held * demand[last] <= demand[first]
   claim kept <= held
   claim if first < last { minutes[last].refusal is none }
+
+  spec start = fall_start(demand, first + 1)
+  spec peak_held = minute_before(minutes, start).usage
+  spec peak_demand = demand_before(demand, start)
+  follows_peak(policy, demand, first)
+  follows_peak(policy, demand, last)
+  prove every now in first..last + 1 { fall_start(demand, now + 1) == start }
+  prove every now in first..last + 1 { demand[now] <= demand[first] }
+  share_shrinks(peak_held, peak_demand, demand[first], held, demand[last], kept)
+}
+
+// In every minute, usage is its share of what was held after the last write.
+proof fn follows_peak(policy: Policy, demand: [Bytes], now: Size) {
+  require now < demand.size
+
+  spec minutes = replay(policy, demand)
+  spec start = fall_start(demand, now + 1)
+  claim demand[now] <= demand_before(demand, start)
+  claim is_share(
+    minutes[now].usage,
+    minute_before(minutes, start).usage,
+    demand[now],
+    demand_before(demand, start),
+  )
+
+  if now > 0 { follows_peak(policy, demand, now - 1) }
 }

@@ -85,16 +85,18 @@ test "the largest numbers don't overflow" {
 }
 
 // Works out each minute's usage from the spec's words. It keeps no state, and finds the start of
-// grace by searching the history.
+// grace, and the top of a fall in demand, by searching the history.
 fn model_usages(policy: Policy, demand: [Bytes]) -> List<Int> {
   var history = List<Int>()
   for now, wanted in demand {
     held = history.last() else 0
     wanted_before = if now == 0 { 0 } else { demand[now - 1] }
-    requested = if wanted < wanted_before {
-      held * wanted / wanted_before
-    } else {
+    var top = now
+    while top > 0 and demand[top] <= demand[top - 1] { top -= 1 }
+    requested = if top == now or demand[top] == 0 {
       held + wanted - wanted_before
+    } else {
+      (2 * history[top] * wanted + demand[top]) / (2 * demand[top])
     }
 
     window = max(policy.recovery_window, 1)
