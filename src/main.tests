@@ -130,6 +130,13 @@ test "bad input is rejected with a reason" with scenarios {
   })
 }
 
+test "too many users are rejected, and don't crash the tool" with scenarios {
+  with_tool(() => {
+    expect run_command("in.csv --users 9223372036854775807")
+      == rejection("--users: has to be from 1 to 100,000,000 (see --help)")
+  })
+}
+
 test "a reader that goes away ends the tool with 141" with scenarios {
   with_tool(() => {
     process = start_command("in.csv --users 1 --days 1")
