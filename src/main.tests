@@ -137,6 +137,30 @@ test "too many users are rejected, and don't crash the tool" with scenarios {
   })
 }
 
+table NumberOption | largest: i128 | others: Str {
+  users            | 100_000_000   | "--days 1"
+  days             | 3650          | "--users 1"
+  seed             | (1 << 64) - 1 | "--users 1 --days 1"
+  scale            | 1 << 57       | "--users 1 --days 1"
+  draw             | 1 << 56       | "--users 1 --days 1"
+}
+
+test "a huge number in any option either works or is rejected, by that option's limit"
+    with scenarios {
+  option = each(NumberOption.all)
+  with_tool(() => {
+    powers = List.filled_by(38, at => i128(1) << (64 - at))
+    for number in powers + [option.largest + 1] {
+      result = run_command("in.csv --{option.name} {number} {option.others}")
+      if number <= option.largest {
+        expect result.exit_code == 0 and result.stderr == ""
+      } else {
+        expect result.exit_code == 2 and result.stderr.starts_with("graceplot: --{option.name}")
+      }
+    }
+  })
+}
+
 test "a reader that goes away ends the tool with 141" with scenarios {
   with_tool(() => {
     process = start_command("in.csv --users 1 --days 1")
