@@ -35,7 +35,7 @@ for its exact times.
 
 | Option | Default | What it sets |
 |-|-|-|
-| `--users N` | 100 | How many users there are |
+| `--users N` | 100 | How many users there are, up to 100 million |
 | `--days N` | 60 | How long they're followed, up to 3,650 days |
 | `--seed N` | 1 | Which users are made up |
 | `--scale SIZE` | the median soft limit | About what the busier users hold, up to 128P. Give it to keep the same users while you change the soft limits |

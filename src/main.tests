@@ -113,7 +113,7 @@ test "bad input is rejected with a reason" with scenarios {
   with_tool(() => {
     expect run_command("x") == rejection("\"x\": no such file or folder")
     expect run_command("in.csv --users 0")
-      == rejection("--users: has to be at least 1 (see --help)")
+      == rejection("--users: has to be from 1 to 100,000,000 (see --help)")
     expect run_command("in.csv --days 3651")
       == rejection("--days: has to be from 1 to 3650 (see --help)")
     for scale in ["0", "129P", "big"] {

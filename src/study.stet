@@ -5,7 +5,8 @@ import engine/replay
 import engine/tally { Tally }
 import ./population { Population, UserNumber }
 
-pub type UserCount = Int where it >= 1, "has to be at least 1"
+// A study holds about 50 bytes for each user, to rank them.
+pub type UserCount = Int where 1 <= it <= 100_000_000, "has to be from 1 to 100,000,000"
 
 pub data Study { policies: List<Policy>, population: Population, user_count: UserCount }
 
