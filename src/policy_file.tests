@@ -53,6 +53,12 @@ test "a bad row is reported with its line" {
     == "a row has a different number of cells than the header, on line 2"
 }
 
+test "a name that only looks like an earlier one, or looks empty, is refused" {
+  expect problem_with("{header}week,1,2,3,4\nweek\u{a0},5,6,7,8")
+    == "line 3: an earlier policy has the same name"
+  expect problem_with("{header}\u{a0},1,2,3,4") == "line 2: the name is empty"
+}
+
 test "a damaged file is read or refused, and never panics" (position: u16, new_char: Char?) {
   text = "{header}a,1.5K,2M,1d 2h,4\n\"b\",0,0,0,0\n"
   at = Int(position) % text.size
