@@ -59,6 +59,37 @@ test "a name that only looks like an earlier one, or looks empty, is refused" {
   expect problem_with("{header}\u{a0},1,2,3,4") == "line 2: the name is empty"
 }
 
+// Each row has ways to type the same thing, and no two rows look alike.
+const spellings: List<List<Text>> = [
+  ["e", "e\u{200b}", "\u{2060}e"],
+  ["E", "E\u{ad}"],
+  ["\u{e9}", "e\u{301}", "e\u{200d}\u{301}"],
+  ["e e", "e  e", "e\u{a0}e", "e \u{200b} e"],
+]
+
+const blanks: List<Text> = ["", " ", "\u{a0}", "\u{3000}", "\u{200b}", "\u{feff} \u{a0}"]
+
+test "names clash just when they look the same, however they're typed" {
+  first_look = each(0..spellings.size)
+  second_look = each(0..spellings.size)
+  for first in spellings[first_look] {
+    for second in spellings[second_look] {
+      for blank in blanks {
+        expect problem_with("{header}{blank}{first},1,2,3,4\n{second}{blank},1,2,3,4")
+          == if first_look == second_look {
+            "line 3: an earlier policy has the same name"
+          } else {
+            "nothing"
+          }
+      }
+    }
+  }
+}
+
+test "a name has to have something to see" {
+  expect problem_with("{header}{each(blanks)},1,2,3,4") == "line 2: the name is empty"
+}
+
 test "a damaged file is read or refused, and never panics" (position: u16, new_char: Char?) {
   text = "{header}a,1.5K,2M,1d 2h,4\n\"b\",0,0,0,0\n"
   at = Int(position) % text.size
