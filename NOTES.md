@@ -34,8 +34,10 @@
 - Accounts are empty before the first minute, in which each user writes their starting data.
 - With an even number of policies, the median soft limit is the lower of the middle two.
 - A policy file needs exactly the five columns, in any order, and at least one policy. Names have to
-  be different, and can't be empty or have control characters. A soft limit may equal its hard limit
-  but not exceed it. A limit of 0 allows nothing, and doesn't mean "no limit".
+  be different, and can't be empty or have control characters. Extra spaces, invisible characters and
+  the way that an accent was typed don't count towards a name, but its case does.
+- A soft limit may equal its hard limit but not exceed it. A limit of 0 allows nothing, and doesn't
+  mean "no limit".
 - A user's panels share one scale. A limit over about twice the user's peak demand may be off it.
 - Every band is at least a pixel wide. Refusals are painted over recovery, and recovery over grace.
   Where both kinds of refusal fall in one pixel, it shows the hard limit's.

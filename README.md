@@ -69,7 +69,8 @@ In the numbers behind the table, and the stretches that the timelines shade:
 These proofs stop at the numbers. Printing them, and drawing the stretches, are only tested.
 
 In the files:
-- A policy file that's accepted has at least one policy, and no two with the same name.
+- A policy file that's accepted has at least one policy, and no two with the same name. Which
+  other spellings count as the same name is only tested.
 - The only files that are written are timelines, and none is removed. A user's timeline is drawn
   from that user's demand, by the same generator as their share of the table. The file's name and
   what the drawing shows are only tested.

@@ -1,5 +1,6 @@
 // Reads the admin's policies from CSV.
 import csv
+import unicode
 import units
 import engine/policy { Bytes, Minutes, Policy }
 
@@ -19,7 +20,9 @@ pub fn parse(text: Str) -> List<Policy> {
 
 spec fn have_own_names(policies: [Policy]) -> Bool {
   every later in 0..policies.size {
-    every earlier in 0..later { policies[earlier].name != policies[later].name }
+    every earlier in 0..later {
+      appearance(policies[earlier].name) != appearance(policies[later].name)
+    }
   }
 }
 
@@ -30,10 +33,12 @@ fn read_rows(text: Str) -> List<Policy> {
     fail Invalid { message: "the first line has to name the columns {columns.join(",")}" }
   }
 
-  var policies = List<Policy>()
+  var policies = List<Policy>(), names_seen = Set<Text>()
   while reader.next() {
+    invariant every policy in policies { names_seen.has(appearance(policy.name)) }
+
     next = read_policy(reader)
-    if policies.any(earlier => earlier.name == next.name) {
+    if not names_seen.add(appearance(next.name)) {
       fail invalid_row(reader, "an earlier policy has the same name")
     }
 
@@ -45,7 +50,7 @@ fn read_rows(text: Str) -> List<Policy> {
 
 fn read_policy(row: csv.Reader) -> Policy {
   name = cell(row, "name")
-  if name.is_empty() { fail invalid_row(row, "the name is empty") }
+  if appearance(name).is_empty() { fail invalid_row(row, "the name is empty") }
   if name.char_list().any(c => c.is_unsafe_to_print()) {
     fail invalid_row(row, "the name has a control character")
   }
@@ -63,6 +68,13 @@ fn read_policy(row: csv.Reader) -> Policy {
     grace_length: read_minutes(row, "grace"),
     recovery_window: read_minutes(row, "recovery"),
   }
+}
+
+// Returns what a reader sees of a name. Invisible characters, the kind and number of spaces, and
+// the way that an accent was typed make no difference.
+fn appearance(name: Str) -> Text {
+  visible = unicode.split_where(name, c => unicode.is_default_ignorable(c)).join("")
+  unicode.nfc(unicode.words(visible).join(" "))
 }
 
 fn read_bytes(row: csv.Reader, column: Str) -> Bytes {
