@@ -106,6 +106,20 @@ pub fn Panel.shade_at(self, x: F64) -> Text {
   rect.class()
 }
 
+// Returns the class of the rectangle that's seen in each row of pixels at this x, from the top
+// down.
+pub fn Panel.shades_down(self, x: F64) -> List<Text> {
+  plot = @plot()
+  rects = named(@elements, "rect").filter(rect => rect.x() <= x < rect.x() + rect.number("width"))
+  height = plot.number("height").to_int() else panic("it's a number")
+  List.filled_by(height, row => {
+    y = plot.y() + F64(row) + 0.5
+    rect = rects.last_where(rect => rect.y() <= y < rect.y() + rect.number("height"))
+      else panic("it's outside the plot")
+    copy rect.class()
+  })
+}
+
 // An axis's label: where it is on the page, and the minutes or bytes that it says.
 pub data Label { position: F64, value: F64 }
 

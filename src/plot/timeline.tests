@@ -110,6 +110,16 @@ test "one refused minute in 60 days can be seen, even the first or the last" {
   }
 }
 
+test "both kinds of refusal can be seen when they fall in one pixel" {
+  var demand = List.filled(86_400, Bytes(5))
+  demand[43_200] = 101
+  demand[43_201] = 102
+  panel = panel_of(short_grace, demand)
+  seen = panel.shades_down(panel.plot().x() + 540.5)
+  expect seen.has("refused_at_hard_limit")
+  expect seen.has("refused_for_grace")
+}
+
 // Positions are written to a tenth of a pixel, and that error grows beyond an axis's last label.
 fn is_near(position: F64, expected: F64) -> Bool { (position - expected).abs() < 0.3 }
 
