@@ -120,6 +120,24 @@ test "both kinds of refusal can be seen when they fall in one pixel" {
   expect seen.has("refused_for_grace")
 }
 
+test "no band is hidden by another shade, however many minutes share a pixel" (
+  grace_length: Level,
+  recovery_window: Level,
+  minutes_per_pixel: Level,
+  levels: Levels,
+) {
+  policy = Policy { name: "any", soft_limit: 20, hard_limit: 45, grace_length, recovery_window }
+  var demand = levels.map(level => Bytes(level * 10))
+  demand.grow_to(minutes_per_pixel * plot_width, 0)
+  panel = panel_of(policy, demand)
+  for band in panel.bands() {
+    for across in [0.01, 0.5, 0.99] {
+      seen = panel.shades_down(band.rect.x() + across * band.rect.number("width"))
+      expect seen.count(shade => shade == band.rect.class()) >= 3
+    }
+  }
+}
+
 // Positions are written to a tenth of a pixel, and that error grows beyond an axis's last label.
 fn is_near(position: F64, expected: F64) -> Bool { (position - expected).abs() < 0.3 }
 
