@@ -40,7 +40,7 @@
   mean "no limit".
 - A user's panels share one scale. A limit over about twice the user's peak demand may be off it.
 - Every band is at least a pixel wide. Refusals are painted over recovery, and recovery over grace.
-  Where both kinds of refusal fall in one pixel, it shows the hard limit's.
+  Each shade stops a little short of the one under it, so none is hidden at the foot of the plot.
 - An axis's labels are exact. The limits in a heading or the table are rounded to one decimal.
 - The summary names up to five of the users who were blocked, with the lower number first in a tie.
 - A run replaces the timelines of the users that it draws, and leaves the folder's other files

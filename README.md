@@ -30,8 +30,8 @@ Times are minutes, or are written as `90m`, `12h` or `1d12h`. The command above 
 A block is an unbroken stretch of refused writes, and times are totals over all users, apart from
 the longest stay. It also names the users who were blocked longest, such as user 14. Open
 timelines/user-0014.svg in a browser to see a panel for each policy, with grace in yellow, grace
-that has run out in orange, refused writes in red or purple, and resets in green. Point at a band
-for its exact times.
+that has run out in orange, refused writes in red or purple, and resets in green. Where bands
+overlap, each shows at the foot of the plot. Point at a band for its exact times.
 
 | Option | Default | What it sets |
 |-|-|-|
@@ -80,8 +80,9 @@ In the files:
   usage.
 - That the same command gives the same table and timelines.
 - The table's text, its share of time, and how many of the ranked users are named and drawn.
-- The timelines. Tests read the SVG back, and check the shade that's seen in each minute, the key,
-  the headings and the layout. They check the bands, limits and curves against the axes' labels.
+- The timelines. Tests read the SVG back, and check the shade that's seen in each minute, that no
+  shade is hidden, the key, the headings and the layout. They check the bands, limits and curves
+  against the axes' labels.
 - That each user adds to the table just the refusals and resets that their timeline shows.
 
 The replay is also compared with a separate, slow model. The proofs cover the calls that return, and

@@ -98,7 +98,7 @@ pub fn Panel.bands(self) -> List<Band> {
 
 pub fn minutes_in(text: Str) -> Int { units.parse_minutes(text) else panic("it isn't a time") }
 
-// Returns the class of the last rectangle to be painted at this x, which is the one that's seen.
+// Returns the class of the last rectangle to be painted at this x, which is seen at the top.
 pub fn Panel.shade_at(self, x: F64) -> Text {
   rects = named(@elements, "rect")
   rect = rects.last_where(rect => rect.x() <= x < rect.x() + rect.number("width"))

@@ -18,6 +18,12 @@ table Shade             | label: Str {
 // Even a single minute is drawn this wide, so that it can be seen.
 const narrowest_band = 1.0
 
+// Each shade stops this far short of the one before it, which leaves every shade a strip at the
+// foot of the plot where nothing is painted over it.
+const strip_height = 3
+
+fn Shade.height(self) -> Int { plot_height - strip_height * Int(self) }
+
 fn Shade.find(self, policy: Policy, minutes: [Minute]) -> List<Span> {
   match self {
     :grace => spans.find(policy, minutes, :in_grace)
@@ -46,7 +52,7 @@ fn band(frame: Frame, shade: Shade, span: Span) -> Html {
   width = max(frame.x(span.end) - x, narrowest_band)
   title = "{shade.label}, from {format_minutes(span.start)} to {format_minutes(span.end)}"
   """
-    <rect class="{shade.name}" x="{x.to_fixed(1)}" width="{width.to_fixed(1)}" height="{plot_height}"><title>{title}</title></rect>
+    <rect class="{shade.name}" x="{x.to_fixed(1)}" width="{width.to_fixed(1)}" height="{shade.height()}"><title>{title}</title></rect>
 
     """
 }

@@ -76,6 +76,10 @@ test "each panel is shaded for its own policy" {
     == ["plot", "grace", "grace", "run_out", "recovery", "recovery", "plot"]
 }
 
+const painting_order: List<Text> = [
+  "grace", "run_out", "recovery", "refused_for_grace", "refused_at_hard_limit",
+]
+
 type Level = Int where 0 <= it <= 6
 type Levels = List<Level> where 1 <= it.size <= 100
 
@@ -94,7 +98,9 @@ test "the shade that's seen in each minute is what happened in it" (
 
   for band in panel.bands() {
     expect band.rect.y() == panel.plot().y()
-    expect band.rect.number("height") == panel.plot().number("height")
+    strips =
+      painting_order.find_where(shade => shade == band.rect.class()) else panic("it's no shade")
+    expect band.rect.number("height") == panel.plot().number("height") - 3.0 * F64(strips)
   }
 }
 
