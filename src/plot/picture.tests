@@ -177,6 +177,16 @@ pub fn Picture.key(self) -> List<(Element, Element)> {
   })
 }
 
+// Returns true if the style sheet has a browser look under this element for what's pointed at.
+pub fn Picture.lets_pointer_through(self, element: Element) -> Bool {
+  rules = named(@header, "style")[0].text.lines()
+  rules.filter(rule => rule.contains("pointer-events: none")).any(rule => {
+    rule.cut('{').0.split(',').any(selector => {
+      selector.trim() == element.tag.name or selector.trim() == ".{element.class()}"
+    })
+  })
+}
+
 // Returns what the style sheet sets a class's property to, in a rule for that class alone.
 pub fn Picture.style(self, class: Str, property: Str) -> Text? {
   (_, rule) = named(@header, "style")[0].text.cut_text("\n  .{class} \{")

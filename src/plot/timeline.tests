@@ -144,6 +144,17 @@ test "no band is hidden by another shade, however many minutes share a pixel" (
   }
 }
 
+test "a band that's under a grid line can be pointed at" {
+  var demand = List.filled(86_400, Bytes(5))
+  demand[14_394] = 101
+  drawing = picture.parse(draw("", "", [short_grace], demand))
+  panel = drawing.panels[0]
+  band = panel.of_class("refused_at_hard_limit")[0]
+  line = panel.of_class("grid").first_where(line => is_near(line.x("x1"), band.x()))
+    else panic("no grid line is there")
+  expect drawing.lets_pointer_through(line)
+}
+
 // Positions are written to a tenth of a pixel, and that error grows beyond an axis's last label.
 fn is_near(position: F64, expected: F64) -> Bool { (position - expected).abs() < 0.3 }
 
