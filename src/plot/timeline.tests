@@ -155,6 +155,18 @@ test "a band that's under a grid line can be pointed at" {
   expect drawing.lets_pointer_through(line)
 }
 
+test "nothing that's drawn over the bands takes the pointer from them" {
+  drawing = picture.parse(draw("", "", [short_grace], [50, 160, 170, 160, 20, 20, 20]))
+  marks = drawing.panels[0].elements.filter(element => {
+    element.tag.name is not "g" | "rect" | "title" | "text" | "tspan"
+  })
+
+  expect Set.of(marks.map(mark => copy mark.class()))
+    == Set.of(["reset", "grid", "soft_limit", "hard_limit", "demand", "usage"])
+  for mark in marks { expect drawing.lets_pointer_through(mark) }
+  for band in drawing.panels[0].bands() { expect not drawing.lets_pointer_through(band.rect) }
+}
+
 // Positions are written to a tenth of a pixel, and that error grows beyond an axis's last label.
 fn is_near(position: F64, expected: F64) -> Bool { (position - expected).abs() < 0.3 }
 
