@@ -1,5 +1,6 @@
 <style>
   text { font: 12px sans-serif; fill: #555c66 }
+  line, polyline, path { pointer-events: none }
   .title { font-size: 20px; font-weight: bold; fill: #1c2430 }
   .name { font-size: 14px; font-weight: bold; fill: #1c2430 }
   .page { fill: #fff }
