@@ -41,6 +41,20 @@ test "the defaults are those in README.md" with scenarios {
   })
 }
 
+const example_policies: Str = embed "../examples/policies.csv"
+
+test "the example's policies are read as README.md describes them" with scenarios {
+  with_tool(() => {
+    write_file("in.csv", example_policies)
+    expect run_command("in.csv --users 1 --days 1").stdout.contains("""
+      classic    10.0 GiB    15.0 GiB     7d        0m
+      steady     10.0 GiB    15.0 GiB     7d        2d
+      strict     10.0 GiB    12.0 GiB     1d        2d
+      roomy      12.0 GiB    20.0 GiB     3d       12h
+      """)
+  })
+}
+
 test "the same command gives the same table, and another seed gives another" with scenarios {
   with_tool(() => {
     first = run_command("in.csv --users 8 --days 20")
