@@ -5,10 +5,23 @@
   May a write take it back over?** The spec refuses writes only "until usage returns to the soft
   limit", so that minute's write is accepted, up to the hard limit. It earns no new grace, and writes
   are refused again from the next minute. Many real quota systems would refuse the write itself.
+  In README.md's example, that would give `strict` 240 resets in place of 222.
 - **What does a user do about a refused write?** The spec doesn't say. Here it's lost, and isn't
   tried again. The user carries on as before, and doesn't tidy up because of the refusal. If they
   retried until it went through, all policies with the same soft limit would show the same time
   above it.
+- **Should a minute without a write end a block?** Here it does, and only minutes with a write count
+  as refused. Users of a few kilobytes don't write a byte every minute, so their blocks break up:
+  `strict` has 357 blocks at 10G, 421 at 10M and 34,111 at 10K. The alternative is a block that
+  lasts until the next accepted write.
+- **Should growth level off?** Here users gain up to 0.5% of the scale a day for the whole run, so
+  long runs outgrow any limit. Over a year, each of the example's policies blocks over 90 users in
+  100. The alternative is an option for the rate of growth.
+- **Should a run remove earlier timelines?** Here it doesn't, so after fewer `--users` or a `--draw`,
+  the folder mixes two runs, and a user whom the table names may have an old timeline. The
+  alternative is to remove every user-NNNN.svg first, or to refuse a folder that has any.
+- **Should limits be printed exactly?** Here 10G and 10.04G both read "10.0 GiB" in the table and
+  the headings, though the replay uses the exact bytes. The alternative is to add decimals as needed.
 
 ## Rules that always hold
 1. Nobody's usage is ever above the hard limit.
