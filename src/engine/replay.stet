@@ -160,34 +160,6 @@ spec fn is_share(kept: Int, held: Int, part: Int, whole: Int) -> Bool {
   if whole == 0 { kept == 0 } else { -whole < 2 * (kept * whole - held * part) <= whole }
 }
 
-// Two shares of the same whole are in order, and in proportion to within a byte.
-proof fn share_shrinks(
-  held: Int,
-  whole: Int,
-  part: Int,
-  kept: Int,
-  later_part: Int,
-  later_kept: Int,
-) {
-  require 0 <= held and 0 <= later_part <= part <= whole
-  require is_share(kept, held, part, whole) and is_share(later_kept, held, later_part, whole)
-  claim later_kept <= kept
-  claim -part <= later_kept * part - kept * later_part <= part
-
-  if whole > 0 {
-    prove held * later_part <= held * part
-    prove (later_kept - kept) * whole < whole
-    spec error = 2 * (kept * whole - held * part)
-    spec later_error = 2 * (later_kept * whole - held * later_part)
-    spec gap = later_kept * part - kept * later_part
-    prove 2 * gap * whole == later_error * part - error * later_part
-    prove -whole * part <= later_error * part <= whole * part
-    prove -whole * later_part <= error * later_part <= whole * later_part
-    prove whole * later_part <= whole * part
-    prove -part * whole <= gap * whole <= part * whole
-  }
-}
-
 // Grace starts the first minute usage exceeds the soft limit.
 spec fn grace_starts_on_time(policy: Policy, minutes: [Minute], now: Int) -> Bool {
   if minute_before(minutes, now).grace_start is not none { return true }
@@ -273,4 +245,32 @@ proof fn follows_peak(policy: Policy, demand: [Bytes], now: Size) {
   )
 
   if now > 0 { follows_peak(policy, demand, now - 1) }
+}
+
+// Two shares of the same whole are in order, and in proportion to within a byte.
+proof fn share_shrinks(
+  held: Int,
+  whole: Int,
+  part: Int,
+  kept: Int,
+  later_part: Int,
+  later_kept: Int,
+) {
+  require 0 <= held and 0 <= later_part <= part <= whole
+  require is_share(kept, held, part, whole) and is_share(later_kept, held, later_part, whole)
+  claim later_kept <= kept
+  claim -part <= later_kept * part - kept * later_part <= part
+
+  if whole > 0 {
+    prove held * later_part <= held * part
+    prove (later_kept - kept) * whole < whole
+    spec error = 2 * (kept * whole - held * part)
+    spec later_error = 2 * (later_kept * whole - held * later_part)
+    spec gap = later_kept * part - kept * later_part
+    prove 2 * gap * whole == later_error * part - error * later_part
+    prove -whole * part <= later_error * part <= whole * part
+    prove -whole * later_part <= error * later_part <= whole * later_part
+    prove whole * later_part <= whole * part
+    prove -part * whole <= gap * whole <= part * whole
+  }
 }
