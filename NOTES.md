@@ -1,27 +1,13 @@
 # Notes
 
 ## Open questions
-- **Grace has run out, and usage has dipped to the soft limit, but not for a full recovery window.
-  May a write take it back over?** The spec refuses writes only "until usage returns to the soft
-  limit", so that minute's write is accepted, up to the hard limit. It earns no new grace, and writes
-  are refused again from the next minute. Many real quota systems would refuse the write itself.
-  In README.md's example, that would give `strict` 240 resets in place of 222.
-- **What does a user do about a refused write?** The spec doesn't say. Here it's lost, and isn't
-  tried again. The user carries on as before, and doesn't tidy up because of the refusal. If they
-  retried until it went through, all policies with the same soft limit would show the same time
-  above it.
 - **Should a minute without a write end a block?** Here it does, and only minutes with a write count
   as refused. Users of a few kilobytes don't write a byte every minute, so their blocks break up:
   `strict` has 357 blocks at 10G, 421 at 10M and 34,111 at 10K. The alternative is a block that
   lasts until the next accepted write.
-- **Should growth level off?** Here users gain up to 0.5% of the scale a day for the whole run, so
-  long runs outgrow any limit. Over a year, each of the example's policies blocks over 90 users in
-  100. The alternative is an option for the rate of growth.
 - **Should a run remove earlier timelines?** Here it doesn't, so after fewer `--users` or a `--draw`,
   the folder mixes two runs, and a user whom the table names may have an old timeline. The
   alternative is to remove every user-NNNN.svg first, or to refuse a folder that has any.
-- **Should limits be printed exactly?** Here 10G and 10.04G both read "10.0 GiB" in the table and
-  the headings, though the replay uses the exact bytes. The alternative is to add decimals as needed.
 
 ## Rules that always hold
 1. Nobody's usage is ever above the hard limit.
@@ -38,6 +24,10 @@
   grace of 0, only the write that crosses the soft limit is accepted.
 - Grace resets in the last minute of the recovery window, even if it hadn't run out. A window of 0
   acts as one of 1 minute.
+- If grace has run out and usage dips to the soft limit, but not for a full recovery window, the
+  write that crosses the limit again is accepted, up to the hard limit. It earns no new grace.
+- A refused write is lost, and isn't tried again. The user doesn't tidy up because of it.
+- Growth doesn't level off. Users gain up to 0.5% of the scale a day for the whole run.
 - A minute's growth stands for many small writes. If it would pass the hard limit, usage fills to
   the limit and the rest is refused. If grace has run out as well, the refusal counts under grace.
 - A minute counts as refused only if the user tried to write in it, so one spell without grace can
@@ -54,7 +44,8 @@
 - A user's panels share one scale. A limit over about twice the user's peak demand may be off it.
 - Every band is at least a pixel wide. Refusals are painted over recovery, and recovery over grace.
   Each shade stops a little short of the one under it, so none is hidden at the foot of the plot.
-- An axis's labels are exact. The limits in a heading or the table are rounded to one decimal.
+- An axis's labels are exact. The limits in a heading or the table are printed to one decimal, and
+  replayed exactly, so 10G and 10.04G both read "10.0 GiB".
 - The summary names up to five of the users who were blocked, with the lower number first in a tie.
 - A run replaces the timelines of the users that it draws, and leaves the folder's other files
   alone, including timelines from earlier runs.

@@ -42,6 +42,9 @@ overlap, each shows at the foot of the plot. Point at a band for its exact times
 | `--out FOLDER` | timelines | Where the timelines go |
 | `--draw N` | everyone | Draws only the N users who were blocked longest. With 0, it just prints the table |
 
+The users' growth doesn't level off, so long runs outgrow the limits. Over a year, each of the
+example's policies blocks over 90 users in 100.
+
 It exits with 2 for bad input, and with 3 if it can't write its output.
 
 ## What's proved
