@@ -55,6 +55,15 @@ test "the example's policies are read as README.md describes them" with scenario
   })
 }
 
+test "roomy's seven lockouts are seven blocks, with limits in G or in K" with scenarios {
+  unit = each("G", "K")
+  with_tool(() => {
+    write_file("in.csv", "{header}roomy,12{unit},20{unit},3d,12h\n")
+    output = run_command("in.csv --scale 10{unit} --draw 0").stdout
+    expect cells_of("roomy", output)[..3] == ["roomy", "7", "7"]
+  })
+}
+
 test "the same command gives the same table, and another seed gives another" with scenarios {
   with_tool(() => {
     first = run_command("in.csv --users 8 --days 20")
