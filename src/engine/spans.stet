@@ -109,6 +109,26 @@ spec fn begins(condition: Condition, policy: Policy, minutes: [Minute], now: Int
   is_met(condition, policy, minutes, now) and not is_met(condition, policy, minutes, now - 1)
 }
 
+spec fn is_refused(minutes: [Minute], now: Int) -> Bool {
+  0 <= now < minutes.size and minutes[now].refusal is not none
+}
+
+// The user asked for more than they held, and none of it was refused.
+spec fn is_accepted_write(minutes: [Minute], now: Int) -> Bool {
+  minute = minutes.get(now) else return false
+  held = if now == 0 { 0 } else { minutes[now - 1].usage }
+  minute.requested > held and minute.refusal is none
+}
+
+// A write is refused, and since each earlier refusal a write has been accepted in full.
+internal spec fn starts_block(minutes: [Minute], now: Int) -> Bool {
+  is_refused(minutes, now) and every earlier in 0..now {
+    if is_refused(minutes, earlier) {
+      any between in earlier + 1..now { is_accepted_write(minutes, between) }
+    }
+  }
+}
+
 // Grace had started by the minute before, and is gone in this one.
 spec fn is_reset(minutes: [Minute], now: Int) -> Bool {
   0 < now < minutes.size

@@ -19,7 +19,7 @@ pub data Tally {
 pub fn Tally.of_user(policy: Policy, minutes: [Minute]) -> Tally {
   claim result.blocked_users
     == if minutes.any(minute => minute.refusal is not none) { 1 } else { 0 }
-  claim result.blocks == range_list(0, minutes.size).count(now => starts_block(minutes, now))
+  claim result.blocks == range_list(0, minutes.size).count(now => spans.starts_block(minutes, now))
   claim result.minutes_refused_for_grace
     == minutes.count(minute => minute.refusal is some(:grace_ran_out))
   claim result.minutes_refused_at_hard_limit
@@ -62,12 +62,6 @@ pub fn Tally.add(edit self, other: Tally) {
   @minutes_above_soft_limit += other.minutes_above_soft_limit
   @longest_above_soft_limit = max(@longest_above_soft_limit, other.longest_above_soft_limit)
   @resets += other.resets
-}
-
-spec fn starts_block(minutes: [Minute], now: Int) -> Bool {
-  0 <= now < minutes.size
-    and minutes[now].refusal is not none
-    and (now == 0 or minutes[now - 1].refusal is none)
 }
 
 // Some stay above the soft limit is this long, and none is longer.

@@ -43,3 +43,22 @@ test "users add up, apart from the longest stay above the soft limit" {
 
   expect total.minutes_refused() == 9
 }
+
+type Level = Int where 0 <= it <= 6
+
+test "blocks are the runs of refusals among a user's writes, whatever comes between the writes" (
+  grace_length: Level,
+  recovery_window: Level,
+  levels: List<Level>,
+) {
+  policy = Policy { ..short_grace, grace_length, recovery_window }
+  demand = levels.map(level => Bytes(level * 5))
+  var writes = ""
+  for now, minute in replay.replay(policy, demand) {
+    if demand[now] > (demand.get(now - 1) else 0) {
+      writes.add(if minute.usage == minute.requested { " " } else { "x" })
+    }
+  }
+
+  expect Tally.of_user(policy, replay.replay(policy, demand)).blocks == writes.words().count()
+}
