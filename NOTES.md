@@ -1,10 +1,6 @@
 # Notes
 
 ## Open questions
-- **Should a minute without a write end a block?** Here it does, and only minutes with a write count
-  as refused. Users of a few kilobytes don't write a byte every minute, so their blocks break up:
-  `strict` has 357 blocks at 10G, 421 at 10M and 34,111 at 10K. The alternative is a block that
-  lasts until the next accepted write.
 - **Should a run remove earlier timelines?** Here it doesn't, so after fewer `--users` or a `--draw`,
   the folder mixes two runs, and a user whom the table names may have an old timeline. The
   alternative is to remove every user-NNNN.svg first, or to refuse a folder that has any.
@@ -18,6 +14,8 @@
 5. Nobody is refused for any other reason, and deleting always works.
 6. Every policy is tried on the same users, and the same command always gives the same results.
 7. The table and the timelines show what happened in the replay, down to one refused minute.
+8. Between any two blocks of one user, a write of theirs was accepted in full. Every refused write
+   is in exactly one block.
 
 ## Other rules
 - Grace of N minutes includes the minute in which it starts, and keeps running during a dip. With
@@ -30,8 +28,9 @@
 - Growth doesn't level off. Users gain up to 0.5% of the scale a day for the whole run.
 - A minute's growth stands for many small writes. If it would pass the hard limit, usage fills to
   the limit and the rest is refused. If grace has run out as well, the refusal counts under grace.
-- A minute counts as refused only if the user tried to write in it, so one spell without grace can
-  hold several blocks.
+- A block starts when a write is refused, wholly or in part. Only a write that's accepted in full
+  ends it, or the end of the run: not a minute without a write, a deletion, a reset or a change in
+  the reason for refusal. Its minutes without a refused write aren't counted or shaded as refused.
 - When a user's demand falls by a tenth, they delete a tenth of what they really hold. That's
   measured from their last write, accepted or not, and rounded to the nearest byte.
 - Accounts are empty before the first minute, in which each user writes their starting data.

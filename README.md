@@ -22,13 +22,14 @@ Times are minutes, or are written as `90m`, `12h` or `1d12h`. The command above 
 
                Users             Refused as  Refused at    Time above    Share     Longest   Grace
     Policy   blocked  Blocks  grace ran out  hard limit    soft limit  of time  stay above  resets
-    classic       23      56      5d 19h 6m   9d 8h 50m  565d 23h 54m     9.4%   10d 5h 1m     328
-    steady        29      91        18d 58m   9d 8h 50m  531d 15h 24m     8.9%  10d 3h 57m     232
-    strict        65     357     96d 2h 41m  18d 3h 16m      350d 33m     5.8%  8d 23h 44m     222
-    roomy          7      33     10d 7h 41m          0m   126d 12h 6m     2.1%  8d 23h 11m     108
+    classic       23      44      5d 19h 6m   9d 8h 50m  565d 23h 54m     9.4%   10d 5h 1m     328
+    steady        29      67        18d 58m   9d 8h 50m  531d 15h 24m     8.9%  10d 3h 57m     232
+    strict        65     220     96d 2h 41m  18d 3h 16m      350d 33m     5.8%  8d 23h 44m     222
+    roomy          7       7     10d 7h 41m          0m   126d 12h 6m     2.1%  8d 23h 11m     108
 
-A block is an unbroken stretch of refused writes, and times are totals over all users, apart from
-the longest stay. It also names the users who were blocked longest, such as user 14. Open
+A block lasts from a refused write until a write is accepted in full. Times are totals over all
+users, apart from the longest stay, and a minute counts as refused only if a write was refused in
+it. It also names the users who were blocked longest, by those minutes, such as user 14. Open
 timelines/user-0014.svg in a browser to see a panel for each policy, with grace in yellow, grace
 that has run out in orange, refused writes in red or purple, and resets in green. Where bands
 overlap, each shows at the foot of the plot. Point at a band for its exact times.
@@ -62,6 +63,9 @@ For every policy and every history of demand, in the replay (src/engine):
 In the numbers behind the table, and the stretches that the timelines shade:
 - A stretch of grace, of grace that has run out or of refusals has every minute in which that was
   so, and no others. A minute is refused just when a write was cut short, and for only one reason.
+- A block starts with a refused write, and lasts just until that user's next write that's accepted
+  in full, or the end of the run. So there's such a write between any two blocks, and every refused
+  write is in exactly one block.
 - The resets are exactly the dips that lasted a full recovery window.
 - A user's blocks, refused minutes, time above the soft limit, longest stay and resets are those of
   their replay, and they count as blocked if any write of theirs was refused.

@@ -205,10 +205,18 @@ fn minutes_shaded(panel: Panel, label: Str) -> Int {
   panel.bands().filter(band => band.label.starts_with(label)).sum(band => band.end - band.start)
 }
 
-// Refusals that touch are one block, even if their reasons differ.
-fn blocks_shaded(panel: Panel) -> Int {
-  refusals = panel.bands().filter(band => band.label.starts_with("Refused"))
-  refusals.count(band => not refusals.any(earlier => earlier.end == band.start))
+// A write that isn't shaded as refused was accepted in full, and only that parts two blocks.
+fn blocks_shaded(panel: Panel, user: UserNumber) -> Int {
+  demand = compared_population.demand(user)
+  refusals =
+    panel.bands().filter(band => band.label.starts_with("Refused")).sorted_by(band => band.start)
+  var count = min(refusals.size, 1)
+  for at in 1..refusals.size {
+    gap = demand[refusals[at - 1].end - 1..refusals[at].start]
+    if (any now in 1..gap.size { gap[now] > gap[now - 1] }) { count += 1 }
+  }
+
+  count
 }
 
 // Returns the cells of a policy's row in the table of results. They're at least two spaces apart.
@@ -228,8 +236,9 @@ test "each user adds to the table just what their timeline shows" with scenarios
         [_, blocked, blocks, for_grace, at_hard_limit, _, _, _, resets] =
           cells_of(name, output) else panic("a row has nine cells")
         expect panels.all(panel => panel.heading()[0] == name)
-        expect blocked.to_int() == panels.count(panel => blocks_shaded(panel) > 0)
-        expect blocks.to_int() == panels.sum(panel => blocks_shaded(panel))
+        expect blocked.to_int() == panels.count(panel => minutes_shaded(panel, "Refused") > 0)
+        expect blocks.to_int()
+          == List.filled_by(user_count, index => blocks_shaded(panels[index], index + 1)).sum()
         expect minutes_in(for_grace)
           == panels.sum(panel => minutes_shaded(panel, "Refused: no grace"))
         expect minutes_in(at_hard_limit)

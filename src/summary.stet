@@ -12,8 +12,8 @@ pub fn text(study: Study, results: Results) -> Text {
 
     {policy_table(study.policies)}
     {results_table(study, results)}
-    A block is an unbroken stretch of refused writes. Times are totals over all users,
-    apart from the longest stay above the soft limit.
+    A block lasts from a refused write until a write is accepted in full. Times are
+    totals over all users, apart from the longest stay above the soft limit.
 
     {worst_cases(results)}
 

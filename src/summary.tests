@@ -33,8 +33,8 @@ test "each number is in its own column" {
     Policy  blocked  Blocks  grace ran out  hard limit  soft limit  of time  stay above  resets
     week          3   1,200          1d 1m          1m          5d    12.5%       2h 5m       7
 
-    A block is an unbroken stretch of refused writes. Times are totals over all users,
-    apart from the longest stay above the soft limit.
+    A block lasts from a refused write until a write is accepted in full. Times are
+    totals over all users, apart from the longest stay above the soft limit.
 
     Blocked longest, over all policies: user 3, user 1, user 4.
 

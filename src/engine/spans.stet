@@ -13,7 +13,6 @@ pub type Condition =
   | above_soft_limit
   | in_grace
   | out_of_grace  // grace has run out, and hasn't been reset yet
-  | refused
   | refused_for(Refusal)
 
 // Returns each unbroken stretch in which the condition holds, in order.
@@ -57,9 +56,56 @@ fn holds(condition: Condition, policy: Policy, minute: Minute, now: Size) -> Boo
     :above_soft_limit => minute.usage > policy.soft_limit
     :in_grace => minute.grace_start is not none and not minute.is_out_of_grace(policy, now)
     :out_of_grace => minute.is_out_of_grace(policy, now)
-    :refused => minute.refusal is not none
     :refused_for(reason) => minute.refusal == reason
   }
+}
+
+// Returns each block, in order. A block lasts from a refused write until a write is accepted in
+// full, or the run ends.
+pub fn blocks(minutes: [Minute]) -> List<Span> {
+  claim every span in result { is_block(minutes, span) }
+  claim result.size == range_list(0, minutes.size).count(now => starts_block(minutes, now))
+
+  // No lockout is split in two, and no refusal is missed or counted twice.
+  claim every later in 0..result.size {
+    every earlier in 0..later {
+      any now in result[earlier].end..result[later].start { is_accepted_write(minutes, now) }
+    }
+  }
+
+  claim every now in 0..minutes.size {
+    if is_refused(minutes, now) { result.count(span => span.start <= now < span.end) == 1 }
+  }
+
+  var spans = List<Span>(), blocked_since: Size? = none
+  for now, minute in minutes {
+    invariant if blocked_since is some(start) { start < now and is_refused(minutes, start) }
+    invariant every at in (blocked_since else now)..now { not is_accepted_write(minutes, at) }
+    invariant every span in spans {
+      is_block(minutes, span) and span.end < (blocked_since else now)
+    }
+
+    invariant every later in 0..spans.size {
+      every earlier in 0..later { spans[earlier].end < spans[later].start }
+    }
+
+    invariant every at in 0..(blocked_since else now) {
+      if is_refused(minutes, at) { covers(spans, at) }
+    }
+
+    invariant spans.size + (if blocked_since is not none { 1 } else { 0 })
+      == range_list(0, now).count(at => starts_block(minutes, at))
+
+    if minute.refusal is not none {
+      blocked_since = blocked_since else now
+    } else if blocked_since is some(start) and minute.requested > minutes[now - 1].usage {
+      spans.push(Span { start, end: now })
+      blocked_since = none
+    }
+  }
+
+  if blocked_since is some(start) { spans.push(Span { start, end: minutes.size }) }
+  spans
 }
 
 // Returns each recovery window that was completed. Grace resets at the end of each.
@@ -100,7 +146,6 @@ spec fn is_met(condition: Condition, policy: Policy, minutes: [Minute], now: Int
     :above_soft_limit => policy.soft_limit < minute.usage
     :in_grace => minute.grace_start is some(start) and now < start + policy.grace_length
     :out_of_grace => minute.grace_start is some(start) and start + policy.grace_length <= now
-    :refused => minute.refusal is not none
     :refused_for(reason) => minute.refusal is some(given) and given == reason
   }
 }
@@ -129,6 +174,14 @@ internal spec fn starts_block(minutes: [Minute], now: Int) -> Bool {
   }
 }
 
+// The span starts with a refused write, and lasts just until the next accepted one or the end.
+spec fn is_block(minutes: [Minute], span: Span) -> Bool {
+  span.start < span.end
+    and is_refused(minutes, span.start)
+    and (span.end == minutes.size or is_accepted_write(minutes, span.end))
+    and every now in span.start..span.end { not is_accepted_write(minutes, now) }
+}
+
 // Grace had started by the minute before, and is gone in this one.
 spec fn is_reset(minutes: [Minute], now: Int) -> Bool {
   0 < now < minutes.size
@@ -150,12 +203,23 @@ pub proof fn spans_explain_replay(policy: Policy, demand: [Bytes], now: Size) {
   spec has_run_out = covers(find(policy, minutes, :out_of_grace), now)
   spec is_for_grace = covers(find(policy, minutes, :refused_for(:grace_ran_out)), now)
   spec is_at_hard_limit = covers(find(policy, minutes, :refused_for(:hard_limit)), now)
-  claim covers(find(policy, minutes, :refused), now) == was_cut_short
   claim (is_for_grace or is_at_hard_limit) == was_cut_short
   claim not (is_for_grace and is_at_hard_limit) and not (is_in_grace and has_run_out)
   claim if is_for_grace { has_run_out }
   claim if is_at_hard_limit { minutes[now].usage == policy.hard_limit }
   claim if minutes[now].usage > policy.soft_limit { is_in_grace or has_run_out }
+}
+
+// What ends a block is a rise in demand that the user kept all of, and never a deletion or a minute
+// without a write. Any other rise is in a block.
+pub proof fn blocks_follow_demand(policy: Policy, demand: [Bytes], now: Size) {
+  require now < demand.size
+
+  spec minutes = replay.replay(policy, demand)
+  spec rise = demand[now] - (if now == 0 { 0 } else { demand[now - 1] })
+  spec gain = minutes[now].usage - (if now == 0 { 0 } else { minutes[now - 1].usage })
+  claim is_accepted_write(minutes, now) == (rise > 0 and gain == rise)
+  claim is_refused(minutes, now) == (rise > 0 and gain < rise)
 }
 
 // Usage was above the soft limit just before the span, and stayed at or below it for one window.

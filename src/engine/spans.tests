@@ -21,10 +21,25 @@ fn bounds_of(condition: Condition) -> List<(Int, Int)> {
 expect bounds_of(:above_soft_limit) == [(1, 2), (3, 6), (9, 11)]
 expect bounds_of(:in_grace) == [(1, 4), (9, 11)]
 expect bounds_of(:out_of_grace) == [(4, 7)]
-expect bounds_of(:refused) == [(4, 6), (9, 11)]
 expect bounds_of(:refused_for(:grace_ran_out)) == [(4, 6)]
 expect bounds_of(:refused_for(:hard_limit)) == [(9, 11)]
-expect find(short_grace, [], :refused).is_empty()
+expect find(short_grace, [], :above_soft_limit).is_empty()
+
+fn blocks_of(history: [Bytes]) -> List<(Int, Int)> {
+  bounds(blocks(replay.replay(short_grace, history)))
+}
+
+test "a block ends when a write is accepted in full, or with the run" {
+  expect blocks_of([21, 10, 11, 40, 41]) == [(0, 2), (3, 5)]
+  expect blocks_of([5, 20]).is_empty() and blocks_of([]).is_empty()
+}
+
+test "nothing else ends a block" {
+  expect blocks_of([21, 21, 22]) == [(0, 3)]      // a minute without a write
+  expect blocks_of([40, 30, 50]) == [(0, 3)]      // a deletion, and a write that's cut short
+  expect blocks_of([21, 22, 23, 24]) == [(0, 4)]  // another reason for refusal
+  expect blocks_of(demand) == [(4, demand.size)]  // a reset
+}
 
 test "only a completed recovery window is a reset" {
   expect bounds(recoveries(short_grace, replay.replay(short_grace, demand))) == [(6, 8)]

@@ -5,7 +5,7 @@ import ./policy { Policy }
 import ./replay { Minute }
 import ./spans
 
-// A block is an unbroken stretch of minutes in which a user's writes were refused.
+// A block lasts from a refused write until a write of that user's is accepted in full.
 pub data Tally {
   blocked_users: Int = 0,
   blocks: Int = 0,
@@ -30,7 +30,7 @@ pub fn Tally.of_user(policy: Policy, minutes: [Minute]) -> Tally {
   claim is_longest_stay(policy, minutes, result.longest_above_soft_limit)
   claim result.resets == spans.reset_count(minutes)
 
-  blocks = spans.find(policy, minutes, :refused)
+  blocks = spans.blocks(minutes)
   stays_above = spans.find(policy, minutes, :above_soft_limit)
   lengths = stays_above.map(span => span.length())
   longest = lengths.max() else 0

@@ -18,7 +18,7 @@ test "a user who stays within the soft limit adds nothing" {
 }
 
 test "users add up, apart from the longest stay above the soft limit" {
-  var total = tally_of([5, 11, 10, 12, 13, 14, 7, 7, 7, 30, 31, 32])
+  var total = tally_of([5, 11, 10, 12, 13, 14, 7, 7, 8, 30, 31, 32])
   expect total == Tally {
     blocked_users: 1,
     blocks: 2,
