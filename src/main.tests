@@ -64,6 +64,119 @@ test "roomy's seven lockouts are seven blocks, with limits in G or in K" with sc
   })
 }
 
+// Returns what a run prints, which has to succeed with nothing on standard error.
+fn printed_for(policies: Str, options: Str) -> Text {
+  var printed = ""
+  with_tool(() => {
+    write_file("in.csv", policies)
+    result = run_command("in.csv {options}")
+    expect result.exit_code == 0 and result.stderr == ""
+    printed = result.stdout
+  })
+
+  printed
+}
+
+test "the example gives the table in README.md" with scenarios {
+  expect printed_for(example_policies, "--draw 0") == """
+    100 users over 60 days, at a scale of 10.0 GiB, with seed 1
+
+    Policy   Soft limit  Hard limit  Grace  Recovery
+    classic    10.0 GiB    15.0 GiB     7d        0m
+    steady     10.0 GiB    15.0 GiB     7d        2d
+    strict     10.0 GiB    12.0 GiB     1d        2d
+    roomy      12.0 GiB    20.0 GiB     3d       12h
+
+               Users             Refused as  Refused at    Time above    Share     Longest   Grace
+    Policy   blocked  Blocks  grace ran out  hard limit    soft limit  of time  stay above  resets
+    classic       23      44      5d 19h 6m   9d 8h 50m  565d 23h 54m     9.4%   10d 5h 1m     328
+    steady        29      67        18d 58m   9d 8h 50m  531d 15h 24m     8.9%  10d 3h 57m     232
+    strict        65     220     96d 2h 41m  18d 3h 16m      350d 33m     5.8%  8d 23h 44m     222
+    roomy          7       7     10d 7h 41m          0m   126d 12h 6m     2.1%  8d 23h 11m     108
+
+    A block lasts from a refused write until a write is accepted in full. Times are
+    totals over all users, apart from the longest stay above the soft limit.
+
+    Blocked longest, over all policies: user 58, user 14, user 8, user 86, user 40.
+
+    """
+}
+
+test "with K for G, the example has nearly the same blocks" with scenarios {
+  expect printed_for(example_policies.replace("G", "K"), "--draw 0") == """
+    100 users over 60 days, at a scale of 10.0 KiB, with seed 1
+
+    Policy   Soft limit  Hard limit  Grace  Recovery
+    classic    10.0 KiB    15.0 KiB     7d        0m
+    steady     10.0 KiB    15.0 KiB     7d        2d
+    strict     10.0 KiB    12.0 KiB     1d        2d
+    roomy      12.0 KiB    20.0 KiB     3d       12h
+
+               Users             Refused as  Refused at    Time above    Share     Longest   Grace
+    Policy   blocked  Blocks  grace ran out  hard limit    soft limit  of time  stay above  resets
+    classic       23      44     2d 12h 30m      5d 30m  565d 13h 23m     9.4%  10d 4h 24m     327
+    steady        29      67     8d 20h 44m      5d 30m  531d 10h 46m     8.9%  10d 3h 36m     232
+    strict        65     217    41d 11h 34m  10d 3h 12m   349d 23h 5m     5.8%  8d 23h 44m     222
+    roomy          7       7     4d 13h 54m          0m   126d 10h 2m     2.1%  8d 23h 11m     108
+
+    A block lasts from a refused write until a write is accepted in full. Times are
+    totals over all users, apart from the longest stay above the soft limit.
+
+    Blocked longest, over all policies: user 58, user 14, user 8, user 31, user 5.
+
+    """
+}
+
+test "a block at the hard limit lasts through deletions, or for the whole run" with scenarios {
+  expect printed_for(
+    "{header}nothing,0,0,0,0\nwall,8G,8G,7d,0\n",
+    "--users 6 --days 20 --scale 10G --draw 0",
+  ) == """
+    6 users over 20 days, at a scale of 10.0 GiB, with seed 1
+
+    Policy   Soft limit  Hard limit  Grace  Recovery
+    nothing         0 B         0 B     0m        0m
+    wall        8.0 GiB     8.0 GiB     7d        0m
+
+               Users             Refused as   Refused at  Time above    Share     Longest   Grace
+    Policy   blocked  Blocks  grace ran out   hard limit  soft limit  of time  stay above  resets
+    nothing        6       6             0m  63d 21h 58m          0m     0.0%          0m       0
+    wall           5      22             0m   7d 17h 20m          0m     0.0%          0m       0
+
+    A block lasts from a refused write until a write is accepted in full. Times are
+    totals over all users, apart from the longest stay above the soft limit.
+
+    Blocked longest, over all policies: user 6, user 5, user 4, user 2, user 1.
+
+    """
+}
+
+test "a block lasts through resets, and through a change in the reason for refusal" with scenarios {
+  expect printed_for(
+    "{header}instant,7G,20G,0,0\nremembers,7G,20G,2d,30d\nboth,7G,8G,6h,1d\n",
+    "--users 6 --days 30 --scale 10G --draw 0",
+  ) == """
+    6 users over 30 days, at a scale of 10.0 GiB, with seed 1
+
+    Policy     Soft limit  Hard limit  Grace  Recovery
+    instant       7.0 GiB    20.0 GiB     0m        0m
+    remembers     7.0 GiB    20.0 GiB     2d       30d
+    both          7.0 GiB     8.0 GiB     6h        1d
+
+                 Users             Refused as  Refused at   Time above    Share     Longest   Grace
+    Policy     blocked  Blocks  grace ran out  hard limit   soft limit  of time  stay above  resets
+    instant          6      20    14d 11h 40m          0m  21d 15h 32m    12.0%  6d 15h 56m      19
+    remembers        5      15         13d 8m          0m  25d 14h 16m    14.2%  7d 19h 48m       0
+    both             6      18    12d 12h 11m     19h 47m  28d 20h 35m    16.0%  3d 21h 53m      15
+
+    A block lasts from a refused write until a write is accepted in full. Times are
+    totals over all users, apart from the longest stay above the soft limit.
+
+    Blocked longest, over all policies: user 6, user 5, user 3, user 4, user 2.
+
+    """
+}
+
 test "the same command gives the same table, and another seed gives another" with scenarios {
   with_tool(() => {
     first = run_command("in.csv --users 8 --days 20")
