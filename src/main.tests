@@ -227,6 +227,50 @@ test "a run replaces the timelines that it draws, and leaves other files alone" 
   })
 }
 
+fn quiet_summary(seed: Int) -> Text {
+  """
+    3 users over 2 days, at a scale of 10.0 GiB, with seed {seed}
+
+    Policy  Soft limit  Hard limit  Grace  Recovery
+    week      10.0 GiB    15.0 GiB     7d       12h
+
+              Users             Refused as  Refused at  Time above    Share     Longest   Grace
+    Policy  blocked  Blocks  grace ran out  hard limit  soft limit  of time  stay above  resets
+    week          0       0             0m          0m          0m     0.0%          0m       0
+
+    A block lasts from a refused write until a write is accepted in full. Times are
+    totals over all users, apart from the longest stay above the soft limit.
+
+    Nobody was blocked.
+
+    """
+}
+
+fn warning(count: Int) -> Text { "graceplot: timelines left from earlier runs: {count}\n" }
+
+test "a run says how many timelines are left from earlier runs, and keeps them" with scenarios {
+  with_tool(() => {
+    write_file("in.csv", "{header}week,10G,15G,7d,12h\n")
+    kept = ["user-0009.svg", "user-10000.svg", "user-7.svg", "user-0009.svg.bak", "notes.txt"]
+    write_file("timelines/user-0001.svg", "old\n")
+    for name in kept { write_file("timelines/{name}", "old\n") }
+
+    expect run_command("in.csv --users 3 --days 2")
+      == CommandResult { stdout: quiet_summary(1), stderr: warning(2) }
+    expect kept.all(name => read_file("timelines/{name}") == "old\n")
+    [first, second, third] =
+      [1, 2, 3].map(user => read_file("timelines/user-000{user}.svg")) else panic("there are three")
+    expect [first, second, third].all(svg => svg is some(text) and text.contains("seed 1"))
+
+    expect run_command("in.csv --users 3 --days 2 --seed 2 --draw 1")
+      == CommandResult { stdout: quiet_summary(2), stderr: warning(4) }
+    expect kept.all(name => read_file("timelines/{name}") == "old\n")
+    expect read_file("timelines/user-0001.svg") is some(new) and new.contains("seed 2")
+    expect read_file("timelines/user-0002.svg") == second
+    expect read_file("timelines/user-0003.svg") == third
+  })
+}
+
 test "one timeline that can't be saved is reported, though the others can be" with scenarios {
   with_tool(() => {
     write_file("timelines/user-0002.svg/in-the-way", "")
