@@ -2,7 +2,9 @@
 import engine/policy { Bytes }
 import engine/replay
 import plot/picture { Panel, minutes_in, position_of }
-import server/scenarios { CommandResult, read_file, run_command, start_command, write_file }
+import server/scenarios {
+  CommandResult, main_host, read_file, run_command, start_command, write_file,
+}
 
 const header = "name,soft,hard,grace,recovery\n"
 
@@ -268,6 +270,60 @@ test "a run says how many timelines are left from earlier runs, and keeps them" 
     expect read_file("timelines/user-0001.svg") is some(new) and new.contains("seed 2")
     expect read_file("timelines/user-0002.svg") == second
     expect read_file("timelines/user-0003.svg") == third
+  })
+}
+
+// What a folder might hold before the tool has run.
+table Stray    | path: Str                               | is_counted: Bool {
+  other_user   | "user-0009.svg"                         | true
+  user_zero    | "user-0000.svg"                         | true
+  extra_zero   | "user-00001.svg"                        | true
+  huge_number  | "user-99999999999999999999999.svg"      | true
+  folder       | "user-0008.svg/user-0001.svg"           | true
+  in_subfolder | "kept/user-0005.svg"                    | false
+  three_digits | "user-001.svg"                          | false
+  no_digits    | "user-.svg"                             | false
+  letter       | "user-0001a.svg"                        | false
+  sign         | "user-+0001.svg"                        | false
+  other_digits | "user-\u{661}\u{662}\u{663}\u{664}.svg" | false
+  longer_start | "old-user-0001.svg"                     | false
+  longer_end   | "user-0001.svg.svg"                     | false
+  no_start     | "0001.svg"                              | false
+  no_end       | "user-0001"                             | false
+  capitals     | "user-0007.SVG"                         | false
+}
+
+type Few = Int where 0 <= it <= 4
+data Run { users: Few, draw: Few? } where users > 0
+type Runs = List<Run> where 1 <= it.size <= 4
+
+fn all_files() -> Map<Text, List<u8>> { main_host().edit_disk(disk => copy disk.files) }
+
+test "whatever the folder holds, a run writes just what it draws, and counts the other timelines" (
+  strays: Set<Stray>,
+  runs: Runs,
+) with scenarios {
+  with_tool(() => {
+    for stray in strays { write_file("out/{stray.path}", "old") }
+    for seed, run in runs {
+      before = all_files()
+      draw = if run.draw is some(count) { " --draw {count}" } else { "" }
+      result = run_command("in.csv --out out --days 1 --users {run.users} --seed {seed}{draw}")
+
+      // Each run has a seed of its own, so a timeline says which run drew it.
+      after = all_files()
+      timelines =
+        List.filled_by(4, at => "out/user-000{at + 1}.svg").filter(path => after.has(path))
+      drawn = timelines.filter(path => after[path].contains("with seed {seed}<"))
+      expect drawn.size == min(run.users, run.draw else run.users)
+      expect (before.keys() + after.keys()).all(
+        path => drawn.has(path) or after.get(path) == before.get(path)
+      )
+
+      left = timelines.size - drawn.size + strays.count(stray => stray.is_counted)
+      expect result.exit_code == 0
+      expect result.stderr == if left == 0 or run.draw == 0 { "" } else { warning(left) }
+    }
   })
 }
 
