@@ -1,9 +1,7 @@
 # Notes
 
 ## Open questions
-- **Should a run remove earlier timelines?** Here it doesn't, so after fewer `--users` or a `--draw`,
-  the folder mixes two runs, and a user whom the table names may have an old timeline. The
-  alternative is to remove every user-NNNN.svg first, or to refuse a folder that has any.
+None.
 
 ## Rules that always hold
 1. Nobody's usage is ever above the hard limit.
@@ -16,6 +14,7 @@
 7. The table and the timelines show what happened in the replay, down to one refused minute.
 8. Between any two blocks of one user, a write of theirs was accepted in full. Every refused write
    is in exactly one block.
+9. No file is removed, and the only files written are the timelines that the run draws.
 
 ## Other rules
 - Grace of N minutes includes the minute in which it starts, and keeps running during a dip. With
@@ -48,3 +47,6 @@
 - The summary names up to five of the users who were blocked, with the lower number first in a tie.
 - A run replaces the timelines of the users that it draws, and leaves the folder's other files
   alone, including timelines from earlier runs.
+- Once it has saved them all, it counts the other entries directly in the folder that are named
+  `user-`, four or more digits and `.svg`, even folders and links. The count has no commas. It says
+  nothing if there are none or the folder can't be listed, and with `--draw 0` it doesn't look.

@@ -46,6 +46,11 @@ overlap, each shows at the foot of the plot. Point at a band for its exact times
 The users' growth doesn't level off, so long runs outgrow the limits. Over a year, each of the
 example's policies blocks over 90 users in 100.
 
+A run removes nothing, so the folder can still hold timelines that it didn't draw. If so, it says
+how many on standard error, and still exits with 0:
+
+    graceplot: timelines left from earlier runs: 98
+
 It exits with 2 for bad input, and with 3 if it can't write its output.
 
 ## What's proved
@@ -81,6 +86,8 @@ In the files:
 - The only files that are written are timelines, and none is removed. A user's timeline is drawn
   from that user's demand, by the same generator as their share of the table. The file's name and
   what the drawing shows are only tested.
+- The folder is listed only after the timelines are saved, and never with `--draw 0`. Counting the
+  ones that are left from earlier runs is only tested.
 
 ## What's only tested
 - Reading the options and the policies' values, choosing the scale, and the shape of the synthetic

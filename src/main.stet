@@ -50,6 +50,10 @@ fn main() -> u8 {
 }
 
 fn run(options: Options) {
+  // The folder is looked at only once the timelines are saved, and never with --draw 0.
+  claim before io.list_names(_) { save_timelines returned _ }
+  claim if options.draw == 0 { io.list_names never called }
+
   policies = read_policies(options.policies)
   population = Population {
     seed: options.seed,
@@ -63,7 +67,10 @@ fn run(options: Options) {
   folder: Path = if options.out is some(out) { out.path() } else { "timelines" }
   {
     io.with_stdout(add => add(summary.text(plan, results)))
-    if not drawn.is_empty() { save_timelines(plan, drawn, folder) }
+    if not drawn.is_empty() {
+      save_timelines(plan, drawn, folder)
+      warn_of_old_timelines(drawn, folder)
+    }
   } catch e {
     fail Failure.write_failed("the output is incomplete: {e}")
   }
@@ -90,9 +97,24 @@ fn save_timeline(plan: Study, user: UserNumber, subtitle: Str, folder: Path) {
   io.save(timeline_path(folder, user), svg, durable: false)
 }
 
-fn timeline_path(folder: Path, user: UserNumber) -> Path {
-  name = "user-{user.zero_pad(4)}.svg"
-  "{folder}/{name}"
+// A timeline that this run didn't draw could pass for one that it did.
+fn warn_of_old_timelines(drawn: [UserNumber], folder: Path) {
+  // The output is complete by now, so a folder that can't be listed doesn't fail the run.
+  names = io.list_names(folder) catch _ { return }
+  written = Set.of(drawn.map(user => timeline_name(user)))
+  count = names.count(name => is_named_like_timeline(name) and not written.has(name))
+  if count > 0 {
+    Log.line("graceplot: timelines left from earlier runs: {count}")
+  }
+}
+
+fn timeline_path(folder: Path, user: UserNumber) -> Path { "{folder}/{timeline_name(user)}" }
+
+fn timeline_name(user: UserNumber) -> Text { "user-{user.zero_pad(4)}.svg" }
+
+fn is_named_like_timeline(name: Str) -> Bool {
+  digits = name.strip_prefix("user-")?.strip_suffix(".svg") else return false
+  digits.size >= 4 and digits.bytes.all(byte => byte.is_digit())
 }
 
 fn read_policies(file: cli.File) -> List<Policy> {

@@ -1,4 +1,5 @@
 // These tests run the real main on a simulated machine.
+import file_details
 import engine/policy { Bytes }
 import engine/replay
 import plot/picture { Panel, minutes_in, position_of }
@@ -327,9 +328,21 @@ test "whatever the folder holds, a run writes just what it draws, and counts the
   })
 }
 
+test "a folder that can be written but not listed gets its timelines, and no warning"
+    with scenarios {
+  with_tool(() => {
+    write_file("timelines/user-0009.svg", "old")
+    file_details.chmod("timelines", 0b011_000_000)
+    result = run_command("in.csv --users 1 --days 1")
+    expect result.exit_code == 0 and result.stderr == ""
+    expect read_file("timelines/user-0001.svg") is not none
+  })
+}
+
 test "one timeline that can't be saved is reported, though the others can be" with scenarios {
   with_tool(() => {
     write_file("timelines/user-0002.svg/in-the-way", "")
+    write_file("timelines/user-0009.svg", "old")
     result = run_command("in.csv --users 3 --days 1")
     expect result.exit_code == 3
     expect result.stderr

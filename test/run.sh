@@ -17,6 +17,11 @@ diff -r earlier timelines
 grep -q '^1,000 users over 60 days' first
 [ "$(ls timelines | wc -l)" -eq 1000 ]
 
+# A run that draws two users owns up to the rest, on standard error alone.
+"$PROGRAM" policies.csv --seed 2 --draw 2 > third 2> err
+[ "$(cat err)" = 'graceplot: timelines left from earlier runs: 998' ]
+[ "$(diff -rq earlier timelines | wc -l)" -eq 2 ]
+
 # This is the longest run, at the largest scale.
 "$PROGRAM" policies.csv --users 2 --days 3650 --scale 128P > longest
 grep -q '^2 users over 3,650 days' longest
