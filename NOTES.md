@@ -15,6 +15,7 @@ None.
 8. Between any two blocks of one user, a write of theirs was accepted in full. Every refused write
    is in exactly one block.
 9. No file is removed, and the only files written are the timelines that the run draws.
+10. Every timeline opens in a browser, so it's well-formed XML with its root in the SVG namespace.
 
 ## Other rules
 - Grace of N minutes includes the minute in which it starts, and keeps running during a dip. With

@@ -97,6 +97,8 @@ In the files:
 - The timelines. Tests read the SVG back, and check the shade that's seen in each minute, that no
   shade is hidden, the key, the headings and the layout. They check the bands, limits and curves
   against the axes' labels.
+- That a timeline opens in a browser. Each one that the tests read back has to pass a strict XML
+  parser, with its root in the SVG namespace. The tests don't run a browser.
 - That each user adds to the table just the refusals and resets that their timeline shows.
 
 The replay is also compared with a separate, slow model. The proofs cover the calls that return, and

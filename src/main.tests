@@ -427,6 +427,30 @@ fn timeline_of(user: Int) -> picture.Picture {
   picture.parse(read_file("timelines/user-000{user}.svg") else panic("it wasn't saved"))
 }
 
+test "a saved timeline opens in a browser, and shows a name that has markup in it" with scenarios {
+  with_tool(() => {
+    write_file("in.csv", "{header}R&D <lab>,10G,12G,1d,2d\n")
+    stdout = """
+      1 user over 30 days, at a scale of 14.0 GiB, with seed 1
+
+      Policy     Soft limit  Hard limit  Grace  Recovery
+      R&D <lab>    10.0 GiB    12.0 GiB     1d        2d
+
+                   Users             Refused as  Refused at  Time above    Share     Longest   Grace
+      Policy     blocked  Blocks  grace ran out  hard limit  soft limit  of time  stay above  resets
+      R&D <lab>        0       0             0m          0m     11h 17m     1.6%      7h 24m       2
+
+      A block lasts from a refused write until a write is accepted in full. Times are
+      totals over all users, apart from the longest stay above the soft limit.
+
+      Nobody was blocked.
+
+      """
+    expect run_command("in.csv --users 1 --days 30 --scale 14G") == CommandResult { stdout }
+    expect timeline_of(1).panels.map(panel => panel.heading()[0]) == ["R&D <lab>"]
+  })
+}
+
 fn minutes_shaded(panel: Panel, label: Str) -> Int {
   panel.bands().filter(band => band.label.starts_with(label)).sum(band => band.end - band.start)
 }

@@ -4,6 +4,7 @@ pub module
 
 import html
 import units
+import xml
 
 // An element, with the text inside it. `left` and `top` are where its origin is on the page.
 pub data Element { tag: html.Tag, left: F64, top: F64, text: Text = "", panel: Int? }
@@ -20,8 +21,17 @@ pub fn Element.y(self, attribute: Str = "y") -> F64 { @top + @number(attribute) 
 pub data Picture { header: List<Element>, panels: List<Panel> }
 pub data Panel { elements: List<Element> }
 
-// Panics unless every element is closed, in order.
+// Ends the test unless a browser would draw it, which takes well-formed XML with its root in the
+// SVG namespace. The HTML tokens below forgive much that XML doesn't.
+fn check_opens(svg: Str) {
+  [:open(root), ..] = xml.read_all(svg, xml.Limits {}) else panic("it has no root")
+  if root.name != "svg" or root.uri != "http://www.w3.org/2000/svg" {
+    panic("its root isn't svg in the SVG namespace")
+  }
+}
+
 pub fn parse(svg: Str) -> Picture {
+  check_opens(svg)
   var elements = List<Element>(), open = List<Int>(), panel_count = 0
   for token in html.tokens(svg) {
     match token {
@@ -42,16 +52,12 @@ pub fn parse(svg: Str) -> Picture {
         if not tag.is_self_closing { open.push(elements.size) }
         elements.push(element)
       }
-      :end(name) => {
-        at = open.pop() else panic("nothing is open")
-        if elements[at].tag.name != name { panic("the wrong element is closed") }
-      }
+      :end(_) => { _ = open.pop() }
       :text(text) => for at in open { elements[at].text.add(text) }
       :comment(_) => {}
     }
   }
 
-  if not open.is_empty() { panic("an element is left open") }
   Picture {
     header: elements.filter(element => element.panel is none),
     panels: List.filled_by(panel_count, at => Panel {

@@ -66,6 +66,23 @@ fn shades_seen(panel: Panel, length: Int) -> List<Text> {
   })
 }
 
+test "a timeline opens in a browser, whatever its texts and its history" (
+  title: Text,
+  subtitle: Text,
+  names: List<Text>,
+  levels: Levels,
+) {
+  policies = names.map(name => Policy { ..short_grace, name })
+  drawing = picture.parse(draw(title, subtitle, policies, levels.map(level => Bytes(level * 20))))
+  expect drawing.panels.size == names.size
+}
+
+test "a timeline opens in a browser, with markup or what XML forbids in a name" {
+  name = each("]]>", "<!--", "</svg>", "&nbsp;", "a\u{a0}b", "'\"", "\u{1}", "\u{fffe}\u{ffff}")
+  shown = name.replace("\u{1}", "\u{fffd}").replace("\u{fffe}\u{ffff}", "\u{fffd}\u{fffd}")
+  expect panel_of(Policy { ..short_grace, name }, [1]).heading()[0] == shown
+}
+
 test "each panel is shaded for its own policy" {
   loose = Policy { ..short_grace, soft_limit: 150, hard_limit: 200, grace_length: 2 }
   panels = picture.parse(draw("", "", [short_grace, loose], [50, 160, 170, 160, 20, 20, 20])).panels
