@@ -29,7 +29,7 @@ Times are minutes, or are written as `90m`, `12h` or `1d12h`. The command above 
 
 A block lasts from a refused write until a write is accepted in full. Times are totals over all
 users, apart from the longest stay, and a minute counts as refused only if a write was refused in
-it. It also names the users who were blocked longest, by those minutes, such as user 14. Open
+it. The summary names the users who were blocked longest, by those minutes, such as user 14. Open
 timelines/user-0014.svg in a browser to see a panel for each policy, with grace in yellow, grace
 that has run out in orange, refused writes in red or purple, and resets in green. Where bands
 overlap, each shows at the foot of the plot. Point at a band for its exact times.
@@ -97,8 +97,8 @@ In the files:
 - The timelines. Tests read the SVG back, and check the shade that's seen in each minute, that no
   shade is hidden, the key, the headings and the layout. They check the bands, limits and curves
   against the axes' labels.
-- That a timeline opens in a browser. Each one that the tests read back has to pass a strict XML
-  parser, with its root in the SVG namespace. The tests don't run a browser.
+- That a timeline opens in a browser. Each one that the tests read back has to be well-formed XML
+  with its root in the SVG namespace, by their own strict reader. They don't run a browser.
 - That each user adds to the table just the refusals and resets that their timeline shows.
 
 The replay is also compared with a separate, slow model. The proofs cover the calls that return, and

@@ -4,7 +4,7 @@ pub module
 
 import html
 import units
-import xml
+import ./strict_svg
 
 // An element, with the text inside it. `left` and `top` are where its origin is on the page.
 pub data Element { tag: html.Tag, left: F64, top: F64, text: Text = "", panel: Int? }
@@ -21,17 +21,9 @@ pub fn Element.y(self, attribute: Str = "y") -> F64 { @top + @number(attribute) 
 pub data Picture { header: List<Element>, panels: List<Panel> }
 pub data Panel { elements: List<Element> }
 
-// Ends the test unless a browser would draw it, which takes well-formed XML with its root in the
-// SVG namespace. The HTML tokens below forgive much that XML doesn't.
-fn check_opens(svg: Str) {
-  [:open(root), ..] = xml.read_all(svg, xml.Limits {}) else panic("it has no root")
-  if root.name != "svg" or root.uri != "http://www.w3.org/2000/svg" {
-    panic("its root isn't svg in the SVG namespace")
-  }
-}
-
+// Fails unless a browser would draw it. The HTML tokens alone would forgive much that XML doesn't.
 pub fn parse(svg: Str) -> Picture {
-  check_opens(svg)
+  strict_svg.check(svg)
   var elements = List<Element>(), open = List<Int>(), panel_count = 0
   for token in html.tokens(svg) {
     match token {
