@@ -16,6 +16,11 @@ None.
    is in exactly one block.
 9. No file is removed, and the only files written are the timelines that the run draws.
 10. Every timeline opens in a browser, so it's well-formed XML with its root in the SVG namespace.
+11. Under a policy that refuses nothing, a recorded user holds exactly each reading in its minute,
+    and between two readings holds neither more than both nor less than both.
+12. Reordering or repeating a log's rows changes no summary or timeline.
+13. For each policy, the list of blocked users adds up to the table's users blocked, blocks and
+    refused times.
 
 ## Other rules
 - Grace of N minutes includes the minute in which it starts, and keeps running during a dip. With
@@ -25,7 +30,7 @@ None.
 - If grace has run out and usage dips to the soft limit, but not for a full recovery window, the
   write that crosses the limit again is accepted, up to the hard limit. It earns no new grace.
 - A refused write is lost, and isn't tried again. The user doesn't tidy up because of it.
-- Growth doesn't level off. Users gain up to 0.5% of the scale a day for the whole run.
+- Growth doesn't level off. Made-up users gain up to 0.5% of the scale a day for the whole run.
 - A minute's growth stands for many small writes. If it would pass the hard limit, usage fills to
   the limit and the rest is refused. If grace has run out as well, the refusal counts under grace.
 - A block starts when a write is refused, wholly or in part. Only a write that's accepted in full
@@ -45,9 +50,26 @@ None.
   Each shade stops a little short of the one under it, so none is hidden at the foot of the plot.
 - An axis's labels are exact. The limits in a heading or the table are printed to one decimal, and
   replayed exactly, so 10G and 10.04G both read "10.0 GiB".
-- The summary names up to five of the users who were blocked, with the lower number first in a tie.
+- For made-up users, the summary names up to five who were blocked. For a log, it lists them all,
+  with each user's policies in the order given. In a tie, the lower number comes first.
 - A run replaces the timelines of the users that it draws, and leaves the folder's other files
   alone, including timelines from earlier runs.
 - Once it has saved them all, it counts the other entries directly in the folder that are named
   `user-`, four or more digits and `.svg`, even folders and links. The count has no commas. It says
   nothing if there are none or the folder can't be listed, and with `--draw 0` it doesn't look.
+- A log is CSV like the policy file, with exactly its three columns and at least one reading. Its
+  names follow the rules for policy names, but repeat. Two spellings of one name are refused, though
+  the plain spaces around a cell are no part of its spelling.
+- A log's times are real ones from 1970 to 9999, with no zones, clock changes or fractions of a
+  second. A user's readings in one minute count once if they're the same size, or else are refused.
+- A bad log's message gives the line of its first faulty row, which is the later of two that
+  disagree. A log that isn't UTF-8 is refused for that first, with the line where it stops being so.
+- A log's run includes its earliest and latest minutes, and has at most 3,650 days of minutes. Every
+  user counts for all of it in the share of time.
+- A recorded user's demand is 0 before their first reading, and stays at their last. Between two
+  it's the exact straight line, rounded down to a byte, also when it falls.
+- `--usage` is refused with `--users`, `--days`, `--seed` or `--scale`, even at their defaults.
+- A band's times are the start of its first minute and the end of its last. So a band or an axis
+  that lasts to the end of a log ends a minute after the time in the heading.
+- A log's timeline has a whole date and time in each label, and its labels never overlap. Its
+  curves go on to the end of the last minute, so that a run of one minute can be seen.
