@@ -1,10 +1,8 @@
 // Reads the admin's policies from CSV.
 import csv
-import unicode
 import units
-import engine/policy { Bytes, Minutes, Policy }
-
-pub data Invalid { message: Text }
+import engine/policy { Minutes, Policy }
+import ./csv_file { Invalid, appearance, cell, invalid_row, read_bytes }
 
 const columns: List<Text> = ["name", "soft", "hard", "grace", "recovery"]
 
@@ -27,12 +25,7 @@ spec fn have_own_names(policies: [Policy]) -> Bool {
 }
 
 fn read_rows(text: Str) -> List<Policy> {
-  var reader = csv.named_reader(text, ',')
-  reader.rename_columns(name => name.trim().lower_ascii())
-  if reader.names.sorted() != columns.sorted() {
-    fail Invalid { message: "the first line has to name the columns {columns.join(",")}" }
-  }
-
+  var reader = csv_file.open(text, columns)
   var policies = List<Policy>(), names_seen = Set<Text>()
   while reader.next() {
     invariant every policy in policies { names_seen.has(appearance(policy.name)) }
@@ -49,12 +42,7 @@ fn read_rows(text: Str) -> List<Policy> {
 }
 
 fn read_policy(row: csv.Reader) -> Policy {
-  name = cell(row, "name")
-  if appearance(name).is_empty() { fail invalid_row(row, "the name is empty") }
-  if name.char_list().any(c => c.is_unsafe_to_print()) {
-    fail invalid_row(row, "the name has a control character")
-  }
-
+  name = csv_file.read_name(row, "name")
   soft_limit = read_bytes(row, "soft")
   hard_limit = read_bytes(row, "hard")
   if soft_limit > hard_limit {
@@ -70,27 +58,7 @@ fn read_policy(row: csv.Reader) -> Policy {
   }
 }
 
-// Returns what a reader sees of a name. Invisible characters, the kind and number of spaces, and
-// the way that an accent was typed make no difference.
-fn appearance(name: Str) -> Text {
-  visible = unicode.split_where(name, c => unicode.is_default_ignorable(c)).join("")
-  unicode.nfc(unicode.words(visible).join(" "))
-}
-
-fn read_bytes(row: csv.Reader, column: Str) -> Bytes {
-  units.parse_bytes(cell(row, column))
-    else fail invalid_row(row, "{column} has to be a size, such as 4096, 500M or 1.5G")
-}
-
 fn read_minutes(row: csv.Reader, column: Str) -> Minutes {
   units.parse_minutes(cell(row, column))
     else fail invalid_row(row, "{column} has to be whole minutes, such as 90, 12h or 1d12h")
-}
-
-fn cell(row: csv.Reader, column: Str) -> Text {
-  (row.get(column) else panic("the header was checked for every column")).trim()
-}
-
-fn invalid_row(row: csv.Reader, problem: Str) -> Invalid {
-  Invalid { message: "line {row.line}: {problem}" }
 }
