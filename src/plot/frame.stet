@@ -1,12 +1,15 @@
 // The geometry of a panel: where a minute and a size go, and which of them get a tick.
-import units { minutes_per_day, minutes_per_hour }
+import units { format_minutes, minutes_per_day, minutes_per_hour }
 import engine/policy { Bytes }
+import units/calendar { DateTime }
 
 internal const plot_width = 1080
 internal const plot_height = 170
 
 // A plot of `length` minutes, with `peak` bytes just below its top. Its origin is its top left.
-internal data Frame { length: Size, peak: Bytes } where length > 0, peak > 0
+// `start` is when its first minute began, unless the user is made up.
+internal data Frame { length: Size, peak: Bytes, start: DateTime? = none }
+  where length > 0, peak > 0
 
 const headroom = 1.1
 
@@ -19,7 +22,14 @@ internal fn Frame.y(self, bytes: Bytes) -> F64 {
   F64(plot_height) * (1.0 - F64(bytes) / (F64(@peak) * headroom))
 }
 
+// Says when a minute begins: its date and time, or else the time since the start.
+internal fn Frame.time_text(self, minute: Int) -> Text {
+  if @start is some(start) { calendar.format(start + minute) } else { format_minutes(minute) }
+}
+
 internal fn Frame.time_ticks(self) -> List<Int> {
+  if @start is some(start) { return date_ticks(start, @length) }
+
   step = if @length <= 3 * minutes_per_day {
     6 * minutes_per_hour
   } else {
@@ -27,6 +37,20 @@ internal fn Frame.time_ticks(self) -> List<Int> {
   }
 
   multiples(step, @length)
+}
+
+// A date and time is about 110 pixels wide, so the plot has room for this many steps between them.
+const most_date_steps = 8
+
+// These are in minutes, and each divides a day.
+const clock_steps = [1, 2, 5, 10, 15, 30, 60, 120, 180, 360, 720]
+
+// Returns the minutes that begin at round times on the clock, or at midnight in a long run.
+fn date_ticks(start: DateTime, length: Size) -> List<Int> {
+  step = clock_steps.first_where(step => length <= step * most_date_steps)
+    else (round_step(length / minutes_per_day, most_date_steps - 1) * minutes_per_day)
+  first = start.round_up(min(step, minutes_per_day)) - start
+  multiples(step, length - first).map(minute => first + minute)
 }
 
 // A tick has to be exact in the unit that its label uses. One at 1,500 MiB would say "1.5 GiB".
@@ -53,9 +77,16 @@ fn multiples(step: Int, last: Int) -> List<Int> { List.filled_by(last / step + 1
 
 // Returns the points of an SVG polyline through a value for each minute.
 internal fn Frame.curve(self, values: [Bytes]) -> Text {
-  extremes(values, plot_width / column_width)
-    .map(minute => "{@x(minute).to_fixed(1)},{@y(values[minute]).to_fixed(1)}")
-    .join(" ")
+  var points =
+    extremes(values, plot_width / column_width).map(minute => @point(minute, values[minute]))
+
+  // A log can be so short that its last minute is much of the plot, or all of it.
+  if @start is not none { points.push(@point(@length, values[@length - 1])) }
+  points.join(" ")
+}
+
+fn Frame.point(self, minute: Int, bytes: Bytes) -> Text {
+  "{@x(minute).to_fixed(1)},{@y(bytes).to_fixed(1)}"
 }
 
 // Splits the values into columns, and returns the positions of each column's lowest and highest, in

@@ -30,3 +30,33 @@ test "a curve keeps a dip and a peak that last one minute" {
   expect kept.has(777) and kept.has(778) and kept.has(99_999)
   expect kept.is_sorted() and kept.size <= 20
 }
+
+fn date_labels(start: Str, length: Size) -> List<Text> {
+  frame = Frame { length, peak: 1, start: calendar.parse(start) }
+  frame.time_ticks().map(minute => frame.time_text(minute))
+}
+
+test "a log's ticks are at round times, wherever it starts" {
+  expect date_labels("2027-01-04 09:31", 1) == ["2027-01-04 09:31", "2027-01-04 09:32"]
+  expect date_labels("2028-02-28 23:07", 121)
+    == ["2028-02-28 23:30", "2028-02-29 00:00", "2028-02-29 00:30", "2028-02-29 01:00"]
+  expect date_labels("2027-01-04 09:31", 90 * 1440) == [
+    "2027-01-05 00:00", "2027-01-25 00:00", "2027-02-14 00:00", "2027-03-06 00:00",
+    "2027-03-26 00:00",
+  ]
+}
+
+fn check_date_ticks(start: DateTime, length: Size) {
+  frame = Frame { length, peak: 1, start }
+  xs = frame.time_ticks().map(minute => frame.x(minute))
+  expect xs.size >= 2 and xs.all(x => 0.0 <= x <= 1080.0)
+  expect (every at in 1..xs.size { xs[at] - xs[at - 1] > 134.9 })
+}
+
+test "a log of any length has a few ticks, which are within the plot and far enough apart" {
+  start = each(0, 1, 1439)
+  for length in 1..=10 * 1440 { check_date_ticks(start, length) }
+  for days in 10..=3650 {
+    for extra in [-1, 0, 1] { check_date_ticks(start, days * 1440 + extra) }
+  }
+}

@@ -3,6 +3,7 @@
 pub module
 
 import html
+import time
 import units
 import ./strict_svg
 
@@ -90,11 +91,19 @@ pub fn Panel.bands(self) -> List<Band> {
   named(@elements, "rect").filter(rect => rect.class() != "plot").map(rect => {
     (label, some(times)) = rect.text.cut_text(", from ") else panic("the band has no title")
     (start, some(end)) = times.cut_text(" to ") else panic("the band has no end")
-    Band { label, start: minutes_in(start), end: minutes_in(end), rect }
+    Band { label, start: time_in(start), end: time_in(end), rect }
   })
 }
 
 pub fn minutes_in(text: Str) -> Int { units.parse_minutes(text) else panic("it isn't a time") }
+
+// Returns the minutes since 1970 for a date and time, or else the minutes since the start.
+pub fn time_in(text: Str) -> Int {
+  if not text.has(':') { return minutes_in(text) }
+
+  moment = time.parse("{text.replace(" ", "T")}:00Z") else panic("it isn't a date and time")
+  moment.seconds() / 60
+}
 
 // Returns the class of the last rectangle to be painted at this x, which is seen at the top.
 pub fn Panel.shade_at(self, x: F64) -> Text {
@@ -124,7 +133,7 @@ pub data Label { position: F64, value: F64 }
 pub fn Panel.time_labels(self) -> List<Label> {
   @elements
     .filter(element => element.tag.get("text-anchor") == "middle")
-    .map(text => Label { position: text.x(), value: F64(minutes_in(text.text)) })
+    .map(text => Label { position: text.x(), value: F64(time_in(text.text)) })
 }
 
 pub fn Panel.size_labels(self) -> List<Label> {

@@ -1,6 +1,5 @@
 // Shades grace periods, refused writes and resets, and draws the key to them.
 import markup
-import units { format_minutes }
 import engine/policy { Policy }
 import engine/replay { Minute }
 import engine/spans { Span }
@@ -50,7 +49,7 @@ internal fn bands(frame: Frame, policy: Policy, minutes: [Minute]) -> List<Html>
 fn band(frame: Frame, shade: Shade, span: Span) -> Html {
   x = frame.x(span.start)
   width = max(frame.x(span.end) - x, narrowest_band)
-  title = "{shade.label}, from {format_minutes(span.start)} to {format_minutes(span.end)}"
+  title = "{shade.label}, from {frame.time_text(span.start)} to {frame.time_text(span.end)}"
   """
     <rect class="{shade.name}" x="{x.to_fixed(1)}" width="{width.to_fixed(1)}" height="{shade.height()}"><title>{title}</title></rect>
 

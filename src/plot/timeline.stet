@@ -5,22 +5,29 @@ import markup
 import units { format_bytes, format_minutes }
 import engine/policy { Bytes, Policy }
 import engine/replay
+import units/calendar { DateTime }
 import ./frame { Frame, plot_height, plot_width }
 import ./shading { Line }
 
 const style: Html = embed "style.html"
 
 const left_margin = 80
-const page_width = left_margin + plot_width + 50
 const header_height = 108
 const panel_title_height = 30
 const panel_height = panel_title_height + plot_height + 34
 
-// Replays each policy over the demand, and returns the SVG file.
-pub fn draw(title: Str, subtitle: Str, policies: [Policy], demand: [Bytes]) -> Text {
+// Replays each policy over the demand, and returns the SVG file. With a `start`, its times are
+// dates and times.
+pub fn draw(
+  title: Str,
+  subtitle: Str,
+  policies: [Policy],
+  demand: [Bytes],
+  start: DateTime? = none,
+) -> Text {
   require not demand.is_empty()
 
-  frame = Frame { length: demand.size, peak: highest_to_show(policies, demand) }
+  frame = Frame { length: demand.size, peak: highest_to_show(policies, demand), start }
   var panels = List<Html>()
   for at, policy in policies {
     top = header_height + at * panel_height + panel_title_height
@@ -28,6 +35,8 @@ pub fn draw(title: Str, subtitle: Str, policies: [Policy], demand: [Bytes]) -> T
     panels.push("<g class='panel' transform='translate({left_margin} {top})'>{content}</g>\n")
   }
 
+  // The right margin has room for half of a time label.
+  page_width = left_margin + plot_width + if start is none { 50 } else { 70 }
   height = header_height + policies.size * panel_height
   page: Html = """
     <svg xmlns="http://www.w3.org/2000/svg" width="{page_width}" height="{height}" viewBox="0 0 {page_width} {height}">
@@ -81,12 +90,14 @@ fn describe(policy: Policy) -> Text {
 }
 
 fn axes(frame: Frame) -> List<Html> {
+  // A date reaches under the size labels, so it goes lower.
+  baseline = plot_height + if frame.start is none { 16 } else { 20 }
   var parts = List<Html>()
   for minute in frame.time_ticks() {
     x = frame.x(minute).to_fixed(1)
     parts.push("""
       <line class="grid" x1="{x}" x2="{x}" y2="{plot_height}"/>
-      <text x="{x}" y="{plot_height + 16}" text-anchor="middle">{format_minutes(minute)}</text>
+      <text x="{x}" y="{baseline}" text-anchor="middle">{frame.time_text(minute)}</text>
       """)
   }
 

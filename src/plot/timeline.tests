@@ -366,3 +366,72 @@ test "a long curve shows a peak and a dip of one minute, where they happened" {
     + [panel.plot().x() + panel.plot().number("width")]
   expect (every at in 1..xs.size { 0.0 <= xs[at] - xs[at - 1] < 6.1 })
 }
+
+fn dated(start: Str, demand: [Bytes]) -> picture.Picture {
+  picture.parse(draw("", "", [short_grace], demand, calendar.parse(start)))
+}
+
+fn time_texts(panel: Panel) -> List<picture.Element> {
+  panel.elements.filter(element => element.tag.get("text-anchor") == "middle")
+}
+
+test "a log's bands give dates and times" {
+  panel = dated("2027-12-31 23:58", [5, 60, 60, 61, 0, 0]).panels[0]
+  expect panel.bands().map(band => band.rect.text) == [
+    "Grace running, from 2027-12-31 23:59 to 2028-01-01 00:00",
+    "Grace run out, from 2028-01-01 00:00 to 2028-01-01 00:03",
+    "Recovery, then reset, from 2028-01-01 00:02 to 2028-01-01 00:04",
+    "Refused: no grace, from 2028-01-01 00:01 to 2028-01-01 00:02",
+  ]
+}
+
+test "a log's last minute can be the last of 9999" {
+  panel = dated("9999-12-31 23:59", [60]).panels[0]
+  expect time_texts(panel).map(label => label.text) == ["9999-12-31 23:59", "10000-01-01 00:00"]
+  expect panel.of_class("grace")[0].text
+    == "Grace running, from 9999-12-31 23:59 to 10000-01-01 00:00"
+}
+
+test "a log of one minute has curves that can be seen" {
+  panel = dated("2027-01-04 09:30", [150]).panels[0]
+  for (class, bytes) in [("usage", 100.0), ("demand", 150.0)] {
+    points = panel.of_class(class)[0].points()
+    expect points.map(((x, _)) => x - panel.plot().x()) == [0.0, panel.plot().number("width")]
+    expect points.all(((_, y)) => is_near(y, position_of(bytes, panel.size_labels())))
+  }
+}
+
+test "a log's labels are exact, and overlap neither each other nor the page's edge" {
+  start = each("2027-01-04 00:00", "2028-02-28 23:07")
+  length = each(1, 2, 8, 9, 21, 1561, 5760, 5761, 11_519, 20_161, 129_541)
+  var demand = List.filled(length, Bytes(5))
+  demand[length / 2] = 101
+  drawing = dated(start, demand)
+  panel = drawing.panels[0]
+  plot = panel.plot()
+  ends = [
+    picture.Label { position: plot.x(), value: F64(picture.time_in(start)) },
+    picture.Label {
+      position: plot.x() + plot.number("width"),
+      value: F64(picture.time_in(start) + length),
+    },
+  ]
+
+  expect panel.time_labels().size >= 2
+  expect panel.time_labels().all(label => is_near(label.position, position_of(label.value, ends)))
+  refusal = panel.bands().last() else panic("there are no bands")
+  expect refusal.start == picture.time_in(start) + length / 2 and refusal.end == refusal.start + 1
+  expect is_near(refusal.rect.x(), position_of(F64(refusal.start), ends))
+
+  // A wide digit takes 8 pixels, and a line of text 15.
+  var right = 0.0
+  for label in time_texts(panel) {
+    half_width = 4.0 * F64(label.text.size)
+    expect right < label.x() - half_width
+    right = label.x() + half_width
+    expect panel.size_labels()[0].position + 4.0 + 15.0 < label.y()
+    expect label.y() + 4.0 < drawing.header[0].number("height")
+  }
+
+  expect right < drawing.header[0].number("width")
+}
