@@ -8,8 +8,9 @@ import engine/policy { Policy }
 import plot/timeline
 import ./policy_file
 import ./population { Days, Population, Scale, UserNumber }
-import ./study { Study, UserCount }
+import ./study { Study }
 import ./summary
+import ./users { UserCount }
 
 // Replays quota grace policies over synthetic users, compares them and draws timelines.
 //
@@ -61,9 +62,9 @@ fn run(options: Options) {
     days: options.days,
   }
 
-  plan = Study { policies, population, user_count: options.users }
+  plan = Study { policies, users: :made_up(population, options.users) }
   results = plan.run()
-  drawn = results.most_blocked(options.draw else options.users)
+  drawn = results.most_blocked(options.draw else plan.users.count())
   folder: Path = if options.out is some(out) { out.path() } else { "timelines" }
   {
     io.with_stdout(add => add(summary.text(plan, results)))
@@ -78,22 +79,33 @@ fn run(options: Options) {
 
 fn save_timelines(plan: Study, users: [UserNumber], folder: Path) {
   io.make_folders(folder)
-  subtitle = summary.describe_population(plan.population)
-  _ = cores.map(users, user => save_timeline(plan, user, subtitle, folder))
+  _ = cores.map(users, user => save_timeline(plan, user, folder))
 }
 
 // The user is generated again here, so that the study needn't keep anyone's history.
-fn save_timeline(plan: Study, user: UserNumber, subtitle: Str, folder: Path) {
+fn save_timeline(plan: Study, user: UserNumber, folder: Path) {
   // A user's file is drawn from the same demand and policies as their share of the table.
   claim before io.save(path, svg, _) {
     path == timeline_path(folder, user)
       and svg
-        == timeline.draw("User {user}", subtitle, plan.policies, plan.population.demand(user)).bytes
+        == timeline.draw(
+          plan.users.name(user),
+          plan.users.describe(),
+          plan.policies,
+          plan.users.demand(user),
+          plan.users.start(),
+        ).bytes
   }
 
   claim if succeeds { io.save returned _ }
 
-  svg = timeline.draw("User {user}", subtitle, plan.policies, plan.population.demand(user))
+  svg = timeline.draw(
+    plan.users.name(user),
+    plan.users.describe(),
+    plan.policies,
+    plan.users.demand(user),
+    plan.users.start(),
+  )
   io.save(timeline_path(folder, user), svg, durable: false)
 }
 

@@ -3,12 +3,10 @@ import cores
 import engine/policy { Bytes, Policy }
 import engine/replay
 import engine/tally { Tally }
-import ./population { Population, UserNumber }
+import ./population { UserNumber }
+import ./users { Users }
 
-// A study holds about 50 bytes for each user, to rank them.
-pub type UserCount = Int where 1 <= it <= 100_000_000, "has to be from 1 to 100,000,000"
-
-pub data Study { policies: List<Policy>, population: Population, user_count: UserCount }
+pub data Study { policies: List<Policy>, users: Users }
 
 pub data Results {
   totals: List<Tally>,         // for each of the study's policies, in their order
@@ -16,14 +14,14 @@ pub data Results {
 }
 
 pub fn Study.run(self) -> Results {
-  claim result.totals.size == @policies.size and result.minutes_refused.size == @user_count
-  claim if user_numbers(@user_count).map(user => @tally_user(user)) returns by_user {
+  claim result.totals.size == @policies.size and result.minutes_refused.size == @users.count()
+  claim if user_numbers(@users.count()).map(user => @tally_user(user)) returns by_user {
     adds_up(result, by_user)
   }
 
   empty = Results { totals: List.filled(@policies.size, Tally {}), minutes_refused: [] }
   progress = cores.fold(
-    user_numbers(@user_count),
+    user_numbers(@users.count()),
     :in_order,
     Progress { results: empty, by_user: proof_only([]) },
     user => @tally_user(user),
@@ -63,10 +61,10 @@ fn Study.tally_user(self, user: UserNumber) -> List<Tally> {
   // Every policy meets the same demand, which is this user's.
   claim result.size == @policies.size
   claim every at, policy in @policies {
-    result[at] == Tally.of_user(policy, replay.replay(policy, @population.demand(user)))
+    result[at] == Tally.of_user(policy, replay.replay(policy, @users.demand(user)))
   }
 
-  demand = @population.demand(user)
+  demand = @users.demand(user)
   @policies.map(policy => Tally.of_user(policy, replay.replay(policy, demand)))
 }
 

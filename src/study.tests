@@ -1,3 +1,6 @@
+import ./population { Population }
+import ./usage_log
+
 fn policy_with(
   soft_limit: Bytes,
   grace_length: Size = 1440,
@@ -7,7 +10,7 @@ fn policy_with(
 }
 
 fn study_of(policies: [Policy]) -> Study {
-  Study { policies, population: Population { seed: 1, scale: 1_000_000, days: 20 }, user_count: 12 }
+  Study { policies, users: :made_up(Population { seed: 1, scale: 1_000_000, days: 20 }, 12) }
 }
 
 test "a policy's results don't depend on the policies beside it" {
@@ -35,7 +38,10 @@ test "longer grace refuses less and leaves usage above the soft limit for longer
 fn minutes_above_in(unit: Size) -> Int {
   policy = Policy { ..policy_with(0), soft_limit: 700 * unit, hard_limit: 840 * unit }
   population = Population { seed: 1, scale: 1000 * unit, days: 20 }
-  Study { policies: [policy], population, user_count: 12 }.run().totals[0].minutes_above_soft_limit
+  Study {
+    policies: [policy],
+    users: :made_up(population, 12),
+  }.run().totals[0].minutes_above_soft_limit
 }
 
 test "small limits give the same time above the soft limit as large ones, to a fiftieth" {
@@ -61,3 +67,12 @@ test "the most blocked users come first" {
 
 expect median_soft_limit([policy_with(9), policy_with(1), policy_with(5)]) == 5
 expect median_soft_limit([policy_with(9), policy_with(1)]) == 1
+
+test "recorded users are replayed by the same rules, each over the whole run" {
+  log = usage_log.parse(
+    "user,time,used\na,2027-01-04,9\nb,2027-01-04 00:05,6\nb,2027-01-04 00:09,10"
+  )
+  results = Study { policies: [policy_with(5, grace_length: 2)], users: :recorded(log) }.run()
+  expect results.minutes_refused == [0, 3]
+  expect results.totals[0].minutes_above_soft_limit == 10 + 5
+}

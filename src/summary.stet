@@ -1,14 +1,13 @@
 // Writes the table that compares the policies.
 import unicode
-import units { format_bytes, format_minutes, minutes_per_day }
+import units { format_bytes, format_minutes }
 import engine/policy { Policy }
 import engine/tally { Tally }
-import ./population { Population }
 import ./study { Results, Study }
 
 pub fn text(study: Study, results: Results) -> Text {
   """
-    {study.user_count.with_noun("user", "users")} {describe_population(study.population)}
+    {study.users.count().with_noun("user", "users")} {study.users.describe()}
 
     {policy_table(study.policies)}
     {results_table(study, results)}
@@ -25,11 +24,6 @@ fn worst_cases(results: Results) -> Text {
   blocked = results.most_blocked(5).filter(user => results.minutes_refused[user - 1] > 0)
   if blocked.is_empty() { return "Nobody was blocked." }
   "Blocked longest, over all policies: {blocked.map(user => "user {user}").join(", ")}."
-}
-
-pub fn describe_population(population: Population) -> Text {
-  days = population.days.with_noun("day", "days")
-  "over {days}, at a scale of {format_bytes(population.scale)}, with seed {population.seed}"
 }
 
 fn policy_table(policies: [Policy]) -> Text {
@@ -55,7 +49,7 @@ fn results_table(study: Study, results: Results) -> Text {
       "stay above", "resets",
     ],
   ]
-  all_minutes = study.user_count * study.population.days * minutes_per_day
+  all_minutes = study.users.count() * study.users.length()
   for at, policy in study.policies {
     rows.push(results_row(policy, results.totals[at], all_minutes))
   }

@@ -1,3 +1,5 @@
+import ./population { Population }
+
 test "each number is in its own column" {
   week = Policy {
     name: "week",
@@ -9,8 +11,7 @@ test "each number is in its own column" {
 
   plan = Study {
     policies: [week],
-    population: Population { seed: 5, scale: 512, days: 10 },
-    user_count: 4,
+    users: :made_up(Population { seed: 5, scale: 512, days: 10 }, 4),
   }
 
   total = Tally {

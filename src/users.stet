@@ -1,0 +1,60 @@
+// The users that a study follows, who are made up or come from a log.
+import units { format_bytes, minutes_per_day }
+import engine/policy { Bytes }
+import units/calendar { DateTime }
+import ./population { Population, UserNumber }
+import ./recording { Recording }
+
+// A study holds about 50 bytes for each made-up user, to rank them.
+pub type UserCount = Int where 1 <= it <= 100_000_000, "has to be from 1 to 100,000,000"
+
+pub type Users = made_up(Population, UserCount) | recorded(Recording)
+
+pub fn Users.count(self) -> Size {
+  match self {
+    :made_up(_, count) => count
+    :recorded(log) => log.users.size
+  }
+}
+
+// Returns how many minutes the run has.
+pub fn Users.length(self) -> Size {
+  match self {
+    :made_up(population, _) => population.days * minutes_per_day
+    :recorded(log) => log.length()
+  }
+}
+
+pub fn Users.start(self) -> DateTime? {
+  match self {
+    :made_up(_, _) => none
+    :recorded(log) => log.first
+  }
+}
+
+// Returns the user's demand in each minute of the run.
+pub fn Users.demand(self, user: UserNumber) -> List<Bytes> {
+  match self {
+    :made_up(population, _) => population.demand(user)
+    :recorded(log) => log.demand(user)
+  }
+}
+
+pub fn Users.name(self, user: UserNumber) -> Text {
+  match self {
+    :made_up(_, _) => "User {user}"
+    :recorded(log) => log.users[user - 1].name
+  }
+}
+
+// Returns what a heading says of the run, after the number of users or one user's name.
+pub fn Users.describe(self) -> Text {
+  match self {
+    :made_up(population, _) => {
+      days = population.days.with_noun("day", "days")
+      "over {days}, at a scale of {format_bytes(population.scale)}, with seed {population.seed}"
+    }
+    :recorded(log) =>
+      "from {calendar.format(log.first)} to {calendar.format(log.last)}, as recorded"
+  }
+}
