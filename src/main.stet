@@ -8,27 +8,38 @@ import engine/policy { Policy }
 import plot/timeline
 import ./policy_file
 import ./population { Days, Population, Scale, UserNumber }
+import ./recording { Recording }
 import ./study { Study }
 import ./summary
-import ./users { UserCount }
+import ./usage_log
+import ./users { UserCount, Users }
 
-// Replays quota grace policies over synthetic users, compares them and draws timelines.
+// Replays quota grace policies over synthetic or recorded users, compares them and draws timelines.
 //
 // POLICIES is a CSV file such as:
 //   name,soft,hard,grace,recovery
 //   week,10G,15G,7d,12h
+//
+// A log of usage is a CSV file such as:
+//   user,time,used
+//   ann,2027-01-04 09:30,8G
 data Options {
   policies: cli.File,
-  out: cli.File?,          // the folder for the timelines (default: timelines)
-  users: UserCount = 100,  // how many users to make up
-  days: Days = 60,         // how long to follow them
-  seed: u64 = 1,           // another seed gives other users
-  scale: Text?,            // about what the busier users hold (default: the median soft limit)
-  draw: Size?,             // draw only the N users who were blocked longest, and not everyone
+  out: cli.File?,     // the folder for the timelines (default: timelines)
+  usage: cli.File?,   // replay this log of usage, in place of made-up users
+  users: UserCount?,  // how many users to make up (100 by default)
+  days: Days?,        // how long to follow them (60 by default)
+  seed: u64?,         // another seed gives other users (1 by default)
+  scale: Text?,       // about what the busier users hold (default: the median soft limit)
+  draw: Size?,        // draw only the N users who were blocked longest, and not everyone
 }
 
 Options is cli.Cli {
-  policies as "POLICIES", out as "-o --out FOLDER", users as "-u --users", scale as "--scale SIZE"
+  policies as "POLICIES",
+  out as "-o --out FOLDER",
+  usage as "--usage FILE",
+  users as "-u --users",
+  scale as "--scale SIZE"
 }
 
 // Each case holds the message for the user.
@@ -56,13 +67,7 @@ fn run(options: Options) {
   claim if options.draw == 0 { io.list_names never called }
 
   policies = read_policies(options.policies)
-  population = Population {
-    seed: options.seed,
-    scale: choose_scale(options.scale, policies),
-    days: options.days,
-  }
-
-  plan = Study { policies, users: :made_up(population, options.users) }
+  plan = Study { policies, users: choose_users(options, policies) }
   results = plan.run()
   drawn = results.most_blocked(options.draw else plan.users.count())
   folder: Path = if options.out is some(out) { out.path() } else { "timelines" }
@@ -132,6 +137,40 @@ fn is_named_like_timeline(name: Str) -> Bool {
 fn read_policies(file: cli.File) -> List<Policy> {
   text = io.read_text(file.path()) catch e { fail Failure.bad_input("{e}") }
   policy_file.parse(text) catch e { fail Failure.bad_input("{file.text()}: {e.message}") }
+}
+
+fn choose_users(options: Options, policies: [Policy]) -> Users {
+  if options.usage is some(file) {
+    given = options.for_made_up_users()
+    if not given.is_empty() {
+      fail Failure.bad_input("--usage can't be used with {given.join(" or ")}")
+    }
+
+    return :recorded(read_log(file))
+  }
+
+  population = Population {
+    seed: options.seed else 1,
+    scale: choose_scale(options.scale, policies),
+    days: options.days else 60,
+  }
+
+  :made_up(population, options.users else 100)
+}
+
+// Returns the options that were given, of those that say which users to make up.
+fn Options.for_made_up_users(self) -> List<Text> {
+  var given = List<Text>()
+  if @users is not none { given.push("--users") }
+  if @days is not none { given.push("--days") }
+  if @seed is not none { given.push("--seed") }
+  if @scale is not none { given.push("--scale") }
+  given
+}
+
+fn read_log(file: cli.File) -> Recording {
+  contents = io.read(file.path()) catch e { fail Failure.bad_input("{e}") }
+  usage_log.parse(contents) catch e { fail Failure.bad_input("{file.text()}: {e.message}") }
 }
 
 fn choose_scale(given: Text?, policies: [Policy]) -> Scale {

@@ -565,3 +565,90 @@ fn check_usage_curve(panel: Panel, usage: [Bytes]) {
     expect nearby.any(bytes => (position_of(F64(bytes), labels) - y).abs() < 0.3)
   }
 }
+
+const log_header = "user,time,used\n"
+const three_policies = "{header}classic,10G,15G,7d,0\nsteady,10G,15G,7d,2d\nstrict,10G,12G,1d,2d\n"
+
+fn replay_log(policies: Str, log: Str, options: Str = "") -> CommandResult {
+  write_file("in.csv", policies)
+  write_file("usage.csv", log)
+  run_command("in.csv --usage usage.csv {options}")
+}
+
+fn heading_of(user: Int) -> List<Text> {
+  picture.named(timeline_of(user).header, "tspan").map(part => part.text)
+}
+
+test "a log with one reading is replayed and drawn, as a run of one minute" with scenarios {
+  with_tool(() => {
+    stdout = """
+      1 user from 2027-01-04 09:30 to 2027-01-04 09:30, as recorded
+
+      Policy   Soft limit  Hard limit  Grace  Recovery
+      classic    10.0 GiB    15.0 GiB     7d        0m
+      steady     10.0 GiB    15.0 GiB     7d        2d
+      strict     10.0 GiB    12.0 GiB     1d        2d
+
+                 Users             Refused as  Refused at  Time above    Share     Longest   Grace
+      Policy   blocked  Blocks  grace ran out  hard limit  soft limit  of time  stay above  resets
+      classic        0       0             0m          0m          1m   100.0%          1m       0
+      steady         0       0             0m          0m          1m   100.0%          1m       0
+      strict         0       0             0m          0m          1m   100.0%          1m       0
+
+      A block lasts from a refused write until a write is accepted in full. Times are
+      totals over all users, apart from the longest stay above the soft limit.
+
+      Nobody was blocked.
+
+      """
+    expect replay_log(three_policies, "{log_header}ann,2027-01-04 09:30,11G\n")
+      == CommandResult { stdout }
+    expect heading_of(1) == ["ann", "from 2027-01-04 09:30 to 2027-01-04 09:30, as recorded"]
+    expect timeline_of(1).panels.map(panel => panel.bands()[0].rect.text)
+      == List.filled(3, "Grace running, from 2027-01-04 09:30 to 2027-01-04 09:31")
+  })
+}
+
+test "a log needs no scale, so its soft limits can be 0" with scenarios {
+  with_tool(() => {
+    result =
+      replay_log("{header}over,0,1G,7d,0\n", "{log_header}a,2027-01-04,1\nb,2027-01-04 00:03,1")
+    expect results_of("over", result.stdout) == "over 0 0 0m 0m 5m 62.5% 4m 0"
+  })
+}
+
+test "a bad log is rejected with its name and line, and nothing is saved" with scenarios {
+  with_tool(() => {
+    expect run_command("in.csv --usage x") == rejection("\"x\": no such file or folder")
+    expect replay_log(
+      three_policies,
+      "{log_header}ann,2027-01-04 09:30:05,8G\nbob,2027-01-04 09:30,9G\nann,2027-01-04 09:30:40,9G\n",
+    )
+      == rejection(
+        "usage.csv: line 4: an earlier row gives this user another size in the same minute"
+      )
+    expect replay_log(three_policies, "{log_header}ann,2027-02-28,8G\nann,2027-02-29,9G\n")
+      == rejection(
+        "usage.csv: line 3: time has to be a real one from 1970 to 9999, such as 2027-01-04 09:30"
+      )
+    expect all_files().keys().sorted() == ["in.csv", "usage.csv"]
+  })
+}
+
+test "a log can't be given with an option for made-up users, even at its default" with scenarios {
+  with_tool(() => {
+    for (options, named) in [
+      ("--users 100", "--users"),
+      ("-u 100", "--users"),
+      ("--days 60", "--days"),
+      ("--seed 1", "--seed"),
+      ("--scale 10G", "--scale"),
+      ("--scale x --days 2", "--days or --scale"),
+    ] {
+      expect replay_log(three_policies, "{log_header}ann,2027-01-04,8G\n", options)
+        == rejection("--usage can't be used with {named}")
+    }
+
+    expect all_files().keys().sorted() == ["in.csv", "usage.csv"]
+  })
+}
