@@ -11,7 +11,13 @@ pub data Study { policies: List<Policy>, users: Users }
 pub data Results {
   totals: List<Tally>,         // for each of the study's policies, in their order
   minutes_refused: List<Int>,  // for each user, from user 1 on, under all the policies together
+
+  // For each user, a tally for each policy. It's empty for made-up users, who can be too many.
+  tallies: List<List<Tally>> = [],
 }
+
+// How a user fared under a policy that blocked them. `policy` is its position in the study.
+pub data Blocked { user: UserNumber, policy: Size, tally: Tally }
 
 pub fn Study.run(self) -> Results {
   claim result.totals.size == @policies.size and result.minutes_refused.size == @users.count()
@@ -19,11 +25,12 @@ pub fn Study.run(self) -> Results {
     adds_up(result, by_user)
   }
 
+  is_kept = @users is :recorded(_)
   empty = Results { totals: List.filled(@policies.size, Tally {}), minutes_refused: [] }
   progress = cores.fold(
     user_numbers(@users.count()),
     :in_order,
-    Progress { results: empty, by_user: proof_only([]) },
+    Progress { results: empty, is_kept, by_user: proof_only([]) },
     user => @tally_user(user),
     (edit so_far, take tallies) => so_far.add_user(tallies),
   )
@@ -31,8 +38,8 @@ pub fn Study.run(self) -> Results {
   progress.results
 }
 
-// The results of the users so far. Only the proof keeps each one's tallies.
-type Progress { results: Results, by_user: ProofOnly<List<List<Tally>>> }
+// The results of the users so far. Unless `is_kept`, only the proof keeps each one's tallies.
+type Progress { results: Results, is_kept: Bool, by_user: ProofOnly<List<List<Tally>>> }
   claim adds_up(@results, @by_user)
 
 fn Progress.add_user(edit self, tallies: List<Tally>) {
@@ -54,6 +61,7 @@ fn Progress.add_user(edit self, tallies: List<Tally>) {
   }
 
   @results.minutes_refused.push(tallies.sum(tally => tally.minutes_refused()))
+  if @is_kept { @results.tallies.push(tallies) }
   @by_user = proof_only(@by_user + [tallies])
 }
 
@@ -86,6 +94,20 @@ pub fn Results.most_blocked(self, count: Size) -> List<UserNumber> {
 
   prove every user in 1..@minutes_refused.size + 1 { ranked.has(user) }
   ranked.first_items(count)
+}
+
+// Returns each recorded user and policy with a block, by the users' ranking and then by policy.
+pub fn Results.blocked(self) -> List<Blocked> {
+  require @tallies.size == @minutes_refused.size
+
+  var rows = List<Blocked>()
+  for user in @most_blocked(@tallies.size) {
+    for policy, tally in @tallies[user - 1] {
+      if tally.blocks > 0 { rows.push(Blocked { user, policy, tally }) }
+    }
+  }
+
+  rows
 }
 
 fn user_numbers(count: Size) -> List<UserNumber> {

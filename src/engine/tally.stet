@@ -9,6 +9,7 @@ import ./spans
 pub data Tally {
   blocked_users: Int = 0,
   blocks: Int = 0,
+  first_blocked: Size? = none,  // the first refused minute
   minutes_refused_for_grace: Int = 0,
   minutes_refused_at_hard_limit: Int = 0,
   minutes_above_soft_limit: Int = 0,
@@ -20,6 +21,7 @@ pub fn Tally.of_user(policy: Policy, minutes: [Minute]) -> Tally {
   claim result.blocked_users
     == if minutes.any(minute => minute.refusal is not none) { 1 } else { 0 }
   claim result.blocks == range_list(0, minutes.size).count(now => spans.starts_block(minutes, now))
+  claim result.first_blocked == minutes.find_where(minute => minute.refusal is not none)
   claim result.minutes_refused_for_grace
     == minutes.count(minute => minute.refusal is some(:grace_ran_out))
   claim result.minutes_refused_at_hard_limit
@@ -42,6 +44,7 @@ pub fn Tally.of_user(policy: Policy, minutes: [Minute]) -> Tally {
   Tally {
     blocked_users: if blocks.is_empty() { 0 } else { 1 },
     blocks: blocks.size,
+    first_blocked: blocks.first()?.start,
     minutes_refused_for_grace: minutes.count(minute => minute.refusal == :grace_ran_out),
     minutes_refused_at_hard_limit: minutes.count(minute => minute.refusal == :hard_limit),
     minutes_above_soft_limit: lengths.sum(),
@@ -57,6 +60,10 @@ pub fn Tally.minutes_refused(self) -> Int {
 pub fn Tally.add(edit self, other: Tally) {
   @blocked_users += other.blocked_users
   @blocks += other.blocks
+  if other.first_blocked is some(minute) {
+    @first_blocked = min(@first_blocked else minute, minute)
+  }
+
   @minutes_refused_for_grace += other.minutes_refused_for_grace
   @minutes_refused_at_hard_limit += other.minutes_refused_at_hard_limit
   @minutes_above_soft_limit += other.minutes_above_soft_limit

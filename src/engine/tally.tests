@@ -17,11 +17,12 @@ test "a user who stays within the soft limit adds nothing" {
   expect tally_of([0, 10, 5]) == Tally {}
 }
 
-test "users add up, apart from the longest stay above the soft limit" {
+test "users add up, apart from the first block and the longest stay above the soft limit" {
   var total = tally_of([5, 11, 10, 12, 13, 14, 7, 7, 8, 30, 31, 32])
   expect total == Tally {
     blocked_users: 1,
     blocks: 2,
+    first_blocked: 4,
     minutes_refused_for_grace: 2,
     minutes_refused_at_hard_limit: 3,
     minutes_above_soft_limit: 7,
@@ -34,6 +35,7 @@ test "users add up, apart from the longest stay above the soft limit" {
   expect total == Tally {
     blocked_users: 2,
     blocks: 3,
+    first_blocked: 0,
     minutes_refused_for_grace: 3,
     minutes_refused_at_hard_limit: 6,
     minutes_above_soft_limit: 12,
