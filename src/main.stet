@@ -72,7 +72,7 @@ fn run(options: Options) {
   drawn = results.most_blocked(options.draw else plan.users.count())
   folder: Path = if options.out is some(out) { out.path() } else { "timelines" }
   {
-    io.with_stdout(add => add(summary.text(plan, results)))
+    io.with_stdout(add => add(summary.text(plan, results, drawn)))
     if not drawn.is_empty() {
       save_timelines(plan, drawn, folder)
       warn_of_old_timelines(drawn, folder)
@@ -118,16 +118,14 @@ fn save_timeline(plan: Study, user: UserNumber, folder: Path) {
 fn warn_of_old_timelines(drawn: [UserNumber], folder: Path) {
   // The output is complete by now, so a folder that can't be listed doesn't fail the run.
   names = io.list_names(folder) catch _ { return }
-  written = Set.of(drawn.map(user => timeline_name(user)))
+  written = Set.of(drawn.map(user => timeline.file_name(user)))
   count = names.count(name => is_named_like_timeline(name) and not written.has(name))
   if count > 0 {
     Log.line("graceplot: timelines left from earlier runs: {count}")
   }
 }
 
-fn timeline_path(folder: Path, user: UserNumber) -> Path { "{folder}/{timeline_name(user)}" }
-
-fn timeline_name(user: UserNumber) -> Text { "user-{user.zero_pad(4)}.svg" }
+fn timeline_path(folder: Path, user: UserNumber) -> Path { "{folder}/{timeline.file_name(user)}" }
 
 fn is_named_like_timeline(name: Str) -> Bool {
   digits = name.strip_prefix("user-")?.strip_suffix(".svg") else return false

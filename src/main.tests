@@ -652,3 +652,158 @@ test "a log can't be given with an option for made-up users, even at its default
     expect all_files().keys().sorted() == ["in.csv", "usage.csv"]
   })
 }
+
+fn two_weeks_summary(anns_timeline: Str) -> Text {
+  """
+    3 users from 2027-01-04 00:00 to 2027-01-18 00:00, as recorded
+
+    Policy   Soft limit  Hard limit  Grace  Recovery
+    classic    10.0 GiB    15.0 GiB     7d        0m
+    steady     10.0 GiB    15.0 GiB     7d        2d
+    strict     10.0 GiB    12.0 GiB     1d        2d
+
+               Users             Refused as  Refused at   Time above    Share     Longest   Grace
+    Policy   blocked  Blocks  grace ran out  hard limit   soft limit  of time  stay above  resets
+    classic        0       0             0m          0m   14d 7h 41m    34.1%      6d 16h       2
+    steady         1       1             6d          0m   14d 7h 41m    34.1%      6d 16h       1
+    strict         2       3    10d 17h 23m          8h  13d 13h 55m    32.3%   6d 9h 24m       1
+
+    A block lasts from a refused write until a write is accepted in full. Times are
+    totals over all users, apart from the longest stay above the soft limit.
+
+    User  Policy     First blocked  Blocks  Time refused       Timeline
+    bob   steady  2027-01-12 00:01       1            6d  user-0002.svg
+    bob   strict  2027-01-06 00:01       2    10d 9h 23m  user-0002.svg
+    ann   strict  2027-01-05 08:01       1           16h  {anns_timeline.pad_start(13)}
+
+    """
+}
+
+test "a log's summary lists whom to warn, and the timelines that this run draws" with scenarios {
+  with_tool(() => {
+    log = """
+      time,user,used
+      2027-01-04,ann,8G
+      2027-01-04,bob,9G
+      2027-01-04,cy,4G
+      2027-01-06,ann,14G
+      2027-01-06,bob,11G
+      2027-01-07,ann,7G
+      2027-01-10,bob,11.5G
+      2027-01-11,bob,9.5G
+      2027-01-12,bob,11G
+      2027-01-18,ann,9G
+      2027-01-18,bob,13G
+      2027-01-18,cy,6G
+      """
+    expect replay_log(three_policies, log)
+      == CommandResult { stdout: two_weeks_summary("user-0001.svg") }
+    expect [1, 2, 3].map(user => heading_of(user)[0]) == ["ann", "bob", "cy"]
+    bobs = read_file("timelines/user-0002.svg")
+
+    // These are the same readings, in another order and written in other ways.
+    rewritten = """
+      used,user,time
+      6G, cy ,2027-01-18
+      13G, bob ,2027-01-18 00:00
+      9G, ann ,2027-01-18T00:00
+      11G, bob ,2027-01-12 00:00:59
+      9.5G, bob ,2027-01-11T00:00:07
+      11.5G, bob ,2027-01-10
+      7G, ann ,2027-01-07 00:00
+      11G, bob ,2027-01-06T00:00
+      14G, ann ,2027-01-06 00:00:59
+      4G, cy ,2027-01-04T00:00:07
+      9G, bob ,2027-01-04
+      8G, ann ,2027-01-04 00:00
+      14336M,ann,2027-01-06 00:00:30
+      """
+    write_file("timelines/user-0002.svg", "old")
+    expect replay_log(three_policies, "{rewritten}\n".replace("\n", "\r\n"), "--draw 1")
+      == CommandResult { stdout: two_weeks_summary("-"), stderr: warning(2) }
+    expect read_file("timelines/user-0002.svg") == bobs
+  })
+}
+
+test "a recorded dip is measured to the minute, with its line rounded down" with scenarios {
+  with_tool(() => {
+    log = """
+      user,time,used
+      ann,2027-01-04 09:00,100
+      ann,2027-01-04 09:02,102
+      ann,2027-01-04 09:06,100
+      ann,2027-01-04 09:07,101
+      ann,2027-01-04 09:09,100
+      ann,2027-01-04 09:10,100
+      ann,2027-01-04 09:11,100
+      ann,2027-01-04 09:12,110
+      ann,2027-01-04 09:20,126
+      """
+    stdout = """
+      1 user from 2027-01-04 09:00 to 2027-01-04 09:20, as recorded
+
+      Policy  Soft limit  Hard limit  Grace  Recovery
+      quick        100 B       200 B     5m        0m
+      slow         100 B       200 B     5m        4m
+      slower       100 B       200 B     5m        5m
+
+                Users             Refused as  Refused at  Time above    Share     Longest   Grace
+      Policy  blocked  Blocks  grace ran out  hard limit  soft limit  of time  stay above  resets
+      quick         1       1             4m          0m         14m    66.7%          9m       2
+      slow          1       1             4m          0m         14m    66.7%          9m       1
+      slower        1       1             8m          0m         14m    66.7%          9m       0
+
+      A block lasts from a refused write until a write is accepted in full. Times are
+      totals over all users, apart from the longest stay above the soft limit.
+
+      User  Policy     First blocked  Blocks  Time refused  Timeline
+      ann   quick   2027-01-04 09:17       1            4m         -
+      ann   slow    2027-01-04 09:17       1            4m         -
+      ann   slower  2027-01-04 09:13       1            8m         -
+
+      """
+    expect replay_log(
+      "{header}quick,100,200,5,0\nslow,100,200,5,4\nslower,100,200,5,5\n",
+      log,
+      "--draw 0",
+    ) == CommandResult { stdout }
+    expect all_files().keys().sorted() == ["in.csv", "usage.csv"]
+  })
+}
+
+test "a log can have a leap day, a huge size and a name with markup in it" with scenarios {
+  with_tool(() => {
+    log = """
+      user,time,used
+      ann,2028-02-29 12:00,3G
+      R&D <lab>,2028-02-28 23:00,0
+      Zoe,2028-02-28 23:30,3G
+      R&D <lab>,2028-03-01 01:00,9007199254740992002
+      """
+    stdout = """
+      3 users from 2028-02-28 23:00 to 2028-03-01 01:00, as recorded
+
+      Policy  Soft limit  Hard limit  Grace  Recovery
+      small      1.0 GiB     2.0 GiB     1h        0m
+      vast       3.9 EiB     7.8 EiB     0m        0m
+
+                Users             Refused as  Refused at  Time above    Share     Longest   Grace
+      Policy  blocked  Blocks  grace ran out  hard limit  soft limit  of time  stay above  resets
+      small         3       3          1d 1h       1h 2m  2d 16h 32m    82.7%       1d 2h       0
+      vast          1       1            13h          0m      13h 1m    16.7%      13h 1m       0
+
+      A block lasts from a refused write until a write is accepted in full. Times are
+      totals over all users, apart from the longest stay above the soft limit.
+
+      User       Policy     First blocked  Blocks  Time refused       Timeline
+      R&D <lab>  small   2028-02-28 23:01       1         1d 2h  user-0001.svg
+      R&D <lab>  vast    2028-02-29 12:01       1           13h  user-0001.svg
+      Zoe        small   2028-02-28 23:30       1            1m  user-0002.svg
+      ann        small   2028-02-29 12:00       1            1m  user-0003.svg
+
+      """
+    expect replay_log("{header}small,1G,2G,1h,0\nvast,4000P,8000P,0,0\n", log)
+      == CommandResult { stdout }
+    expect heading_of(1) == ["R&D <lab>", "from 2028-02-28 23:00 to 2028-03-01 01:00, as recorded"]
+  })
+}

@@ -1,11 +1,22 @@
-// Writes the table that compares the policies.
+// Writes the table that compares the policies, and says who was blocked.
 import unicode
 import units { format_bytes, format_minutes }
 import engine/policy { Policy }
 import engine/tally { Tally }
+import plot/timeline
+import units/calendar
+import ./population { UserNumber }
+import ./recording { Recording }
 import ./study { Results, Study }
 
-pub fn text(study: Study, results: Results) -> Text {
+const nobody_blocked = "Nobody was blocked."
+
+pub fn text(study: Study, results: Results, drawn: [UserNumber]) -> Text {
+  ending = match study.users {
+    :made_up(_, _) => worst_cases(results)
+    :recorded(log) => blocked_list(study.policies, log, results, Set.of(drawn))
+  }
+
   """
     {study.users.count().with_noun("user", "users")} {study.users.describe()}
 
@@ -14,7 +25,7 @@ pub fn text(study: Study, results: Results) -> Text {
     A block lasts from a refused write until a write is accepted in full. Times are
     totals over all users, apart from the longest stay above the soft limit.
 
-    {worst_cases(results)}
+    {ending}
 
     """
 }
@@ -22,8 +33,36 @@ pub fn text(study: Study, results: Results) -> Text {
 // Says whose timelines to look at first.
 fn worst_cases(results: Results) -> Text {
   blocked = results.most_blocked(5).filter(user => results.minutes_refused[user - 1] > 0)
-  if blocked.is_empty() { return "Nobody was blocked." }
+  if blocked.is_empty() { return nobody_blocked }
   "Blocked longest, over all policies: {blocked.map(user => "user {user}").join(", ")}."
+}
+
+// Says whom to warn.
+fn blocked_list(
+  policies: [Policy],
+  log: Recording,
+  results: Results,
+  drawn: Set<UserNumber>,
+) -> Text {
+  blocked = results.blocked()
+  if blocked.is_empty() { return nobody_blocked }
+
+  var rows: List<List<Text>> = [
+    ["User", "Policy", "First blocked", "Blocks", "Time refused", "Timeline"],
+  ]
+  for row in blocked {
+    first_minute = row.tally.first_blocked else panic("a block has a first minute")
+    rows.push([
+      log.users[row.user - 1].name,
+      policies[row.policy].name,
+      calendar.format(log.first + first_minute),
+      row.tally.blocks.with_commas(),
+      format_minutes(row.tally.minutes_refused()),
+      if drawn.has(row.user) { timeline.file_name(row.user) } else { "-" },
+    ])
+  }
+
+  align(rows, name_columns: 2).trim_suffix("\n")
 }
 
 fn policy_table(policies: [Policy]) -> Text {
@@ -72,8 +111,8 @@ fn results_row(policy: Policy, total: Tally, all_minutes: Int) -> List<Text> {
 }
 
 // Puts the names on the left, and lines up the numbers on the right.
-fn align(rows: [List<Text>]) -> Text {
-  alignments = List.filled_by(rows[0].size, at => if at == 0 {
+fn align(rows: [List<Text>], name_columns: Size = 1) -> Text {
+  alignments = List.filled_by(rows[0].size, at => if at < name_columns {
     unicode.Align.left
   } else {
     unicode.Align.right

@@ -24,7 +24,7 @@ test "each number is in its own column" {
     resets: 7,
   }
 
-  expect text(plan, Results { totals: [total], minutes_refused: [1, 0, 1440, 1] }) == """
+  expect text(plan, Results { totals: [total], minutes_refused: [1, 0, 1440, 1] }, []) == """
     4 users over 10 days, at a scale of 512 B, with seed 5
 
     Policy  Soft limit  Hard limit  Grace  Recovery

@@ -16,6 +16,8 @@ const header_height = 108
 const panel_title_height = 30
 const panel_height = panel_title_height + plot_height + 34
 
+pub fn file_name(user_number: Int) -> Text { "user-{user_number.zero_pad(4)}.svg" }
+
 // Replays each policy over the demand, and returns the SVG file. With a `start`, its times are
 // dates and times.
 pub fn draw(
