@@ -1,5 +1,6 @@
 // These tests run the real main on a simulated machine.
 import file_details
+import random
 import engine/policy { Bytes }
 import engine/replay
 import plot/picture { Panel, minutes_in, position_of }
@@ -469,9 +470,15 @@ fn blocks_shaded(panel: Panel, user: UserNumber) -> Int {
   count
 }
 
-// Returns the cells of a policy's row in the table of results. They're at least two spaces apart.
+// Returns the cells of a policy's row in the table of results.
 fn cells_of(name: Str, output: Str) -> List<Text> {
-  row = output.lines().last_where(line => line.starts_with(name)) else panic("there's no such row")
+  cells_in(
+    output.lines().last_where(line => line.starts_with(name)) else panic("there's no such row")
+  )
+}
+
+// Cells are at least two spaces apart.
+fn cells_in(row: Str) -> List<Text> {
   row.split_text("  ").filter(cell => not cell.is_blank()).map(cell => copy cell.trim())
 }
 
@@ -805,5 +812,89 @@ test "a log can have a leap day, a huge size and a name with markup in it" with 
     expect replay_log("{header}small,1G,2G,1h,0\nvast,4000P,8000P,0,0\n", log)
       == CommandResult { stdout }
     expect heading_of(1) == ["R&D <lab>", "from 2028-02-28 23:00 to 2028-03-01 01:00, as recorded"]
+  })
+}
+
+type Quarter = Int where 0 <= it <= 3
+type Soon = Int where 0 <= it <= 29
+type Level = Int where 0 <= it <= 40
+
+// A size for some of four users, in some minutes of half an hour.
+type SmallLog = Map<(Quarter, Soon), Level> where not it.is_empty()
+
+const small_policies = "{header}wall,20,20,0,0\nquick,10,30,2,0\nslow,10,30,5,4\n"
+const small_names: List<Text> = ["Zoe", "ann", "b c", "\u{e9}"]
+
+fn rows_of(log: SmallLog) -> List<Text> {
+  log.map(((user, minute), used) => "{small_names[user]},2027-01-04 09:{minute.zero_pad(2)},{used}")
+}
+
+fn timelines_in(folder: Str) -> List<Text?> {
+  List.filled_by(4, at => read_file("{folder}/user-000{at + 1}.svg"))
+}
+
+test "reordering or repeating a log's rows changes no summary or timeline" (
+  log: SmallLog,
+  repeats: List<u8>,
+  seed: u64,
+) with scenarios {
+  rows = rows_of(log)
+  var shuffled = rows + repeats.map(at => rows[at % rows.size]), rng = random.new(seed)
+  rng.shuffle(edit shuffled)
+  with_tool(() => {
+    first = replay_log(small_policies, log_header + rows.join("\n"), "--out first")
+    expect first.exit_code == 0 and timelines_in("first")[0] is not none
+    expect replay_log(small_policies, log_header + shuffled.join("\n"), "--out second") == first
+    expect timelines_in("second") == timelines_in("first")
+  })
+}
+
+// Returns the cells of each row in the list of blocked users.
+fn listed_in(output: Str) -> List<List<Text>> {
+  (_, some(list)) = output.cut_text("Timeline\n") else return []
+  list.lines().map(row => cells_in(row))
+}
+
+test "for each policy, the list adds up to the table" (log: SmallLog) with scenarios {
+  with_tool(() => {
+    output = replay_log(small_policies, log_header + rows_of(log).join("\n"), "--draw 0").stdout
+    for name in ["wall", "quick", "slow"] {
+      [_, blocked, blocks, for_grace, at_hard_limit, ..] =
+        cells_of(name, output) else panic("it's too short")
+      rows = listed_in(output).filter(row => row[1] == name)
+      expect blocked.to_int() == rows.size
+      expect blocks.to_int() == rows.sum(row => row[3].to_int() else panic("it's a number"))
+      expect minutes_in(for_grace) + minutes_in(at_hard_limit)
+        == rows.sum(row => minutes_in(row[4]))
+    }
+  })
+}
+
+test "the list has just the refusals that the timelines show, with the worst users first" (
+  log: SmallLog,
+) with scenarios {
+  with_tool(() => {
+    output = replay_log(small_policies, log_header + rows_of(log).join("\n")).stdout
+    names = Set.of(log.map(((user, _), _) => small_names[user])).keys().sorted()
+    ranked = List.filled_by(names.size, at => at + 1).sorted_by(user => {
+      -timeline_of(user).panels.sum(panel => minutes_shaded(panel, "Refused"))
+    })
+
+    var shown = List<(Text, Text, Int, Int, Text)>()
+    for user in ranked {
+      name = names[user - 1]
+      expect heading_of(user)[0] == name
+      for panel in timeline_of(user).panels {
+        refusals = panel.bands().filter(band => band.label.starts_with("Refused"))
+        first = refusals.map(band => band.start).min() else continue
+        shown.push(
+          (name, panel.heading()[0], first, minutes_shaded(panel, "Refused"), "user-000{user}.svg")
+        )
+      }
+    }
+
+    expect listed_in(output)
+        .map(row => (row[0], row[1], picture.time_in(row[2]), minutes_in(row[4]), row[5]))
+      == shown
   })
 }
