@@ -230,6 +230,19 @@ pub proof fn falls_keep_share(policy: Policy, demand: [Bytes], first: Size, last
   share_shrinks(peak_held, peak_demand, demand[first], held, demand[last], kept)
 }
 
+// A user who is never refused holds just their demand.
+pub proof fn usage_is_demand(policy: Policy, demand: [Bytes], now: Size) {
+  require now < demand.size
+  decreases now
+
+  spec minutes = replay(policy, demand)
+  claim if minutes.all(minute => minute.refusal is none) { minutes[now].usage == demand[now] }
+
+  spec start = fall_start(demand, now)
+  if now > 0 { usage_is_demand(policy, demand, now - 1) }
+  if start > 0 { usage_is_demand(policy, demand, start - 1) }
+}
+
 // In every minute, usage is its share of what was held after the last write.
 proof fn follows_peak(policy: Policy, demand: [Bytes], now: Size) {
   require now < demand.size
