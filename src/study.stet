@@ -23,6 +23,7 @@ pub fn Study.run(self) -> Results {
   claim result.totals.size == @policies.size and result.minutes_refused.size == @users.count()
   claim if user_numbers(@users.count()).map(user => @tally_user(user)) returns by_user {
     adds_up(result, by_user)
+      and if @users is :recorded(_) { result.tallies == by_user and result.is_itemized() }
   }
 
   is_kept = @users is :recorded(_)
@@ -41,10 +42,11 @@ pub fn Study.run(self) -> Results {
 // The results of the users so far. Unless `is_kept`, only the proof keeps each one's tallies.
 type Progress { results: Results, is_kept: Bool, by_user: ProofOnly<List<List<Tally>>> }
   claim adds_up(@results, @by_user)
+  claim if @is_kept { @results.tallies == @by_user }
 
 fn Progress.add_user(edit self, tallies: List<Tally>) {
   require tallies.size == @results.totals.size
-  claim @by_user == old @by_user + [tallies]
+  claim @by_user == old @by_user + [tallies] and @is_kept == old @is_kept
   claim @results.totals.size == old @results.totals.size
 
   for at, tally in tallies {
@@ -68,6 +70,7 @@ fn Progress.add_user(edit self, tallies: List<Tally>) {
 fn Study.tally_user(self, user: UserNumber) -> List<Tally> {
   // Every policy meets the same demand, which is this user's.
   claim result.size == @policies.size
+  claim every tally in result { tally.is_of_one_user() }
   claim every at, policy in @policies {
     result[at] == Tally.of_user(policy, replay.replay(policy, @users.demand(user)))
   }
@@ -81,6 +84,10 @@ pub fn Results.most_blocked(self, count: Size) -> List<UserNumber> {
   claim result.size == min(count, @minutes_refused.size)
   claim every user in result { user <= @minutes_refused.size }
   claim every at in 1..result.size { @ranks_above(result[at - 1], result[at]) }
+
+  claim if count >= @minutes_refused.size {
+    is_permutation(result, range_list(1, @minutes_refused.size + 1))
+  }
 
   // Nobody is left out in favor of a user who was refused less.
   claim every user in 1..@minutes_refused.size + 1 {
@@ -99,12 +106,64 @@ pub fn Results.most_blocked(self, count: Size) -> List<UserNumber> {
 // Returns each recorded user and policy with a block, by the users' ranking and then by policy.
 pub fn Results.blocked(self) -> List<Blocked> {
   require @tallies.size == @minutes_refused.size
+  claim every row in result {
+    @tallies.get(row.user - 1)?.get(row.policy) == row.tally and row.tally.blocks > 0
+  }
+
+  // For each policy, the list adds up to the table.
+  claim if @is_itemized() {
+    every at, total in @totals {
+      every column: Column { listed(result, at, column) == column.in_table(total) }
+    }
+  }
+
+  ranked = @most_blocked(@tallies.size)
+  var rows = List<Blocked>()
+  for place, user in ranked {
+    invariant if @is_itemized() {
+      every at in 0..@totals.size {
+        every column: Column {
+          listed(rows, at, column)
+            == ranked[..place].sum(done => column.in_table(@tally_of(done, at)))
+        }
+      }
+    }
+
+    rows.append(blocks_of(user, @tallies[user - 1]))
+  }
+
+  prove every at in 0..@totals.size, column: Column {
+    if @is_itemized() {
+      ranked.sum(user => column.in_table(@tally_of(user, at))) == column.in_table(@totals[at])
+    }
+  } by {
+    if @is_itemized() { ranking_adds_up(self, ranked, at, column) }
+  }
+
+  rows
+}
+
+fn blocks_of(user: UserNumber, tallies: [Tally]) -> List<Blocked> {
+  claim every row in result {
+    row.user == user and tallies.get(row.policy) == row.tally and row.tally.blocks > 0
+  }
+
+  claim if (every tally in tallies { tally.is_of_one_user() }) {
+    every at: Size, column: Column {
+      listed(result, at, column) == column.in_table(share(tallies, at))
+    }
+  }
 
   var rows = List<Blocked>()
-  for user in @most_blocked(@tallies.size) {
-    for policy, tally in @tallies[user - 1] {
-      if tally.blocks > 0 { rows.push(Blocked { user, policy, tally }) }
+  for policy, tally in tallies {
+    invariant if (every own in tallies { own.is_of_one_user() }) {
+      every at: Size, column: Column {
+        listed(rows, at, column)
+          == if at < policy { column.in_table(share(tallies, at)) } else { 0 }
+      }
     }
+
+    if tally.blocks > 0 { rows.push(Blocked { user, policy, tally }) }
   }
 
   rows
@@ -122,6 +181,13 @@ pub fn median_soft_limit(policies: [Policy]) -> Bytes {
   require not policies.is_empty()
 
   policies.map(policy => policy.soft_limit).sorted()[(policies.size - 1) / 2]
+}
+
+// The results have each user's own tallies, and the totals are those of these.
+spec fn Results.is_itemized(self) -> Bool {
+  adds_up(self, @tallies) and every row in @tallies {
+    every tally in row { tally.is_of_one_user() }
+  }
 }
 
 // `by_user` has a row for each user, with a tally for each policy.
@@ -159,4 +225,47 @@ spec fn Results.ranks_above(self, user: Int, other: Int) -> Bool {
   minutes = @minutes_refused.get(user - 1) else return false
   other_minutes = @minutes_refused.get(other - 1) else return false
   minutes > other_minutes or (minutes == other_minutes and user < other)
+}
+
+// What the list and the table both give for a policy.
+type Column = users_blocked | blocks | time_refused
+
+spec fn Column.in_table(self, tally: Tally) -> Int {
+  match self {
+    :users_blocked => tally.blocked_users
+    :blocks => tally.blocks
+    :time_refused => tally.minutes_refused_for_grace + tally.minutes_refused_at_hard_limit
+  }
+}
+
+// Adds up the list's rows for the policy at this position. Each row counts as one user.
+spec fn listed(rows: [Blocked], at: Int, column: Column) -> Int {
+  rows.sum(row => if row.policy != at {
+    0
+  } else if column is :users_blocked {
+    1
+  } else {
+    column.in_table(row.tally)
+  })
+}
+
+spec fn Results.tally_of(self, user: Int, at: Int) -> Tally {
+  if 1 <= user <= @tallies.size { share(@tallies[user - 1], at) } else { Tally {} }
+}
+
+// The order in which the users are taken doesn't change a total.
+proof fn ranking_adds_up(results: Results, ranked: [UserNumber], at: Size, column: Column) {
+  require results.is_itemized() and at < results.totals.size
+  require is_permutation(ranked, range_list(1, results.tallies.size + 1))
+  claim ranked.sum(user => column.in_table(results.tally_of(user, at)))
+    == column.in_table(results.totals[at])
+
+  spec numbers = range_list(1, results.tallies.size + 1)
+  permutation_sum(ranked, numbers, user => column.in_table(results.tally_of(user, at)))
+  prove numbers.map(user => column.in_table(results.tally_of(user, at)))
+    == results.tallies.map(row => column.in_table(share(row, at)))
+  prove results.tallies.sum(row => column.in_table(share(row, at)))
+      == column.in_table(results.totals[at]) by {
+    cases column
+  }
 }

@@ -31,6 +31,7 @@ pub fn Tally.of_user(policy: Policy, minutes: [Minute]) -> Tally {
   claim result.minutes_above_soft_limit == minutes.count(minute => minute.usage > policy.soft_limit)
   claim is_longest_stay(policy, minutes, result.longest_above_soft_limit)
   claim result.resets == spans.reset_count(minutes)
+  claim result.is_of_one_user()
 
   blocks = spans.blocks(minutes)
   stays_above = spans.find(policy, minutes, :above_soft_limit)
@@ -69,6 +70,15 @@ pub fn Tally.add(edit self, other: Tally) {
   @minutes_above_soft_limit += other.minutes_above_soft_limit
   @longest_above_soft_limit = max(@longest_above_soft_limit, other.longest_above_soft_limit)
   @resets += other.resets
+}
+
+// The user counts as blocked just if they have a block, and has no refusals without one.
+pub spec fn Tally.is_of_one_user(self) -> Bool {
+  if @blocks > 0 { return @blocked_users == 1 }
+  @blocks == 0
+    and @blocked_users == 0
+    and @minutes_refused_for_grace == 0
+    and @minutes_refused_at_hard_limit == 0
 }
 
 // Some stay above the soft limit is this long, and none is longer.
