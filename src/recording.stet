@@ -59,12 +59,7 @@ pub fn Recording.demand(self, user: UserNumber) -> List<Bytes> {
 
     earlier = readings[next - 1]
     later = readings[next]
-    for time in earlier.time..later.time {
-      invariant @first + demand.size == time
-      invariant every now in 0..demand.size { follows(readings, @first + now, demand[now]) }
-
-      demand.push(between(earlier, later, time))
-    }
+    for time in earlier.time..later.time { demand.push(between(earlier, later, time)) }
   }
 
   demand.grow_to(@length(), readings[readings.size - 1].used)

@@ -50,6 +50,7 @@ fn Progress.add_user(edit self, tallies: List<Tally>) {
   claim @results.totals.size == old @results.totals.size
 
   for at, tally in tallies {
+    // The totals before `at` include this user, and the rest are as they were.
     invariant @results.totals.size == tallies.size
     invariant every done in 0..at {
       is_total(@results.totals[done], old @by_user + [tallies], done)
