@@ -1,7 +1,10 @@
 # Notes
 
 ## Open questions
-None.
+- Should a timeline merge refusals that are less than a pixel apart? Today each unbroken stretch is a
+  band with its own exact times. A blocked user whose line rises by less than a byte a minute is
+  refused in scattered minutes, so the file can be huge: 2 MiB of growth between two readings 3,650
+  days apart gave 1.2 GB for four policies. Merging would keep it small, but lose those times.
 
 ## Rules that always hold
 1. Nobody's usage is ever above the hard limit.

@@ -1,8 +1,9 @@
 # graceplot
 
 Shows how quota grace policies would treat your users, before you choose one. It makes up users whose
-storage wanders, bursts and slowly grows, and replays every policy over each of them a minute at a
-time. It prints a table that compares the policies, and draws an SVG timeline for each user.
+storage wanders, bursts and slowly grows, or reads a log of your real ones, and replays every policy
+over each of them a minute at a time. It prints a table that compares the policies, and draws an SVG
+timeline for each user.
 
 ## Running it
 
@@ -40,10 +41,11 @@ overlap, each shows at the foot of the plot. Point at a band for its exact times
 | `--days N` | 60 | How long they're followed, up to 3,650 days |
 | `--seed N` | 1 | Which users are made up |
 | `--scale SIZE` | the median soft limit | About what the busier users hold, up to 128P. Give it to keep the same users while you change the soft limits |
+| `--usage FILE` | none | A log to replay in place of made-up users. It can't be given with the four options above |
 | `--out FOLDER` | timelines | Where the timelines go |
 | `--draw N` | everyone | Draws only the N users who were blocked longest. With 0, it just prints the table |
 
-The users' growth doesn't level off, so long runs outgrow the limits. Over a year, each of the
+Made-up users' growth doesn't level off, so long runs outgrow the limits. Over a year, each of the
 example's policies blocks over 90 users in 100.
 
 A run removes nothing, so the folder can still hold timelines that it didn't draw. If so, it says
@@ -52,6 +54,38 @@ how many on standard error, and still exits with 0:
     graceplot: timelines left from earlier runs: 98
 
 It exits with 2 for bad input, and with 3 if it can't write its output.
+
+## Replaying your own users
+
+    out/graceplot examples/policies.csv --usage examples/usage.csv --draw 1
+
+The log is a CSV file, with its columns and rows in any order:
+
+    user,time,used
+    ann,2027-01-04,8G
+    ann,2027-01-06,14G
+    cy,2027-01-04 09:30,4G
+
+A time can have `T` for the space, and seconds, which are dropped. A date alone means 00:00. There
+are no zones or clock changes, so log in UTC if you can. The run lasts from the log's first minute
+to its last, for up to 3,650 days. A user's demand is 0 before their first reading, follows a
+straight line from each reading to the next, and stays at their last.
+
+The tables are as above, and then a list says whom to warn, with the worst cases first:
+
+    User  Policy     First blocked  Blocks  Time refused       Timeline
+    bob   steady  2027-01-12 00:01       1            6d  user-0002.svg
+    bob   strict  2027-01-06 00:01       2    10d 9h 23m  user-0002.svg
+    ann   strict  2027-01-05 08:01       1           16h              -
+
+Users are numbered in the byte order of their names, so a log with other users can give someone
+another number. A `-` means that this run didn't draw them. Their timelines give dates and times.
+
+**A log shows neither what happened between readings nor what today's quota refused.** A burst or a
+dip between two readings is missed, and a user whom your quota already holds back looks as if they
+wanted no more. So a policy may treat people differently from how it does here.
+
+A log of 1,000 users, hourly for 90 days, takes about 9 seconds on four cores and 270 MB.
 
 ## What's proved
 For every policy and every history of demand, in the replay (src/engine):
@@ -65,18 +99,28 @@ For every policy and every history of demand, in the replay (src/engine):
 - However long a fall in demand takes, the user keeps the same share of what they held, to within a
   byte.
 
-In the numbers behind the table, and the stretches that the timelines shade:
+For a log, once its rows have been read (src/recording.stet):
+- Each user has just their own readings, and the run lasts from the earliest to the latest. The
+  order in which they were read makes no difference to the users, their numbers or their readings.
+- Demand is 0 before a user's first reading, stays at their last, and between two is the exact
+  straight line, rounded down.
+- Under a policy that refuses nothing, a user holds exactly each reading in its minute, and between
+  two readings holds neither more than both nor less than both.
+
+In the numbers behind the table and the list, and the stretches that the timelines shade:
 - A stretch of grace, of grace that has run out or of refusals has every minute in which that was
   so, and no others. A minute is refused just when a write was cut short, and for only one reason.
 - A block starts with a refused write, and lasts just until that user's next write that's accepted
   in full, or the end of the run. So there's such a write between any two blocks, and every refused
   write is in exactly one block.
 - The resets are exactly the dips that lasted a full recovery window.
-- A user's blocks, refused minutes, time above the soft limit, longest stay and resets are those of
-  their replay, and they count as blocked if any write of theirs was refused.
+- A user's blocks, first refused minute, refused minutes, time above the soft limit, longest stay
+  and resets are those of their replay, and they count as blocked if any write of theirs was refused.
 - Every policy is replayed over the same demand, and its totals count each user once. That assumes
   that Stet's `cores.fold` gives a plain loop's result.
 - Users are ranked by their refused minutes under all the policies, and by number in a tie.
+- Each row of the list has that user's own numbers under that policy, and at least one block. For
+  each policy, the rows add up to the table's users blocked, blocks and refused times.
 
 These proofs stop at the numbers. Printing them, and drawing the stretches, are only tested.
 
@@ -92,11 +136,14 @@ In the files:
 ## What's only tested
 - Reading the options and the policies' values, choosing the scale, and the shape of the synthetic
   usage.
+- Reading a log's rows, names and times, and refusing a bad one. So it's only tested that a repeated
+  row counts once, and that reordering the file's rows changes no summary or timeline.
 - That the same command gives the same table and timelines.
 - The table's text, its share of time, and how many of the ranked users are named and drawn.
+- The list's text and order, and that it has just the refusals that the timelines show.
 - The timelines. Tests read the SVG back, and check the shade that's seen in each minute, that no
   shade is hidden, the key, the headings and the layout. They check the bands, limits and curves
-  against the axes' labels.
+  against the axes' labels, and that a log's dates have room, at 8 pixels a character.
 - That a timeline opens in a browser. Each one that the tests read back has to be well-formed XML
   with its root in the SVG namespace, by their own strict reader. They don't run a browser.
 - That each user adds to the table just the refusals and resets that their timeline shows.

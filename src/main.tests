@@ -898,3 +898,17 @@ test "the list has just the refusals that the timelines show, with the worst use
       == shown
   })
 }
+
+const example_log: Str = embed "../examples/usage.csv"
+
+test "the example's log gives the list in README.md" with scenarios {
+  with_tool(() => {
+    expect replay_log(example_policies, example_log, "--draw 1").stdout.ends_with("""
+      User  Policy     First blocked  Blocks  Time refused       Timeline
+      bob   steady  2027-01-12 00:01       1            6d  user-0002.svg
+      bob   strict  2027-01-06 00:01       2    10d 9h 23m  user-0002.svg
+      ann   strict  2027-01-05 08:01       1           16h              -
+
+      """)
+  })
+}
