@@ -78,8 +78,9 @@ The tables are as above, and then a list says whom to warn, with the worst cases
     bob   strict  2027-01-06 00:01       2    10d 9h 23m  user-0002.svg
     ann   strict  2027-01-05 08:01       1           16h              -
 
-Users are numbered in the byte order of their names, so a log with other users can give someone
-another number. A `-` means that this run didn't draw them. Their timelines give dates and times.
+"First blocked" is the first refused minute, "Time refused" counts both reasons, and `-` means that
+this run didn't draw the user. Users are numbered in the byte order of their names, so a log with
+other users can give someone another number. A timeline has the user's name, and dates and times.
 
 **A log shows neither what happened between readings nor what today's quota refused.** A burst or a
 dip between two readings is missed, and a user whom your quota already holds back looks as if they
