@@ -1,10 +1,13 @@
 # Notes
 
 ## Open questions
-- Should a timeline merge refusals that are less than a pixel apart? Today each unbroken stretch is a
-  band with its own exact times. A blocked user whose line rises by less than a byte a minute is
-  refused in scattered minutes, so the file can be huge: 2 MiB of growth between two readings 3,650
-  days apart gave 1.2 GB for four policies. Merging would keep it small, but lose those times.
+- Should what happened before `--from` carry into the dates? Today it does: the replay starts with
+  the log, so grace that began in February can run out in March, and refused writes stay lost.
+  Starting afresh would show a policy that's brought in on that day, but would give everyone new
+  grace, so the same month would look different with different dates.
+- Should a block count if it lasts into the dates, but no write is refused in them? Today it
+  doesn't, since it has no refused minute to list or shade there. So a user who was locked out in
+  February and tried no write in March isn't in March's list.
 
 ## Rules that always hold
 1. Nobody's usage is ever above the hard limit.
@@ -24,6 +27,9 @@
 12. Reordering or repeating a log's rows changes no summary or timeline.
 13. For each policy, the list of blocked users adds up to the table's users blocked, blocks and
     refused times.
+14. No minute outside the dates of `--from` and `--to` is counted or drawn.
+15. Dates that cover the whole log give the same summary and timelines as giving none.
+16. The dates never change what happens in a minute, or how it's shaded.
 
 ## Other rules
 - Grace of N minutes includes the minute in which it starts, and keeps running during a dip. With
@@ -48,9 +54,11 @@
   the way that an accent was typed don't count towards a name, but its case does.
 - A soft limit may equal its hard limit but not exceed it. A limit of 0 allows nothing, and doesn't
   mean "no limit".
-- A user's panels share one scale. A limit over about twice the user's peak demand may be off it.
+- A user's panels share one scale. A limit over about twice the user's peak demand in the dates may
+  be off it.
 - Every band is at least a pixel wide. Refusals are painted over recovery, and recovery over grace.
   Each shade stops a little short of the one under it, so none is hidden at the foot of the plot.
+- Bands are never merged, even if they're less than a pixel apart, so each keeps its exact times.
 - An axis's labels are exact. The limits in a heading or the table are printed to one decimal, and
   replayed exactly, so 10G and 10.04G both read "10.0 GiB".
 - For made-up users, the summary names up to five who were blocked. For a log, it lists them all,
@@ -67,12 +75,19 @@
   second. A user's readings in one minute count once if they're the same size, or else are refused.
 - A bad log's message gives the line of its first faulty row, which is the later of two that
   disagree. A log that isn't UTF-8 is refused for that first, with the line where it stops being so.
-- A log's run includes its earliest and latest minutes, and has at most 3,650 days of minutes. Every
-  user counts for all of it in the share of time.
+- A log's run includes its earliest and latest minutes, and has at most 3,650 days of minutes,
+  whatever dates are asked for. Every user counts for all of the dates in the share of time.
 - A recorded user's demand is 0 before their first reading, and stays at their last. Between two
   it's the exact straight line, rounded down to a byte, also when it falls.
 - `--usage` is refused with `--users`, `--days`, `--seed` or `--scale`, even at their defaults.
 - A band's times are the start of its first minute and the end of its last. So a band or an axis
-  that lasts to the end of a log ends a minute after the time in the heading.
+  that lasts to the end of the dates ends a minute after the time in the heading.
 - A log's timeline has a whole date and time in each label, and its labels never overlap. Its
   curves go on to the end of the last minute, so that a run of one minute can be seen.
+- A block counts once if it has a refused write in the dates, wherever it began. "First blocked" is
+  the first refused minute in them, and a stay above the soft limit counts only its minutes in them.
+- A reset counts, and has its marker, if the last minute of its recovery window is in the dates.
+- A band that reaches past the dates is cut there, and so are the times that it gives. So a recovery
+  that's completed after the dates is shaded up to their end, and has no marker.
+- Spaces around the time of `--from` or `--to` are ignored, as in a log. A bad time is reported
+  before the log is read, and a bad log before dates that leave none of its minutes.
