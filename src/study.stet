@@ -73,11 +73,11 @@ fn Study.tally_user(self, user: UserNumber) -> List<Tally> {
   claim result.size == @policies.size
   claim every tally in result { tally.is_of_one_user() }
   claim every at, policy in @policies {
-    result[at] == Tally.of_user(policy, replay.replay(policy, @users.demand(user)))
+    result[at] == Tally.of_user(policy, replay.replay(policy, @users.demand(user)), @users.period())
   }
 
   demand = @users.demand(user)
-  @policies.map(policy => Tally.of_user(policy, replay.replay(policy, demand)))
+  @policies.map(policy => Tally.of_user(policy, replay.replay(policy, demand), @users.period()))
 }
 
 // Returns the `count` users who were refused for longest, worst first, and by number in a tie.

@@ -1,6 +1,7 @@
 // The users that a study follows, who are made up or come from a log.
 import units { format_bytes, minutes_per_day }
 import engine/policy { Bytes }
+import engine/spans { Span }
 import units/calendar { DateTime }
 import ./population { Population, UserNumber }
 import ./recording { Recording }
@@ -24,6 +25,9 @@ pub fn Users.length(self) -> Size {
     :recorded(log) => log.length()
   }
 }
+
+// Returns the minutes of the run that are counted.
+pub fn Users.period(self) -> Span { spans.whole(@length()) }
 
 pub fn Users.start(self) -> DateTime? {
   match self {

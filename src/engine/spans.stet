@@ -9,6 +9,9 @@ pub data Span { start: Size, end: Size }
 
 pub fn Span.length(self) -> Int { @end - @start }
 
+// Returns the span of a whole run that has this many minutes.
+pub fn whole(length: Size) -> Span { Span { start: 0, end: length } }
+
 pub type Condition =
   | above_soft_limit
   | in_grace
@@ -108,6 +111,27 @@ pub fn blocks(minutes: [Minute]) -> List<Span> {
   spans
 }
 
+// Returns each minute of the period in which grace resets, however early its recovery began.
+pub fn resets(minutes: [Minute], period: Span) -> List<Size> {
+  require period.end <= minutes.size
+  claim every now in result { period.start <= now < period.end and is_reset(minutes, now) }
+  claim every now in period.start..period.end {
+    if is_reset(minutes, now) { result.has(now) }
+  }
+
+  claim every at in 1..result.size { result[at - 1] < result[at] }
+  claim result.size == reset_count(minutes, period)
+
+  var found = List<Size>()
+  for now in period.start..period.end {
+    if now > 0 and minutes[now - 1].grace_start is not none and minutes[now].grace_start is none {
+      found.push(now)
+    }
+  }
+
+  found
+}
+
 // Returns each recovery window that was completed. Grace resets at the end of each.
 pub fn recoveries(policy: Policy, minutes: [Minute]) -> List<Span> {
   claim every span in result {
@@ -121,16 +145,10 @@ pub fn recoveries(policy: Policy, minutes: [Minute]) -> List<Span> {
     }
   }
 
-  claim result.size == reset_count(minutes)
+  claim result.size == reset_count(minutes, whole(minutes.size))
 
-  var windows = List<Span>()
-  for now in 1..minutes.size {
-    if minutes[now - 1].grace_start is not none and minutes[now].grace_start is none {
-      windows.push(Span { start: now + 1 - max(policy.recovery_window, 1), end: now + 1 })
-    }
-  }
-
-  windows
+  resets(minutes, whole(minutes.size))
+    .map(now => Span { start: now + 1 - max(policy.recovery_window, 1), end: now + 1 })
 }
 
 // What follows says what the spans mean, and shares no logic with the code above.
@@ -189,8 +207,8 @@ spec fn is_reset(minutes: [Minute], now: Int) -> Bool {
     and minutes[now].grace_start is none
 }
 
-internal spec fn reset_count(minutes: [Minute]) -> Int {
-  range_list(0, minutes.size).count(now => is_reset(minutes, now))
+internal spec fn reset_count(minutes: [Minute], period: Span) -> Int {
+  range_list(period.start, period.end).count(now => is_reset(minutes, now))
 }
 
 // A reader is never misled about why a write was refused, or whether grace had started.

@@ -3,13 +3,13 @@ pub module
 
 import ./policy { Policy }
 import ./replay { Minute }
-import ./spans
+import ./spans { Span }
 
 // A block lasts from a refused write until a write of that user's is accepted in full.
 pub data Tally {
   blocked_users: Int = 0,
   blocks: Int = 0,
-  first_blocked: Size? = none,  // the first refused minute
+  first_blocked: Size? = none,  // the first refused minute, from the period's start
   minutes_refused_for_grace: Int = 0,
   minutes_refused_at_hard_limit: Int = 0,
   minutes_above_soft_limit: Int = 0,
@@ -17,22 +17,27 @@ pub data Tally {
   resets: Int = 0,
 }
 
-pub fn Tally.of_user(policy: Policy, minutes: [Minute]) -> Tally {
+// Counts just the period's part of a replay. A block counts if it has a refused write there.
+pub fn Tally.of_user(policy: Policy, history: [Minute], period: Span) -> Tally {
+  require period.start <= period.end <= history.size
+
+  spec counted = history[period.start..period.end]
   claim result.blocked_users
-    == if minutes.any(minute => minute.refusal is not none) { 1 } else { 0 }
-  claim result.blocks == range_list(0, minutes.size).count(now => spans.starts_block(minutes, now))
-  claim result.first_blocked == minutes.find_where(minute => minute.refusal is not none)
+    == if counted.any(minute => minute.refusal is not none) { 1 } else { 0 }
+  claim result.blocks == range_list(0, counted.size).count(now => spans.starts_block(counted, now))
+  claim result.first_blocked == counted.find_where(minute => minute.refusal is not none)
   claim result.minutes_refused_for_grace
-    == minutes.count(minute => minute.refusal is some(:grace_ran_out))
+    == counted.count(minute => minute.refusal is some(:grace_ran_out))
   claim result.minutes_refused_at_hard_limit
-    == minutes.count(minute => minute.refusal is some(:hard_limit))
+    == counted.count(minute => minute.refusal is some(:hard_limit))
   claim result.minutes_refused_for_grace + result.minutes_refused_at_hard_limit
-    == minutes.count(minute => minute.refusal is not none)
-  claim result.minutes_above_soft_limit == minutes.count(minute => minute.usage > policy.soft_limit)
-  claim is_longest_stay(policy, minutes, result.longest_above_soft_limit)
-  claim result.resets == spans.reset_count(minutes)
+    == counted.count(minute => minute.refusal is not none)
+  claim result.minutes_above_soft_limit == counted.count(minute => minute.usage > policy.soft_limit)
+  claim is_longest_stay(policy, counted, result.longest_above_soft_limit)
+  claim result.resets == spans.reset_count(history, period)
   claim result.is_of_one_user()
 
+  minutes = history[period.start..period.end]
   blocks = spans.blocks(minutes)
   stays_above = spans.find(policy, minutes, :above_soft_limit)
   lengths = stays_above.map(span => span.length())
@@ -50,7 +55,7 @@ pub fn Tally.of_user(policy: Policy, minutes: [Minute]) -> Tally {
     minutes_refused_at_hard_limit: minutes.count(minute => minute.refusal == :hard_limit),
     minutes_above_soft_limit: lengths.sum(),
     longest_above_soft_limit: longest,
-    resets: spans.recoveries(policy, minutes).size,
+    resets: spans.resets(history, period).size,
   }
 }
 

@@ -9,8 +9,10 @@ const short_grace = Policy {
   recovery_window: 2,
 }
 
-fn tally_of(demand: [Bytes]) -> Tally {
-  Tally.of_user(short_grace, replay.replay(short_grace, demand))
+fn tally_of(demand: [Bytes]) -> Tally { tally_in(demand, 0, demand.size) }
+
+fn tally_in(demand: [Bytes], start: Size, end: Size) -> Tally {
+  Tally.of_user(short_grace, replay.replay(short_grace, demand), Span { start, end })
 }
 
 test "a user who stays within the soft limit adds nothing" {
@@ -62,5 +64,52 @@ test "blocks are the runs of refusals among a user's writes, whatever comes betw
     }
   }
 
-  expect Tally.of_user(policy, replay.replay(policy, demand)).blocks == writes.words().count()
+  tally = Tally.of_user(policy, replay.replay(policy, demand), spans.whole(demand.size))
+  expect tally.blocks == writes.words().count()
+}
+
+// Grace starts in minute 1, writes are refused in minutes 4, 5 and 7, and grace resets in minute 9.
+const lockout: List<Bytes> = [5, 11, 12, 13, 14, 15, 15, 16, 4, 4, 4]
+
+test "a block and a stay that began before the period count from their first minute in it" {
+  expect tally_in(lockout, 5, 8) == Tally {
+    blocked_users: 1,
+    blocks: 1,
+    first_blocked: 0,
+    minutes_refused_for_grace: 2,
+    minutes_above_soft_limit: 3,
+    longest_above_soft_limit: 3,
+  }
+
+  expect tally_in(lockout, 6, 11).first_blocked == 1
+}
+
+test "a block with no refused write in the period doesn't count" {
+  expect tally_in(lockout, 6, 7)
+    == Tally { minutes_above_soft_limit: 1, longest_above_soft_limit: 1 }
+}
+
+test "a reset counts in the period that has its minute, wherever its recovery began" {
+  expect tally_in(lockout, 9, 10) == Tally { resets: 1 }
+  expect tally_in(lockout, 8, 9) == Tally {} and tally_in(lockout, 10, 11) == Tally {}
+}
+
+test "two periods that meet count each minute and reset once, and share at most one block" (
+  earlier: List<Level>,
+  later: List<Level>,
+) {
+  demand = (earlier + later).map(level => Bytes(level * 5))
+  all = tally_of(demand)
+  var sum = tally_in(demand, 0, earlier.size)
+  sum.add(tally_in(demand, earlier.size, demand.size))
+  expect sum.minutes_refused_for_grace == all.minutes_refused_for_grace
+  expect sum.minutes_refused_at_hard_limit == all.minutes_refused_at_hard_limit
+  expect sum.minutes_above_soft_limit == all.minutes_above_soft_limit
+  expect sum.resets == all.resets
+
+  is_shared = spans.blocks(replay.replay(short_grace, demand)).any(block => {
+    block.start < earlier.size < block.end and tally_in(demand, earlier.size, block.end).blocks > 0
+  })
+
+  expect sum.blocks == all.blocks + if is_shared { 1 } else { 0 }
 }
