@@ -151,6 +151,26 @@ pub fn recoveries(policy: Policy, minutes: [Minute]) -> List<Span> {
     .map(now => Span { start: now + 1 - max(policy.recovery_window, 1), end: now + 1 })
 }
 
+// Returns the part of each span that's in the period, with its minutes counted from the period's
+// start.
+pub fn crop(spans: [Span], period: Span) -> List<Span> {
+  claim every part in result { part.start < part.end <= period.end - period.start }
+  claim every now in period.start..period.end {
+    covers(result, now - period.start) == covers(spans, now)
+  }
+
+  var parts = List<Span>()
+  for span in spans {
+    start = max(span.start, period.start)
+    end = min(span.end, period.end)
+    if start < end {
+      parts.push(Span { start: start - period.start, end: end - period.start })
+    }
+  }
+
+  parts
+}
+
 // What follows says what the spans mean, and shares no logic with the code above.
 
 spec fn covers(spans: [Span], now: Int) -> Bool {

@@ -33,15 +33,16 @@ fn Shade.find(self, policy: Policy, minutes: [Minute]) -> List<Span> {
   }
 }
 
-internal fn bands(frame: Frame, policy: Policy, minutes: [Minute]) -> List<Html> {
-  var parts = List<Html>(), markers = List<Html>()
+// The frame holds just the period. A minute's shade can depend on the history on either side of it.
+internal fn bands(frame: Frame, policy: Policy, history: [Minute], period: Span) -> List<Html> {
+  var parts = List<Html>()
   for shade in Shade.all {
-    for span in shade.find(policy, minutes) {
+    for span in spans.crop(shade.find(policy, history), period) {
       parts.push(band(frame, shade, span))
-      if shade is :recovery { markers.push(reset_marker(frame.x(span.end))) }
     }
   }
 
+  markers = spans.resets(history, period).map(now => reset_marker(frame.x(now + 1 - period.start)))
   parts + markers  // The markers go last, so that no band hides one.
 }
 

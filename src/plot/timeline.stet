@@ -5,6 +5,7 @@ import markup
 import units { format_bytes, format_minutes }
 import engine/policy { Bytes, Policy }
 import engine/replay
+import engine/spans { Span }
 import units/calendar { DateTime }
 import ./frame { Frame, plot_height, plot_width }
 import ./shading { Line }
@@ -18,22 +19,29 @@ const panel_height = panel_title_height + plot_height + 34
 
 pub fn file_name(user_number: Int) -> Text { "user-{user_number.zero_pad(4)}.svg" }
 
-// Replays each policy over the demand, and returns the SVG file. With a `start`, its times are
-// dates and times.
+// Replays each policy over the demand, and returns the SVG file. It shows the minutes of `only`, or
+// else all of them. If it's known when the demand's first minute began, its times have dates.
 pub fn draw(
   title: Str,
   subtitle: Str,
   policies: [Policy],
   demand: [Bytes],
   start: DateTime? = none,
+  only: Span? = none,
 ) -> Text {
   require not demand.is_empty()
 
-  frame = Frame { length: demand.size, peak: highest_to_show(policies, demand), start }
+  period = only else spans.whole(demand.size)
+  frame = Frame {
+    length: period.length(),
+    peak: highest_to_show(policies, demand[period.start..period.end]),
+    start: start.map(first => DateTime(first + period.start)),
+  }
+
   var panels = List<Html>()
   for at, policy in policies {
     top = header_height + at * panel_height + panel_title_height
-    content = panel(frame, policy, demand)
+    content = panel(frame, policy, demand, period)
     panels.push("<g class='panel' transform='translate({left_margin} {top})'>{content}</g>\n")
   }
 
@@ -67,16 +75,17 @@ fn highest_to_show(policies: [Policy], demand: [Bytes]) -> Bytes {
   highest
 }
 
-fn panel(frame: Frame, policy: Policy, demand: [Bytes]) -> Html {
-  minutes = replay.replay(policy, demand)
-  usage = minutes.map(minute => minute.usage)
+fn panel(frame: Frame, policy: Policy, all_demand: [Bytes], period: Span) -> Html {
+  history = replay.replay(policy, all_demand)
+  usage = history[period.start..period.end].map(minute => minute.usage)
+  demand = all_demand[period.start..period.end]
 
   // If nothing was refused, the usage curve would cover the demand's exactly.
   demand_curve: Html = if usage == demand { "" } else { curve(frame, demand, :demand) }
   """
     <text y="-9"><tspan class="name">{policy.name}</tspan><tspan dx="12">{describe(policy)}</tspan></text>
     <rect class="plot" width="{plot_width}" height="{plot_height}"/>
-    {shading.bands(frame, policy, minutes)}
+    {shading.bands(frame, policy, history, period)}
     {axes(frame)}
     {limit_line(frame, policy.soft_limit, :soft_limit)}
     {limit_line(frame, policy.hard_limit, :hard_limit)}

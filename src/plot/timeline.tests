@@ -435,3 +435,68 @@ test "a log's labels are exact, and overlap neither each other nor the page's ed
 
   expect right < drawing.header[0].number("width")
 }
+
+// The demand's first minute is 09:00.
+fn panel_in(policy: Policy, demand: [Bytes], start: Size, end: Size) -> Panel {
+  svg = draw("", "", [policy], demand, calendar.parse("2027-01-04 09:00"), Span { start, end })
+  picture.parse(svg).panels[0]
+}
+
+test "bands are cut at the period's ends, and a recovery that's cut short has no marker" {
+  panel = panel_in(short_grace, [5, 60, 60, 61, 62, 0, 0], 4, 6)
+  expect panel.bands().map(band => band.rect.text) == [
+    "Grace run out, from 2027-01-04 09:04 to 2027-01-04 09:06",
+    "Recovery, then reset, from 2027-01-04 09:05 to 2027-01-04 09:06",
+    "Refused: no grace, from 2027-01-04 09:04 to 2027-01-04 09:05",
+  ]
+  expect panel.of_class("reset").is_empty()
+}
+
+test "the axes and the curves are those of the period alone" {
+  panel = panel_in(short_grace, [9000, 0, 10, 20, 9000], 2, 4)
+  expect time_texts(panel).map(label => label.text)
+    == ["2027-01-04 09:02", "2027-01-04 09:03", "2027-01-04 09:04"]
+  expect panel.size_labels().map(label => label.value) == [0.0, 5.0, 10.0, 15.0, 20.0]
+  expect panel.of_class("usage")[0].tag.get("points") == "0.0,92.7 540.0,15.5 1080.0,15.5"
+  expect panel.of_class("demand").is_empty()
+}
+
+test "a write that was refused before the period is still missing in it" {
+  panel = panel_in(short_grace, [200, 100], 1, 2)
+  expect panel.bands().all(band => not band.label.starts_with("Refused"))
+  for (class, bytes) in [("usage", 50.0), ("demand", 100.0)] {
+    points = panel.of_class(class)[0].points()
+    expect points.all(((_, y)) => is_near(y, position_of(bytes, panel.size_labels())))
+  }
+}
+
+test "a period shows what happened in each of its minutes, and nothing from outside it" (
+  grace_length: Level,
+  recovery_window: Level,
+  levels: Levels,
+  one: u8,
+  other: u8,
+) {
+  policy = Policy { name: "any", soft_limit: 20, hard_limit: 45, grace_length, recovery_window }
+  demand = levels.map(level => Bytes(level * 10))
+  minutes = replay.replay(policy, demand)
+  start = min(one % demand.size, other % demand.size)
+  end = max(one % demand.size, other % demand.size) + 1
+  panel = panel_in(policy, demand, start, end)
+  for at, shade in shades_seen(panel, end - start) {
+    expect shade == expected_shade(policy, minutes, start + at)
+  }
+
+  nine = picture.time_in("2027-01-04 09:00")
+  expect panel.bands().all(band => nine + start <= band.start < band.end <= nine + end)
+
+  var tips = List<F64>()
+  for now in max(start, 1)..end {
+    if minutes[now - 1].grace_start is not none and minutes[now].grace_start is none {
+      tips.push(panel.plot().x() + 1080.0 * F64(now + 1 - start) / F64(end - start))
+    }
+  }
+
+  expect panel.of_class("reset").size == tips.size
+  for at, marker in panel.of_class("reset") { expect is_near(marker.tip(), tips[at]) }
+}
