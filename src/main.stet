@@ -5,6 +5,7 @@ import io
 import system
 import units
 import engine/policy { Policy }
+import engine/spans
 import plot/timeline
 import ./policy_file
 import ./population { Days, Population, Scale, UserNumber }
@@ -89,7 +90,7 @@ fn save_timelines(plan: Study, users: [UserNumber], folder: Path) {
 
 // The user is generated again here, so that the study needn't keep anyone's history.
 fn save_timeline(plan: Study, user: UserNumber, folder: Path) {
-  // A user's file is drawn from the same demand and policies as their share of the table.
+  // A user's file is drawn from the same demand, policies and period as their share of the table.
   claim before io.save(path, svg, _) {
     path == timeline_path(folder, user)
       and svg
@@ -99,6 +100,7 @@ fn save_timeline(plan: Study, user: UserNumber, folder: Path) {
           plan.policies,
           plan.users.demand(user),
           plan.users.start(),
+          plan.users.period(),
         ).bytes
   }
 
@@ -110,6 +112,7 @@ fn save_timeline(plan: Study, user: UserNumber, folder: Path) {
     plan.policies,
     plan.users.demand(user),
     plan.users.start(),
+    plan.users.period(),
   )
   io.save(timeline_path(folder, user), svg, durable: false)
 }
@@ -144,7 +147,8 @@ fn choose_users(options: Options, policies: [Policy]) -> Users {
       fail Failure.bad_input("--usage can't be used with {given.join(" or ")}")
     }
 
-    return :recorded(read_log(file))
+    log = read_log(file)
+    return :recorded(log, spans.whole(log.length()))
   }
 
   population = Population {

@@ -1,6 +1,7 @@
 // Real users' readings, and the demand that they stand for in each minute.
 import engine/policy { Bytes, Policy }
 import engine/replay
+import engine/spans { Span }
 import units/calendar { DateTime }
 import ./population { UserNumber }
 
@@ -41,6 +42,14 @@ fn in_order(by_time: Map<DateTime, Bytes>) -> List<Reading> {
 }
 
 pub fn Recording.length(self) -> Size { @last - @first + 1 }
+
+// Returns the run's minutes from `from` to `to`, including both, or none if it has no such minute.
+pub fn Recording.period(self, from: DateTime?, to: DateTime?) -> Span? {
+  first = max(from else @first, @first)
+  last = min(to else @last, @last)
+  if first > last { return none }
+  Span { start: first - @first, end: last - @first + 1 }
+}
 
 // Returns the user's demand in each minute of the run.
 pub fn Recording.demand(self, user: UserNumber) -> List<Bytes> {

@@ -61,3 +61,18 @@ test "under a policy that refuses nothing, a user holds just what the readings s
   expect minutes.size == 42
   for time, minute in minutes { expect minute.usage == expected_demand(sizes, time) }
 }
+
+test "a period includes both of its minutes, and stops at the log's ends" {
+  recording = recording_of([("a", [(100, 1), (109, 1)])])
+  expect recording.period(102, 104) == Span { start: 2, end: 5 }
+  expect recording.period(109, none) == Span { start: 9, end: 10 }
+  expect recording.period(none, 100) == Span { start: 0, end: 1 }
+  expect recording.period(each(none, 0, 100), each(none, 109, 110)) == Span { start: 0, end: 10 }
+}
+
+test "dates can leave none of a log's minutes" {
+  recording = recording_of([("a", [(100, 1), (109, 1)])])
+  expect recording.period(105, 104) is none
+  expect recording.period(110, each(none, 120)) is none
+  expect recording.period(each(none, 90), 99) is none
+}

@@ -23,10 +23,10 @@ pub fn Study.run(self) -> Results {
   claim result.totals.size == @policies.size and result.minutes_refused.size == @users.count()
   claim if user_numbers(@users.count()).map(user => @tally_user(user)) returns by_user {
     adds_up(result, by_user)
-      and if @users is :recorded(_) { result.tallies == by_user and result.is_itemized() }
+      and if @users is :recorded(_, _) { result.tallies == by_user and result.is_itemized() }
   }
 
-  is_kept = @users is :recorded(_)
+  is_kept = @users is :recorded(_, _)
   empty = Results { totals: List.filled(@policies.size, Tally {}), minutes_refused: [] }
   progress = cores.fold(
     user_numbers(@users.count()),

@@ -1,3 +1,4 @@
+import engine/spans { Span }
 import ./population { Population }
 import ./usage_log
 
@@ -72,7 +73,8 @@ test "recorded users are replayed by the same rules, each over the whole run" {
   log = usage_log.parse(
     "user,time,used\na,2027-01-04,9\nb,2027-01-04 00:05,6\nb,2027-01-04 00:09,10"
   )
-  results = Study { policies: [policy_with(5, grace_length: 2)], users: :recorded(log) }.run()
+  users = Users.recorded(log, spans.whole(log.length()))
+  results = Study { policies: [policy_with(5, grace_length: 2)], users }.run()
   expect results.minutes_refused == [0, 3]
   expect results.totals[0].minutes_above_soft_limit == 10 + 5
 }
@@ -89,7 +91,7 @@ test "each block is listed under its user and policy, with the most blocked user
     d,2027-01-04 00:03,9
     """)
   policies = [policy_with(5, grace_length: 4), policy_with(5, grace_length: 2)]
-  rows = Study { policies, users: :recorded(log) }.run().blocked()
+  rows = Study { policies, users: :recorded(log, spans.whole(log.length())) }.run().blocked()
   expect rows.map(
     row => (row.user, row.policy, row.tally.first_blocked, row.tally.minutes_refused())
   ) == [(3, 0, 8, 2), (3, 1, 6, 4), (1, 1, 2, 2), (4, 1, 2, 2)]
@@ -97,4 +99,21 @@ test "each block is listed under its user and policy, with the most blocked user
 
 test "made-up users' own tallies aren't kept" {
   expect study_of([policy_with(0)]).run().tallies.is_empty()
+}
+
+test "users are counted and ranked by the period alone, with the grace that they had left" {
+  log = usage_log.parse("""
+    user,time,used
+    a,2027-01-04,6
+    a,2027-01-04 00:07,13
+    b,2027-01-04 00:04,6
+    b,2027-01-04 00:09,11
+    """)
+  policies = [policy_with(5, grace_length: 2)]
+  all = Study { policies, users: :recorded(log, spans.whole(10)) }.run()
+  expect all.minutes_refused == [6, 4] and all.most_blocked(1) == [1]
+
+  late = Study { policies, users: :recorded(log, Span { start: 7, end: 9 }) }.run()
+  expect late.minutes_refused == [1, 2] and late.most_blocked(1) == [2]
+  expect late.totals[0].minutes_above_soft_limit == 2 + 2
 }

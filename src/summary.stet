@@ -2,6 +2,7 @@
 import unicode
 import units { format_bytes, format_minutes }
 import engine/policy { Policy }
+import engine/spans { Span }
 import engine/tally { Tally }
 import plot/timeline
 import units/calendar
@@ -14,7 +15,7 @@ const nobody_blocked = "Nobody was blocked."
 pub fn text(study: Study, results: Results, drawn: [UserNumber]) -> Text {
   ending = match study.users {
     :made_up(_, _) => worst_cases(results)
-    :recorded(log) => blocked_list(study.policies, log, results, Set.of(drawn))
+    :recorded(log, period) => blocked_list(study.policies, log, period, results, Set.of(drawn))
   }
 
   """
@@ -41,6 +42,7 @@ fn worst_cases(results: Results) -> Text {
 fn blocked_list(
   policies: [Policy],
   log: Recording,
+  period: Span,
   results: Results,
   drawn: Set<UserNumber>,
 ) -> Text {
@@ -55,7 +57,7 @@ fn blocked_list(
     rows.push([
       log.users[row.user - 1].name,
       policies[row.policy].name,
-      calendar.format(log.first + first_minute),
+      calendar.format(log.first + period.start + first_minute),
       row.tally.blocks.with_commas(),
       format_minutes(row.tally.minutes_refused()),
       if drawn.has(row.user) { timeline.file_name(row.user) } else { "-" },
@@ -88,7 +90,7 @@ fn results_table(study: Study, results: Results) -> Text {
       "stay above", "resets",
     ],
   ]
-  all_minutes = study.users.count() * study.users.length()
+  all_minutes = study.users.count() * study.users.period().length()
   for at, policy in study.policies {
     rows.push(results_row(policy, results.totals[at], all_minutes))
   }

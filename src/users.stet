@@ -9,30 +9,29 @@ import ./recording { Recording }
 // A study holds about 50 bytes for each made-up user, to rank them.
 pub type UserCount = Int where 1 <= it <= 100_000_000, "has to be from 1 to 100,000,000"
 
-pub type Users = made_up(Population, UserCount) | recorded(Recording)
+// A log is replayed from its start, whichever period of it is shown, so that nobody gets new grace
+// or an empty account when the period begins.
+pub type Users = made_up(Population, UserCount) | recorded(Recording, period: Span)
 
 pub fn Users.count(self) -> Size {
   match self {
     :made_up(_, count) => count
-    :recorded(log) => log.users.size
+    :recorded(log, _) => log.users.size
   }
 }
 
-// Returns how many minutes the run has.
-pub fn Users.length(self) -> Size {
+// Returns the minutes of the run that are counted and drawn.
+pub fn Users.period(self) -> Span {
   match self {
-    :made_up(population, _) => population.days * minutes_per_day
-    :recorded(log) => log.length()
+    :made_up(population, _) => spans.whole(population.days * minutes_per_day)
+    :recorded(_, period) => period
   }
 }
-
-// Returns the minutes of the run that are counted.
-pub fn Users.period(self) -> Span { spans.whole(@length()) }
 
 pub fn Users.start(self) -> DateTime? {
   match self {
     :made_up(_, _) => none
-    :recorded(log) => log.first
+    :recorded(log, _) => log.first
   }
 }
 
@@ -40,14 +39,14 @@ pub fn Users.start(self) -> DateTime? {
 pub fn Users.demand(self, user: UserNumber) -> List<Bytes> {
   match self {
     :made_up(population, _) => population.demand(user)
-    :recorded(log) => log.demand(user)
+    :recorded(log, _) => log.demand(user)
   }
 }
 
 pub fn Users.name(self, user: UserNumber) -> Text {
   match self {
     :made_up(_, _) => "User {user}"
-    :recorded(log) => log.users[user - 1].name
+    :recorded(log, _) => log.users[user - 1].name
   }
 }
 
@@ -58,7 +57,10 @@ pub fn Users.describe(self) -> Text {
       days = population.days.with_noun("day", "days")
       "over {days}, at a scale of {format_bytes(population.scale)}, with seed {population.seed}"
     }
-    :recorded(log) =>
-      "from {calendar.format(log.first)} to {calendar.format(log.last)}, as recorded"
+    :recorded(log, period) => {
+      first = calendar.format(log.first + period.start)
+      last = calendar.format(log.first + period.end - 1)
+      "from {first} to {last}, as recorded"
+    }
   }
 }
