@@ -5,8 +5,8 @@ import io
 import system
 import units
 import engine/policy { Policy }
-import engine/spans
 import plot/timeline
+import units/calendar
 import ./policy_file
 import ./population { Days, Population, Scale, UserNumber }
 import ./recording { Recording }
@@ -28,6 +28,8 @@ data Options {
   policies: cli.File,
   out: cli.File?,     // the folder for the timelines (default: timelines)
   usage: cli.File?,   // replay this log of usage, in place of made-up users
+  from: Text?,        // show the log from this date, or date and time (default: its start)
+  to: Text?,          // show it up to and including this one (default: its end)
   users: UserCount?,  // how many users to make up (100 by default)
   days: Days?,        // how long to follow them (60 by default)
   seed: u64?,         // another seed gives other users (1 by default)
@@ -39,6 +41,8 @@ Options is cli.Cli {
   policies as "POLICIES",
   out as "-o --out FOLDER",
   usage as "--usage FILE",
+  from as "--from TIME",
+  to as "--to TIME",
   users as "-u --users",
   scale as "--scale SIZE"
 }
@@ -147,8 +151,12 @@ fn choose_users(options: Options, policies: [Policy]) -> Users {
       fail Failure.bad_input("--usage can't be used with {given.join(" or ")}")
     }
 
-    log = read_log(file)
-    return :recorded(log, spans.whole(log.length()))
+    return recorded_users(options, file)
+  }
+
+  dates = options.for_dates()
+  if not dates.is_empty() {
+    fail Failure.bad_input("{dates.join(" and ")} can't be used without --usage")
   }
 
   population = Population {
@@ -168,6 +176,31 @@ fn Options.for_made_up_users(self) -> List<Text> {
   if @seed is not none { given.push("--seed") }
   if @scale is not none { given.push("--scale") }
   given
+}
+
+// Returns the options that were given, of those that say which dates to show.
+fn Options.for_dates(self) -> List<Text> {
+  var given = List<Text>()
+  if @from is not none { given.push("--from") }
+  if @to is not none { given.push("--to") }
+  given
+}
+
+fn recorded_users(options: Options, file: cli.File) -> Users {
+  from = options.from.map(text => calendar.parse(text.trim()) else fail bad_time("--from"))
+  to = options.to.map(text => calendar.parse_last(text.trim()) else fail bad_time("--to"))
+  log = read_log(file)
+  period = log.period(from, to) else {
+    given = options.for_dates().join(" and ")
+    dates = "from {calendar.format(log.first)} to {calendar.format(log.last)}"
+    fail Failure.bad_input("{given} would leave no minute of the log, which runs {dates}")
+  }
+
+  :recorded(log, period)
+}
+
+fn bad_time(option: Str) -> Failure {
+  :bad_input("{option} has to be a real time from 1970 to 9999, such as 2027-01-04 09:30")
 }
 
 fn read_log(file: cli.File) -> Recording {

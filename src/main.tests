@@ -660,6 +660,22 @@ test "a log can't be given with an option for made-up users, even at its default
   })
 }
 
+const two_weeks_log = """
+  time,user,used
+  2027-01-04,ann,8G
+  2027-01-04,bob,9G
+  2027-01-04,cy,4G
+  2027-01-06,ann,14G
+  2027-01-06,bob,11G
+  2027-01-07,ann,7G
+  2027-01-10,bob,11.5G
+  2027-01-11,bob,9.5G
+  2027-01-12,bob,11G
+  2027-01-18,ann,9G
+  2027-01-18,bob,13G
+  2027-01-18,cy,6G
+  """
+
 fn two_weeks_summary(anns_timeline: Str) -> Text {
   """
     3 users from 2027-01-04 00:00 to 2027-01-18 00:00, as recorded
@@ -688,22 +704,7 @@ fn two_weeks_summary(anns_timeline: Str) -> Text {
 
 test "a log's summary lists whom to warn, and the timelines that this run draws" with scenarios {
   with_tool(() => {
-    log = """
-      time,user,used
-      2027-01-04,ann,8G
-      2027-01-04,bob,9G
-      2027-01-04,cy,4G
-      2027-01-06,ann,14G
-      2027-01-06,bob,11G
-      2027-01-07,ann,7G
-      2027-01-10,bob,11.5G
-      2027-01-11,bob,9.5G
-      2027-01-12,bob,11G
-      2027-01-18,ann,9G
-      2027-01-18,bob,13G
-      2027-01-18,cy,6G
-      """
-    expect replay_log(three_policies, log)
+    expect replay_log(three_policies, two_weeks_log)
       == CommandResult { stdout: two_weeks_summary("user-0001.svg") }
     expect [1, 2, 3].map(user => heading_of(user)[0]) == ["ann", "bob", "cy"]
     bobs = read_file("timelines/user-0002.svg")
@@ -910,5 +911,209 @@ test "the example's log gives the list in README.md" with scenarios {
       ann   strict  2027-01-05 08:01       1           16h              -
 
       """)
+  })
+}
+
+test "--to with a date alone shows the log to the end of that day" with scenarios {
+  with_tool(() => {
+    stdout = """
+      3 users from 2027-01-04 00:00 to 2027-01-06 23:59, as recorded
+
+      Policy   Soft limit  Hard limit  Grace  Recovery
+      classic    10.0 GiB    15.0 GiB     7d        0m
+      steady     10.0 GiB    15.0 GiB     7d        2d
+      strict     10.0 GiB    12.0 GiB     1d        2d
+
+                 Users             Refused as  Refused at  Time above    Share     Longest   Grace
+      Policy   blocked  Blocks  grace ran out  hard limit  soft limit  of time  stay above  resets
+      classic        0       0             0m          0m  3d 21h 41m    43.4%  1d 23h 59m       1
+      steady         0       0             0m          0m  3d 21h 41m    43.4%  1d 23h 59m       0
+      strict         2       2      1d 7h 59m          8h  3d 15h 58m    40.7%  1d 23h 59m       0
+
+      A block lasts from a refused write until a write is accepted in full. Times are
+      totals over all users, apart from the longest stay above the soft limit.
+
+      User  Policy     First blocked  Blocks  Time refused       Timeline
+      bob   strict  2027-01-06 00:01       1       23h 59m  user-0002.svg
+      ann   strict  2027-01-05 08:01       1           16h  user-0001.svg
+
+      """
+    expect replay_log(three_policies, two_weeks_log, "--to 2027-01-06") == CommandResult { stdout }
+    expect heading_of(3) == ["cy", "from 2027-01-04 00:00 to 2027-01-06 23:59, as recorded"]
+  })
+}
+
+test "--from leaves old blocks out of the list and the ranking, and keeps every user"
+    with scenarios {
+  with_tool(() => {
+    log = """
+      user,time,used
+      ann,2027-01-01,8G
+      ann,2027-01-21,18G
+      ann,2027-01-22,0
+      ann,2027-03-01,8G
+      ann,2027-03-05,12G
+      ann,2027-03-06,6G
+      bob,2027-01-01,5G
+      bob,2027-03-01,9G
+      bob,2027-03-13,12G
+      bob,2027-03-31,12G
+      cy,2027-01-10,4G
+      """
+    stdout = """
+      3 users from 2027-03-01 00:00 to 2027-03-31 00:00, as recorded
+
+      Policy   Soft limit  Hard limit  Grace  Recovery
+      classic    10.0 GiB    15.0 GiB     7d        0m
+      steady     10.0 GiB    15.0 GiB     7d        2d
+      strict     10.0 GiB    12.0 GiB     1d        2d
+
+                 Users             Refused as  Refused at  Time above    Share     Longest   Grace
+      Policy   blocked  Blocks  grace ran out  hard limit  soft limit  of time  stay above  resets
+      classic        1       1             1d          0m  28d 7h 59m    31.5%         26d       1
+      steady         1       1             1d          0m  28d 7h 59m    31.5%         26d       1
+      strict         2       2             8d          0m  28d 4h 21m    31.3%         26d       1
+
+      A block lasts from a refused write until a write is accepted in full. Times are
+      totals over all users, apart from the longest stay above the soft limit.
+
+      User  Policy      First blocked  Blocks  Time refused       Timeline
+      bob   classic  2027-03-12 00:01       1            1d  user-0002.svg
+      bob   steady   2027-03-12 00:01       1            1d  user-0002.svg
+      bob   strict   2027-03-06 00:01       1            7d  user-0002.svg
+      ann   strict   2027-03-04 00:01       1            1d              -
+
+      """
+    expect replay_log(three_policies, log, "--from 2027-03-01 --draw 1") == CommandResult { stdout }
+    expect all_files().keys().sorted() == ["in.csv", "timelines/user-0002.svg", "usage.csv"]
+    expect heading_of(2) == ["bob", "from 2027-03-01 00:00 to 2027-03-31 00:00, as recorded"]
+  })
+}
+
+fn replay_half_hour(dates: Str) -> CommandResult {
+  log = """
+    user,time,used
+    ann,2027-01-04 09:00,90
+    ann,2027-01-04 09:30,120
+    bob,2027-01-04 09:25,50
+    """
+  replay_log("{header}quick,100,200,5,0\ntight,100,104,1h,0\n", log, dates)
+}
+
+test "the dates can be times as in a log, and both minutes are included" with scenarios {
+  with_tool(() => {
+    stdout = """
+      2 users from 2027-01-04 09:04 to 2027-01-04 09:20, as recorded
+
+      Policy  Soft limit  Hard limit  Grace  Recovery
+      quick        100 B       200 B     5m        0m
+      tight        100 B       104 B     1h        0m
+
+                Users             Refused as  Refused at  Time above    Share     Longest   Grace
+      Policy  blocked  Blocks  grace ran out  hard limit  soft limit  of time  stay above  resets
+      quick         1       1             5m          0m         10m    29.4%         10m       0
+      tight         1       1             0m          6m         10m    29.4%         10m       0
+
+      A block lasts from a refused write until a write is accepted in full. Times are
+      totals over all users, apart from the longest stay above the soft limit.
+
+      User  Policy     First blocked  Blocks  Time refused       Timeline
+      ann   quick   2027-01-04 09:16       1            5m  user-0001.svg
+      ann   tight   2027-01-04 09:15       1            6m  user-0001.svg
+
+      """
+    expect replay_half_hour("--from 2027-01-04T09:04:30 --to '2027-01-04 09:20'")
+      == CommandResult { stdout }
+    expect replay_half_hour("--from ' 2027-01-04 09:04' --to '2027-01-04T09:20:59 '")
+      == CommandResult { stdout }
+  })
+}
+
+test "the dates can be one minute" with scenarios {
+  with_tool(() => {
+    stdout = """
+      2 users from 2027-01-04 09:10 to 2027-01-04 09:10, as recorded
+
+      Policy  Soft limit  Hard limit  Grace  Recovery
+      quick        100 B       200 B     5m        0m
+      tight        100 B       104 B     1h        0m
+
+                Users             Refused as  Refused at  Time above    Share     Longest   Grace
+      Policy  blocked  Blocks  grace ran out  hard limit  soft limit  of time  stay above  resets
+      quick         0       0             0m          0m          0m     0.0%          0m       0
+      tight         0       0             0m          0m          0m     0.0%          0m       0
+
+      A block lasts from a refused write until a write is accepted in full. Times are
+      totals over all users, apart from the longest stay above the soft limit.
+
+      Nobody was blocked.
+
+      """
+    expect replay_half_hour("--from '2027-01-04 09:10' --to '2027-01-04 09:10'")
+      == CommandResult { stdout }
+  })
+}
+
+test "dates that reach past the log stop at its ends" with scenarios {
+  with_tool(() => {
+    expect replay_log(three_policies, two_weeks_log, "--from 2026-01-01 --to 2027-12-31")
+      == CommandResult { stdout: two_weeks_summary("user-0001.svg") }
+  })
+}
+
+test "dates that leave no minute are rejected, by the options that were given" with scenarios {
+  with_tool(() => {
+    ending = "no minute of the log, which runs from 2027-01-04 00:00 to 2027-01-18 00:00"
+    for (options, named) in [
+      ("--from '2027-01-18 00:01'", "--from"),
+      ("--to 2027-01-03", "--to"),
+      ("--from 2027-01-07 --to 2027-01-06", "--from and --to"),
+      ("--from 2027-02-01 --to 2027-02-28", "--from and --to"),
+    ] {
+      expect replay_log(three_policies, two_weeks_log, options)
+        == rejection("{named} would leave {ending}")
+    }
+
+    expect all_files().keys().sorted() == ["in.csv", "usage.csv"]
+  })
+}
+
+test "a bad time is rejected by its option's name" with scenarios {
+  with_tool(() => {
+    for (options, named) in [
+      ("--to 2027-02-29", "--to"),
+      ("--from 2027-01-05 --to soon", "--to"),
+      ("--from 1969-12-31 --to 2027-01-06", "--from"),
+      ("--from ''", "--from"),
+    ] {
+      expect replay_log(three_policies, two_weeks_log, options)
+        == rejection("{named} has to be a real time from 1970 to 9999, such as 2027-01-04 09:30")
+    }
+
+    expect all_files().keys().sorted() == ["in.csv", "usage.csv"]
+  })
+}
+
+test "dates are rejected without a log" with scenarios {
+  with_tool(() => {
+    for (options, named) in [
+      ("--from 2027-01-04", "--from"),
+      ("--to 2027-01-04", "--to"),
+      ("--to 2027-01-05 --from 2027-01-04", "--from and --to"),
+    ] {
+      expect run_command("in.csv {options}") == rejection("{named} can't be used without --usage")
+    }
+
+    expect all_files().keys() == ["in.csv"]
+  })
+}
+
+test "a bad log is rejected as before, though its fault is outside the dates" with scenarios {
+  row = each("ann,2027-01-18,1G", "dee,2026-01-01,much", "dee,2040-01-01,1G")
+  with_tool(() => {
+    log = "{log_header}ann,2027-01-04,8G\nann,2027-01-18,9G\n{row}\n"
+    plain = replay_log(three_policies, log)
+    expect plain.exit_code == 2
+    expect replay_log(three_policies, log, "--from 2027-01-05 --to 2027-01-06") == plain
   })
 }

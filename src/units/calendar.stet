@@ -10,16 +10,24 @@ const end_of_time = 2_932_897 * minutes_per_day
 // The minutes since the start of 1970.
 pub type DateTime = Int where 0 <= it <= end_of_time
 
+const date_size = "2027-01-04".size
+
 // Reads "2027-01-04 09:30", with a space or a T, and drops any seconds. A date alone is midnight.
 pub fn parse(text: Str) -> DateTime? {
-  date = try time.Date.parse(text.first_bytes(10))
+  date = try time.Date.parse(text.first_bytes(date_size))
   midnight = try DateTime.of(date.day_number() * minutes_per_day)
-  if text.size == 10 { return midnight }
+  if text.size == date_size { return midnight }
 
   // The sizes leave out fractions of a second, which the library would take.
-  if text.size is not 16 | 19 or text[10] is not ' ' | 'T' { return none }
-  clock = try time.TimeOfDay.parse(text[11..])
+  if text.size is not 16 | 19 or text[date_size] is not ' ' | 'T' { return none }
+  clock = try time.TimeOfDay.parse(text[date_size + 1..])
   midnight + clock.hour * minutes_per_hour + clock.minute
+}
+
+// Reads the last minute of a stretch of time, so a date alone is 23:59.
+pub fn parse_last(text: Str) -> DateTime? {
+  at = try parse(text)
+  if text.size == date_size { at + minutes_per_day - 1 } else { at }
 }
 
 pub fn format(at: DateTime) -> Text {

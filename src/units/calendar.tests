@@ -3,6 +3,13 @@ expect parse(each("2027-01-04 09:30", "2027-01-04T09:30", "2027-01-04 09:30:00")
 expect parse("2028-02-29 23:59:59") == 30_591_359
 expect parse("9999-12-31 23:59:59") == end_of_time - 1
 
+test "as a last minute, a date alone is 23:59, and any other time is itself" {
+  expect parse_last("2027-01-04") == parse("2027-01-04 23:59")
+  expect parse_last("9999-12-31") == end_of_time - 1
+  expect parse_last(each("2027-01-04 00:00", "2027-01-04T00:00:59")) == parse("2027-01-04")
+  expect parse_last(each("1969-12-31", "2027-02-29", "2027-01-04 24:00")) is none
+}
+
 test "a time has to be a real one, from 1970 to 9999" {
   expect parse(
     each(
