@@ -856,19 +856,44 @@ fn listed_in(output: Str) -> List<List<Text>> {
   list.lines().map(row => cells_in(row))
 }
 
+fn check_list_adds_up(output: Str) {
+  for name in ["wall", "quick", "slow"] {
+    [_, blocked, blocks, for_grace, at_hard_limit, ..] =
+      cells_of(name, output) else panic("it's too short")
+    rows = listed_in(output).filter(row => row[1] == name)
+    expect blocked.to_int() == rows.size
+    expect blocks.to_int() == rows.sum(row => row[3].to_int() else panic("it's a number"))
+    expect minutes_in(for_grace) + minutes_in(at_hard_limit) == rows.sum(row => minutes_in(row[4]))
+  }
+}
+
 test "for each policy, the list adds up to the table" (log: SmallLog) with scenarios {
   with_tool(() => {
     output = replay_log(small_policies, log_header + rows_of(log).join("\n"), "--draw 0").stdout
-    for name in ["wall", "quick", "slow"] {
-      [_, blocked, blocks, for_grace, at_hard_limit, ..] =
-        cells_of(name, output) else panic("it's too short")
-      rows = listed_in(output).filter(row => row[1] == name)
-      expect blocked.to_int() == rows.size
-      expect blocks.to_int() == rows.sum(row => row[3].to_int() else panic("it's a number"))
-      expect minutes_in(for_grace) + minutes_in(at_hard_limit)
-        == rows.sum(row => minutes_in(row[4]))
-    }
+    check_list_adds_up(output)
   })
+}
+
+fn check_list_matches_timelines(output: Str, user_count: Int) {
+  ranked = List.filled_by(user_count, at => at + 1).sorted_by(user => {
+    -timeline_of(user).panels.sum(panel => minutes_shaded(panel, "Refused"))
+  })
+
+  var shown = List<(Text, Text, Int, Int, Text)>()
+  for user in ranked {
+    name = heading_of(user)[0]
+    for panel in timeline_of(user).panels {
+      refusals = panel.bands().filter(band => band.label.starts_with("Refused"))
+      first = refusals.map(band => band.start).min() else continue
+      shown.push(
+        (name, panel.heading()[0], first, minutes_shaded(panel, "Refused"), "user-000{user}.svg")
+      )
+    }
+  }
+
+  expect listed_in(output)
+      .map(row => (row[0], row[1], picture.time_in(row[2]), minutes_in(row[4]), row[5]))
+    == shown
 }
 
 test "the list has just the refusals that the timelines show, with the worst users first" (
@@ -877,26 +902,8 @@ test "the list has just the refusals that the timelines show, with the worst use
   with_tool(() => {
     output = replay_log(small_policies, log_header + rows_of(log).join("\n")).stdout
     names = Set.of(log.map(((user, _), _) => small_names[user])).keys().sorted()
-    ranked = List.filled_by(names.size, at => at + 1).sorted_by(user => {
-      -timeline_of(user).panels.sum(panel => minutes_shaded(panel, "Refused"))
-    })
-
-    var shown = List<(Text, Text, Int, Int, Text)>()
-    for user in ranked {
-      name = names[user - 1]
-      expect heading_of(user)[0] == name
-      for panel in timeline_of(user).panels {
-        refusals = panel.bands().filter(band => band.label.starts_with("Refused"))
-        first = refusals.map(band => band.start).min() else continue
-        shown.push(
-          (name, panel.heading()[0], first, minutes_shaded(panel, "Refused"), "user-000{user}.svg")
-        )
-      }
-    }
-
-    expect listed_in(output)
-        .map(row => (row[0], row[1], picture.time_in(row[2]), minutes_in(row[4]), row[5]))
-      == shown
+    expect List.filled_by(names.size, at => heading_of(at + 1)[0]) == names
+    check_list_matches_timelines(output, names.size)
   })
 }
 
@@ -1115,5 +1122,84 @@ test "a bad log is rejected as before, though its fault is outside the dates" wi
     plain = replay_log(three_policies, log)
     expect plain.exit_code == 2
     expect replay_log(three_policies, log, "--from 2027-01-05 --to 2027-01-06") == plain
+  })
+}
+
+test "grace that began before --from runs out on time, and an old lockout goes on" with scenarios {
+  with_tool(() => {
+    output = replay_log(three_policies, two_weeks_log, "--from 2027-01-10 --to 2027-01-12").stdout
+    expect listed_in(output) == [
+      ["bob", "steady", "2027-01-12 00:01", "1", "23h 59m", "user-0002.svg"],
+      ["bob", "strict", "2027-01-10 00:00", "2", "1d 9h 23m", "user-0002.svg"],
+    ]
+  })
+}
+
+// Returns the options for these minutes of the half hour.
+fn dates_of(first: Int, last: Int) -> Text {
+  "--from 2027-01-04T09:{first.zero_pad(2)} --to 2027-01-04T09:{last.zero_pad(2)}"
+}
+
+test "dates that cover the whole log give the same summary and timelines as none" (log: SmallLog)
+    with scenarios {
+  minutes = log.map(((_, minute), _) => minute).sorted()
+  text = log_header + rows_of(log).join("\n")
+  with_tool(() => {
+    plain = replay_log(small_policies, text, "--out plain")
+    expect plain.exit_code == 0 and timelines_in("plain")[0] is not none
+    for at, dates in [
+      dates_of(minutes[0], minutes[minutes.size - 1]),
+      "--from 1970-01-01",
+      "--to 9999-12-31",
+    ] {
+      expect replay_log(small_policies, text, "--out dated{at} {dates}") == plain
+      expect timelines_in("dated{at}") == timelines_in("plain")
+    }
+  })
+}
+
+fn bands_between(panel: Panel, start: Int, end: Int) -> List<(Text, Int, Int)> {
+  panel.bands()
+    .filter(band => band.start < end and start < band.end)
+    .map(band => (band.label, max(band.start, start), min(band.end, end)))
+}
+
+test "any dates show and count just that part of the whole log's timelines" (
+  readings: SmallLog,
+  one: Soon,
+  other: Soon,
+) with scenarios {
+  // Another user makes the log last the whole half hour.
+  others = "{log_header}zed,2027-01-04 09:00,1\nzed,2027-01-04 09:29,35\n"
+  log = others + rows_of(readings).join("\n")
+  user_count = 1 + Set.of(readings.map(((user, _), _) => user)).size
+  start = picture.time_in("2027-01-04 09:00") + min(one, other)
+  end = picture.time_in("2027-01-04 09:00") + max(one, other) + 1
+  with_tool(() => {
+    expect replay_log(small_policies, log).exit_code == 0
+    whole = List.filled_by(user_count, at => timeline_of(at + 1))
+    output = replay_log(small_policies, log, dates_of(min(one, other), max(one, other))).stdout
+    shown = List.filled_by(user_count, at => timeline_of(at + 1))
+    for at, name in ["wall", "quick", "slow"] {
+      panels = shown.map(drawing => drawing.panels[at])
+      var resets = 0
+      for user, panel in panels {
+        expect panel.bands().map(band => (band.label, band.start, band.end))
+          == bands_between(whole[user].panels[at], start, end)
+        resets += whole[user].panels[at].bands().count(band => {
+          band.label.starts_with("Recovery") and start < band.end <= end
+        })
+      }
+
+      cells = cells_of(name, output)
+      expect cells[1].to_int() == panels.count(panel => minutes_shaded(panel, "Refused") > 0)
+      expect minutes_in(cells[3]) == panels.sum(panel => minutes_shaded(panel, "Refused: no grace"))
+      expect minutes_in(cells[4]) == panels.sum(panel => minutes_shaded(panel, "Refused: hard"))
+      expect cells[8].to_int() == resets
+      expect panels.sum(panel => panel.of_class("reset").size) == resets
+    }
+
+    check_list_adds_up(output)
+    check_list_matches_timelines(output, user_count)
   })
 }

@@ -34,3 +34,9 @@ END
 "$PROGRAM" policies.csv --usage usage.csv --out longest-log > listed
 grep -q '^ann   classic  9990-01-03 00:01       1  3649d 23h 59m  user-0001.svg$' listed
 grep -q 'to 10000-01-01 00:00<' longest-log/user-0001.svg
+
+# Its last month still has the lockout from its first day.
+"$PROGRAM" policies.csv --usage usage.csv --from 9999-12-01 --to 9999-12-31 --out month > listed
+grep -q '^1 user from 9999-12-01 00:00 to 9999-12-31 23:59, as recorded$' listed
+grep -q '^ann   classic  9999-12-01 00:00       1           31d  user-0001.svg$' listed
+grep -q 'Refused: no grace, from 9999-12-01 00:00 to 10000-01-01 00:00<' month/user-0001.svg
