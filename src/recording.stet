@@ -45,6 +45,17 @@ pub fn Recording.length(self) -> Size { @last - @first + 1 }
 
 // Returns the run's minutes from `from` to `to`, including both, or none if it has no such minute.
 pub fn Recording.period(self, from: DateTime?, to: DateTime?) -> Span? {
+  claim if result is some(period) { period.start < period.end <= @last - @first + 1 }
+  claim every time: Int {
+    (result is some(period) and period.start <= time - @first < period.end)
+      == (@first <= time <= @last and is_asked_for(time, from, to))
+  }
+
+  // Dates that cover the whole log are the same as none.
+  claim if is_asked_for(@first, from, to) and is_asked_for(@last, from, to) {
+    result is some(period) and period.start == 0 and period.end == @last - @first + 1
+  }
+
   first = max(from else @first, @first)
   last = min(to else @last, @last)
   if first > last { return none }
@@ -94,6 +105,10 @@ spec fn is_in_order(readings: [Reading]) -> Bool {
   readings.size > 0 and every later in 0..readings.size {
     every earlier in 0..later { readings[earlier].time < readings[later].time }
   }
+}
+
+spec fn is_asked_for(time: Int, from: DateTime?, to: DateTime?) -> Bool {
+  not (from is some(first) and time < first) and not (to is some(last) and time > last)
 }
 
 // Each user has just their own readings, and the run is no longer than it has to be.
