@@ -35,14 +35,17 @@ fn Shade.find(self, policy: Policy, minutes: [Minute]) -> List<Span> {
 
 // The frame holds just the period. A minute's shade can depend on the history on either side of it.
 internal fn bands(frame: Frame, policy: Policy, history: [Minute], period: Span) -> List<Html> {
-  var parts = List<Html>()
+  var parts = List<Html>(), markers = List<Html>()
   for shade in Shade.all {
-    for span in spans.crop(shade.find(policy, history), period) {
-      parts.push(band(frame, shade, span))
+    found = shade.find(policy, history)
+    for span in spans.crop(found, period) { parts.push(band(frame, shade, span)) }
+    if shade is :recovery {
+      // A recovery that the period cuts short has no reset in it.
+      completed = spans.crop(found.filter(span => span.end <= period.end), period)
+      markers = completed.map(span => reset_marker(frame.x(span.end)))
     }
   }
 
-  markers = spans.resets(history, period).map(now => reset_marker(frame.x(now + 1 - period.start)))
   parts + markers  // The markers go last, so that no band hides one.
 }
 
