@@ -42,6 +42,8 @@ overlap, each shows at the foot of the plot. Point at a band for its exact times
 | `--seed N` | 1 | Which users are made up |
 | `--scale SIZE` | the median soft limit | About what the busier users hold, up to 128P. Give it to keep the same users while you change the soft limits |
 | `--usage FILE` | none | A log to replay in place of made-up users. It can't be given with the four options above |
+| `--from TIME` | the log's start | The first minute of the log to count and draw. It needs `--usage` |
+| `--to TIME` | the log's end | The last minute to count and draw. It needs `--usage` |
 | `--out FOLDER` | timelines | Where the timelines go |
 | `--draw N` | everyone | Draws only the N users who were blocked longest. With 0, it just prints the table |
 
@@ -88,6 +90,32 @@ wanted no more. So a policy may treat people differently from how it does here.
 
 A log of 1,000 users, hourly for 90 days, takes about 9 seconds on four cores and 270 MB.
 
+## Showing just some dates
+
+    out/graceplot examples/policies.csv --usage examples/usage.csv --from 2027-01-10 --to 2027-01-12
+
+Times are written as in the log, except that a date alone means 23:59 for `--to`. Both minutes are
+included. If either is left out, or reaches past the log, that end of the log is used. Dates that
+leave none of its minutes are bad input. The summary starts and ends like this:
+
+    3 users from 2027-01-10 00:00 to 2027-01-12 23:59, as recorded
+
+    User  Policy     First blocked  Blocks  Time refused       Timeline
+    bob   steady  2027-01-12 00:01       1       23h 59m  user-0002.svg
+    bob   strict  2027-01-10 00:00       2     1d 9h 23m  user-0002.svg
+
+The table, the list, the ranking for `--draw` and the timelines are for those dates only. Every user
+in the log still counts, and keeps their number.
+
+The whole log is still replayed, so a month takes most of the time that all of it does, and people
+enter the dates with the grace that they had left. Above, bob's week of grace under `steady` began
+on January 5, and `strict` had already locked him out. A block counts if it has a refused write in
+the dates, and "First blocked" is the first refused minute in them. Bands are cut at the dates' ends.
+
+**A blocked user who grows by less than a byte a minute can get a very large timeline.** They're
+refused in scattered minutes, and each refusal keeps its own band and exact times. Fewer days make
+it smaller: one such timeline was 940 MB for ten years, 8 MB for a month and 310 KB for a day.
+
 ## What's proved
 For every policy and every history of demand, in the replay (src/engine):
 - Usage is never above the hard limit.
@@ -107,6 +135,9 @@ For a log, once its rows have been read (src/recording.stet):
   straight line, rounded down.
 - Under a policy that refuses nothing, a user holds exactly each reading in its minute, and between
   two readings holds neither more than both nor less than both.
+- Once `--from` and `--to` have been read, the dates have exactly the log's minutes from one to the
+  other, including both. They're empty only if there's no such minute, and if they cover the whole
+  log, they're the same minutes as with no dates.
 
 In the numbers behind the table and the list, and the stretches that the timelines shade:
 - A stretch of grace, of grace that has run out or of refusals has every minute in which that was
@@ -115,8 +146,10 @@ In the numbers behind the table and the list, and the stretches that the timelin
   in full, or the end of the run. So there's such a write between any two blocks, and every refused
   write is in exactly one block.
 - The resets are exactly the dips that lasted a full recovery window.
+- Cutting stretches to the dates keeps just the minutes that they have in the dates.
 - A user's blocks, first refused minute, refused minutes, time above the soft limit, longest stay
-  and resets are those of their replay, and they count as blocked if any write of theirs was refused.
+  and resets are those of their whole replay's minutes in the dates, and no others. They count as
+  blocked if any write of theirs was refused in the dates.
 - Every policy is replayed over the same demand, and its totals count each user once. That assumes
   that Stet's `cores.fold` gives a plain loop's result.
 - Users are ranked by their refused minutes under all the policies, and by number in a tie.
@@ -129,8 +162,8 @@ In the files:
 - A policy file that's accepted has at least one policy, and no two with the same name. Which
   other spellings count as the same name is only tested.
 - The only files that are written are timelines, and none is removed. A user's timeline is drawn
-  from that user's demand, by the same generator as their share of the table. The file's name and
-  what the drawing shows are only tested.
+  from that user's demand, by the same generator and for the same dates as their share of the table.
+  The file's name and what the drawing shows are only tested.
 - The folder is listed only after the timelines are saved, and never with `--draw 0`. Counting the
   ones that are left from earlier runs is only tested.
 
@@ -139,6 +172,8 @@ In the files:
   usage.
 - Reading a log's rows, names and times, and refusing a bad one. So it's only tested that a repeated
   row counts once, and that reordering the file's rows changes no summary or timeline.
+- That a timeline draws no minute outside the dates, and has the whole log's bands within them. That
+  dates which cover the whole log give the same summary and timelines as none.
 - That the same command gives the same table and timelines.
 - The table's text, its share of time, and how many of the ranked users are named and drawn.
 - The list's text and order, and that it has just the refusals that the timelines show.

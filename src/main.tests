@@ -1203,3 +1203,16 @@ test "any dates show and count just that part of the whole log's timelines" (
     check_list_matches_timelines(output, user_count)
   })
 }
+
+test "the example's dates give the summary in README.md" with scenarios {
+  with_tool(() => {
+    output = replay_log(example_policies, example_log, "--from 2027-01-10 --to 2027-01-12").stdout
+    expect output.starts_with("3 users from 2027-01-10 00:00 to 2027-01-12 23:59, as recorded\n")
+    expect output.ends_with("""
+      User  Policy     First blocked  Blocks  Time refused       Timeline
+      bob   steady  2027-01-12 00:01       1       23h 59m  user-0002.svg
+      bob   strict  2027-01-10 00:00       2     1d 9h 23m  user-0002.svg
+
+      """)
+  })
+}
