@@ -110,7 +110,7 @@ in the log still counts, and keeps their number.
 The whole log is still replayed, so a month takes most of the time that all of it does, and people
 enter the dates with the grace that they had left. Above, bob's week of grace under `steady` began
 on January 5, and `strict` had already locked him out. A block counts if it has a refused write in
-the dates, and "First blocked" is the first refused minute in them. Bands are cut at the dates' ends.
+the dates, and "First blocked" is the first refused minute in them. Bands are cut to the dates.
 
 **A blocked user who grows by less than a byte a minute can get a very large timeline.** They're
 refused in scattered minutes, and each refusal keeps its own band and exact times. Fewer days make
