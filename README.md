@@ -117,53 +117,58 @@ refused in scattered minutes, and each refusal keeps its own band and exact time
 it smaller: one such timeline was 940 MB for ten years, 8 MB for a month and 310 KB for a day.
 
 ## What's proved
-For every policy and every history of demand, in the replay (src/engine):
+A user's demand is what they would hold with no quota, and their usage is what a policy lets them
+hold. "The dates" are those of `--from` and `--to`, or else the whole run.
+
+In the replay (src/engine), for every policy and every history of demand:
 - Usage is never above the hard limit.
 - Grace starts in the first minute above the soft limit. It resets exactly when usage has been at or
   below that limit for a full recovery window, and until then it keeps its start.
 - Once grace has run out, writes are refused while usage is above the soft limit. Any other write is
   accepted as far as the hard limit.
 - Deleting always works, and so does a write that stays within the soft limit. Nobody is refused for
-  lack of grace unless they were above the soft limit at least a whole grace length before.
-- However long a fall in demand takes, the user keeps the same share of what they held, to within a
-  byte.
+  lack of grace until a whole grace length has passed since they went above the soft limit.
+- When demand falls by some share, the user deletes that share of what they hold, to within a byte,
+  however long the fall takes.
 
-For a log, once its rows have been read (src/recording.stet):
-- Each user has just their own readings, and the run lasts from the earliest to the latest. The
-  order in which they were read makes no difference to the users, their numbers or their readings.
+For a log (src/recording.stet), once each row has been read and filed under its user:
+- Each user keeps just their own readings, and the run lasts from the log's earliest to its latest.
+  The order of filing makes no difference to the users, their numbers or their readings.
 - Demand is 0 before a user's first reading, stays at their last, and between two is the exact
   straight line, rounded down.
 - Under a policy that refuses nothing, a user holds exactly each reading in its minute, and between
   two readings holds neither more than both nor less than both.
-- Once `--from` and `--to` have been read, the dates have exactly the log's minutes from one to the
-  other, including both. They're empty only if there's no such minute, and if they cover the whole
-  log, they're the same minutes as with no dates.
+- The dates are exactly the log's minutes from `--from` to `--to`, including both. So times that
+  cover the whole log choose the same minutes as giving none.
 
 In the numbers behind the table and the list, and the stretches that the timelines shade:
-- A stretch of grace, of grace that has run out or of refusals has every minute in which that was
-  so, and no others. A minute is refused just when a write was cut short, and for only one reason.
+- The stretches of grace, of grace that has run out and of refusals have exactly the minutes that
+  they should. A minute is refused just when a write was cut short, and for only one reason.
 - A block starts with a refused write, and lasts just until that user's next write that's accepted
   in full, or the end of the run. So there's such a write between any two blocks, and every refused
   write is in exactly one block.
 - The resets are exactly the dips that lasted a full recovery window.
 - Cutting stretches to the dates keeps just the minutes that they have in the dates.
-- A user's blocks, first refused minute, refused minutes, time above the soft limit, longest stay
-  and resets are those of their whole replay's minutes in the dates, and no others. They count as
-  blocked if any write of theirs was refused in the dates.
+- A user is replayed from the start of the run, but only the minutes in the dates count towards
+  their blocks, first refused minute, time refused, time above the soft limit, longest stay and
+  resets. They count as blocked just if a write of theirs was refused in the dates.
 - Every policy is replayed over the same demand, and its totals count each user once. That assumes
   that Stet's `cores.fold` gives a plain loop's result.
 - Users are ranked by their refused minutes under all the policies, and by number in a tie.
 - Each row of the list has that user's own numbers under that policy, and at least one block. For
   each policy, the rows add up to the table's users blocked, blocks and refused times.
 
-These proofs stop at the numbers. Printing them, and drawing the stretches, are only tested.
+These proofs start from a user's demand and the dates, and stop at the numbers. It's only tested
+that the replay is handed the right user's demand and the dates that you asked for, that the numbers
+are printed correctly and beside the right names, and that the stretches are drawn correctly.
 
 In the files:
 - A policy file that's accepted has at least one policy, and no two with the same name. Which
   other spellings count as the same name is only tested.
-- The only files that are written are timelines, and none is removed. A user's timeline is drawn
-  from that user's demand, by the same generator and for the same dates as their share of the table.
-  The file's name and what the drawing shows are only tested.
+- Only timelines are written. No file is removed, though a timeline replaces a file of the same
+  name. Choosing that name is only tested.
+- The code that draws a user's timeline is given the same demand, policies and dates as the code
+  that counts them for the table. What it draws from them is only tested.
 - The folder is listed only after the timelines are saved, and never with `--draw 0`. Counting the
   ones that are left from earlier runs is only tested.
 
