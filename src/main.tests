@@ -1216,3 +1216,134 @@ test "the example's dates give the summary in README.md" with scenarios {
       """)
   })
 }
+
+test "an old spike doesn't keep a user off a later month's list" with scenarios {
+  with_tool(() => {
+    log = """
+      user,time,used
+      ann,2025-01-01,9G
+      ann,2025-01-02,90G
+      ann,2025-01-03,9G
+      ann,2026-12-01,9G
+      ann,2026-12-31,16G
+
+      """
+    stdout = """
+      1 user from 2026-12-01 00:00 to 2026-12-31 00:00, as recorded
+
+      Policy   Soft limit  Hard limit  Grace  Recovery
+      classic    10.0 GiB    15.0 GiB     7d        0m
+      steady     10.0 GiB    15.0 GiB     7d        2d
+      strict     10.0 GiB    12.0 GiB     1d        2d
+      roomy      12.0 GiB    20.0 GiB     3d       12h
+
+                 Users             Refused as  Refused at  Time above    Share     Longest   Grace
+      Policy   blocked  Blocks  grace ran out  hard limit  soft limit  of time  stay above  resets
+      classic        1       1     18d 17h 9m          0m  25d 17h 9m    85.7%  25d 17h 9m       0
+      steady         1       1     18d 17h 9m          0m  25d 17h 9m    85.7%  25d 17h 9m       0
+      strict         1       1     24d 17h 9m          0m  25d 17h 9m    85.7%  25d 17h 9m       0
+      roomy          1       1     14d 3h 26m          0m  17d 3h 26m    57.1%  17d 3h 26m       0
+
+      A block lasts from a refused write until a write is accepted in full. Times are
+      totals over all users, apart from the longest stay above the soft limit.
+
+      User  Policy      First blocked  Blocks  Time refused       Timeline
+      ann   classic  2026-12-12 06:52       1    18d 17h 9m  user-0001.svg
+      ann   steady   2026-12-12 06:52       1    18d 17h 9m  user-0001.svg
+      ann   strict   2026-12-06 06:52       1    24d 17h 9m  user-0001.svg
+      ann   roomy    2026-12-16 20:35       1    14d 3h 26m  user-0001.svg
+
+      """
+    expect replay_log(example_policies, log, "--from 2026-12-01") == CommandResult { stdout }
+  })
+}
+
+test "a spike that ends above the soft limit leaves a user at that limit" with scenarios {
+  with_tool(() => {
+    log = """
+      user,time,used
+      ann,2027-01-01,9G
+      ann,2027-01-02,60G
+      ann,2027-01-03,12G
+      ann,2027-02-01,12G
+      ann,2027-02-21,16G
+
+      """
+    stdout = """
+      1 user from 2027-02-01 00:00 to 2027-02-21 00:00, as recorded
+
+      Policy   Soft limit  Hard limit  Grace  Recovery
+      classic    10.0 GiB    15.0 GiB     7d        0m
+      steady     10.0 GiB    15.0 GiB     7d        2d
+      strict     10.0 GiB    12.0 GiB     1d        2d
+      roomy      12.0 GiB    20.0 GiB     3d       12h
+
+                 Users             Refused as  Refused at  Time above    Share     Longest   Grace
+      Policy   blocked  Blocks  grace ran out  hard limit  soft limit  of time  stay above  resets
+      classic        1       1            13d          0m         20d   100.0%         20d       0
+      steady         1       1            13d          0m         20d   100.0%         20d       0
+      strict         1       1            19d          0m         20d   100.0%         20d       0
+      roomy          1       1            17d          0m         20d   100.0%         20d       0
+
+      A block lasts from a refused write until a write is accepted in full. Times are
+      totals over all users, apart from the longest stay above the soft limit.
+
+      User  Policy      First blocked  Blocks  Time refused       Timeline
+      ann   classic  2027-02-08 00:01       1           13d  user-0001.svg
+      ann   steady   2027-02-08 00:01       1           13d  user-0001.svg
+      ann   strict   2027-02-02 00:01       1           19d  user-0001.svg
+      ann   roomy    2027-02-04 00:01       1           17d  user-0001.svg
+
+      """
+    expect replay_log(example_policies, log, "--from 2027-02-01") == CommandResult { stdout }
+  })
+}
+
+test "deleting stops at the soft limit until demand is under it" with scenarios {
+  with_tool(() => {
+    log = """
+      user,time,used
+      ann,2027-01-04 09:00,90
+      ann,2027-01-04 09:01,240
+      ann,2027-01-04 09:02,220
+      ann,2027-01-04 09:03,180
+      ann,2027-01-04 09:04,150
+      ann,2027-01-04 09:05,152
+      ann,2027-01-04 09:06,100
+      ann,2027-01-04 09:07,80
+      ann,2027-01-04 09:08,100
+      ann,2027-01-04 09:09,104
+      ann,2027-01-04 09:10,108
+      ann,2027-01-04 09:11,112
+
+      """
+    stdout = """
+      1 user from 2027-01-04 09:00 to 2027-01-04 09:11, as recorded
+
+      Policy  Soft limit  Hard limit  Grace  Recovery
+      quick        100 B       120 B     2m        0m
+      slow         100 B       120 B     2m        7m
+      flat         100 B       100 B     1h        0m
+
+                Users             Refused as  Refused at  Time above    Share     Longest   Grace
+      Policy  blocked  Blocks  grace ran out  hard limit  soft limit  of time  stay above  resets
+      quick         1       2             1m          1m          6m    50.0%          3m       2
+      slow          1       2             2m          1m          6m    50.0%          3m       0
+      flat          1       2             0m          5m          0m     0.0%          0m       0
+
+      A block lasts from a refused write until a write is accepted in full. Times are
+      totals over all users, apart from the longest stay above the soft limit.
+
+      User  Policy     First blocked  Blocks  Time refused  Timeline
+      ann   quick   2027-01-04 09:01       2            2m         -
+      ann   slow    2027-01-04 09:01       2            3m         -
+      ann   flat    2027-01-04 09:01       2            5m         -
+
+      """
+    expect replay_log(
+      "{header}quick,100,120,2,0\nslow,100,120,2,7\nflat,100,100,1h,0\n",
+      log,
+      "--draw 0",
+    ) == CommandResult { stdout }
+  })
+}

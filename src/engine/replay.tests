@@ -73,6 +73,11 @@ test "a refused write is lost, and a deletion takes its share of what's held" {
   expect usages(policy_with(9, 3), [40, 20, 22, 0, 5]) == [20, 10, 12, 0, 5]
 }
 
+test "a user keeps their share, or the lesser of their demand and the soft limit if that's more" {
+  policy = Policy { ..policy_with(9, 3), soft_limit: 100, hard_limit: 120 }
+  expect usages(policy, [240, 220, 180, 100, 80]) == [120, 110, 100, 100, 80]
+}
+
 test "a slow fall in demand deletes the same share as a sudden one" {
   expect usages(policy_with(99, 3), List.filled_by(21, at => Bytes(40 - at))).last() == 10
 }
