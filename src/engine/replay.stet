@@ -33,6 +33,10 @@ pub fn replay(policy: Policy, demand: [Bytes]) -> List<Minute> {
     if minute.requested <= policy.soft_limit { minute.refusal is none }
   }
 
+  claim every now in 0..result.size {
+    min(demand[now], policy.soft_limit) <= result[now].usage <= demand[now]
+  }
+
   claim every now in 0..result.size { deleting_works(demand, result, now) }
   claim every now in 0..result.size { had_full_grace(policy, result, now) }
 
