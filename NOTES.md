@@ -30,6 +30,8 @@
 14. No minute outside the dates of `--from` and `--to` is counted or drawn.
 15. Dates that cover the whole log give the same summary and timelines as giving none.
 16. The dates never change what happens in a minute, or how it's shaded.
+17. Nobody ever holds less than the lesser of their demand and the soft limit, or more than their
+    demand.
 
 ## Other rules
 - Grace of N minutes includes the minute in which it starts, and keeps running during a dip. With
@@ -45,8 +47,8 @@
 - A block starts when a write is refused, wholly or in part. Only a write that's accepted in full
   ends it, or the end of the run: not a minute without a write, a deletion, a reset or a change in
   the reason for refusal. Its minutes without a refused write aren't counted or shaded as refused.
-- When a user's demand falls by a tenth, they delete a tenth of what they really hold. That's
-  measured from their last write, accepted or not, and rounded to the nearest byte.
+- The share that a user keeps when their demand falls is measured from their last write, accepted or
+  not, and rounded to the nearest byte.
 - Accounts are empty before the first minute, in which each user writes their starting data.
 - With an even number of policies, the median soft limit is the lower of the middle two.
 - A policy file needs exactly the five columns, in any order, and at least one policy. Names have to

@@ -21,12 +21,12 @@ The policies are a CSV file:
 Sizes are bytes, or have a unit from K to P, which counts in 1,024s even if it's written as `GB`.
 Times are minutes, or are written as `90m`, `12h` or `1d12h`. The command above prints this table:
 
-               Users             Refused as  Refused at    Time above    Share     Longest   Grace
-    Policy   blocked  Blocks  grace ran out  hard limit    soft limit  of time  stay above  resets
-    classic       23      44      5d 19h 6m   9d 8h 50m  565d 23h 54m     9.4%   10d 5h 1m     328
-    steady        29      67        18d 58m   9d 8h 50m  531d 15h 24m     8.9%  10d 3h 57m     232
-    strict        65     220     96d 2h 41m  18d 3h 16m      350d 33m     5.8%  8d 23h 44m     222
-    roomy          7       7     10d 7h 41m          0m   126d 12h 6m     2.1%  8d 23h 11m     108
+               Users             Refused as   Refused at    Time above    Share      Longest   Grace
+    Policy   blocked  Blocks  grace ran out   hard limit    soft limit  of time   stay above  resets
+    classic       23      48      8d 20h 7m   9d 12h 45m  606d 20h 10m    10.1%  10d 10h 33m     352
+    steady        29     144     40d 8h 30m    9d 9h 30m   582d 14h 5m     9.7%      10d 10h     221
+    strict        65     544    205d 7h 12m  20d 16h 14m   482d 8h 11m     8.0%   8d 23h 44m     227
+    roomy          7       8    10d 19h 15m           0m  130d 13h 59m     2.2%   8d 23h 11m     109
 
 A block lasts from a refused write until a write is accepted in full. Times are totals over all
 users, apart from the longest stay, and a minute counts as refused only if a write was refused in
@@ -49,6 +49,13 @@ overlap, each shows at the foot of the plot. Point at a band for its exact times
 
 Made-up users' growth doesn't level off, so long runs outgrow the limits. Over a year, each of the
 example's policies blocks over 90 users in 100.
+
+**What users delete is a guess,** since a log can't show what they'd really delete after a refusal.
+A refused write is lost. When demand falls by a tenth, a user deletes a tenth of what they hold, but
+keeps at least the lesser of their demand and the soft limit. With a soft limit of 100, someone who
+holds 120 at a demand of 240 holds 110 at 220, 100 at 180, still 100 at 100, and 80 at 80. So
+someone whose demand stays above the soft limit can be blocked again each time that it rises. That
+goes for made-up and recorded users alike.
 
 A run removes nothing, so the folder can still hold timelines that it didn't draw. If so, it says
 how many on standard error, and still exits with 0:
@@ -77,7 +84,7 @@ The tables are as above, and then a list says whom to warn, with the worst cases
 
     User  Policy     First blocked  Blocks  Time refused       Timeline
     bob   steady  2027-01-12 00:01       1            6d  user-0002.svg
-    bob   strict  2027-01-06 00:01       2    10d 9h 23m  user-0002.svg
+    bob   strict  2027-01-06 00:01       2   10d 15h 59m  user-0002.svg
     ann   strict  2027-01-05 08:01       1           16h              -
 
 "First blocked" is the first refused minute, "Time refused" counts both reasons, and `-` means that
@@ -102,7 +109,7 @@ leave none of its minutes are bad input. The summary starts and ends like this:
 
     User  Policy     First blocked  Blocks  Time refused       Timeline
     bob   steady  2027-01-12 00:01       1       23h 59m  user-0002.svg
-    bob   strict  2027-01-10 00:00       2     1d 9h 23m  user-0002.svg
+    bob   strict  2027-01-10 00:00       2    1d 15h 59m  user-0002.svg
 
 The table, the list, the ranking for `--draw` and the timelines are for those dates only. Every user
 in the log still counts, and keeps their number.
@@ -122,6 +129,8 @@ hold. "The dates" are those of `--from` and `--to`, or else the whole run.
 
 In the replay (src/engine), for every policy and every history of demand:
 - Usage is never above the hard limit.
+- Nobody ever holds less than the lesser of their demand and the soft limit, or more than their
+  demand.
 - Grace starts in the first minute above the soft limit. It resets exactly when usage has been at or
   below that limit for a full recovery window, and until then it keeps its start.
 - Once grace has run out, writes are refused while usage is above the soft limit. Any other write is
@@ -129,7 +138,8 @@ In the replay (src/engine), for every policy and every history of demand:
 - Deleting always works, and so does a write that stays within the soft limit. Nobody is refused for
   lack of grace until a whole grace length has passed since they went above the soft limit.
 - When demand falls by some share, the user deletes that share of what they hold, to within a byte,
-  however long the fall takes.
+  however long the fall takes. But they keep the lesser of their demand and the soft limit, if
+  that's more.
 
 For a log (src/recording.stet), once each row has been read and filed under its user:
 - Each user keeps just their own readings, and the run lasts from the log's earliest to its latest.

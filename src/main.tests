@@ -59,12 +59,12 @@ test "the example's policies are read as README.md describes them" with scenario
   })
 }
 
-test "roomy's seven lockouts are seven blocks, with limits in G or in K" with scenarios {
+test "roomy's eight lockouts are eight blocks, with limits in G or in K" with scenarios {
   unit = each("G", "K")
   with_tool(() => {
     write_file("in.csv", "{header}roomy,12{unit},20{unit},3d,12h\n")
     output = run_command("in.csv --scale 10{unit} --draw 0").stdout
-    expect cells_of("roomy", output)[..3] == ["roomy", "7", "7"]
+    expect cells_of("roomy", output)[..3] == ["roomy", "7", "8"]
   })
 }
 
@@ -91,17 +91,17 @@ test "the example gives the table in README.md" with scenarios {
     strict     10.0 GiB    12.0 GiB     1d        2d
     roomy      12.0 GiB    20.0 GiB     3d       12h
 
-               Users             Refused as  Refused at    Time above    Share     Longest   Grace
-    Policy   blocked  Blocks  grace ran out  hard limit    soft limit  of time  stay above  resets
-    classic       23      44      5d 19h 6m   9d 8h 50m  565d 23h 54m     9.4%   10d 5h 1m     328
-    steady        29      67        18d 58m   9d 8h 50m  531d 15h 24m     8.9%  10d 3h 57m     232
-    strict        65     220     96d 2h 41m  18d 3h 16m      350d 33m     5.8%  8d 23h 44m     222
-    roomy          7       7     10d 7h 41m          0m   126d 12h 6m     2.1%  8d 23h 11m     108
+               Users             Refused as   Refused at    Time above    Share      Longest   Grace
+    Policy   blocked  Blocks  grace ran out   hard limit    soft limit  of time   stay above  resets
+    classic       23      48      8d 20h 7m   9d 12h 45m  606d 20h 10m    10.1%  10d 10h 33m     352
+    steady        29     144     40d 8h 30m    9d 9h 30m   582d 14h 5m     9.7%      10d 10h     221
+    strict        65     544    205d 7h 12m  20d 16h 14m   482d 8h 11m     8.0%   8d 23h 44m     227
+    roomy          7       8    10d 19h 15m           0m  130d 13h 59m     2.2%   8d 23h 11m     109
 
     A block lasts from a refused write until a write is accepted in full. Times are
     totals over all users, apart from the longest stay above the soft limit.
 
-    Blocked longest, over all policies: user 58, user 14, user 8, user 86, user 40.
+    Blocked longest, over all policies: user 58, user 44, user 14, user 50, user 84.
 
     """
 }
@@ -116,17 +116,17 @@ test "with K for G, the example has nearly the same blocks" with scenarios {
     strict     10.0 KiB    12.0 KiB     1d        2d
     roomy      12.0 KiB    20.0 KiB     3d       12h
 
-               Users             Refused as  Refused at    Time above    Share     Longest   Grace
-    Policy   blocked  Blocks  grace ran out  hard limit    soft limit  of time  stay above  resets
-    classic       23      44     2d 12h 30m      5d 30m  565d 13h 23m     9.4%  10d 4h 24m     327
-    steady        29      67     8d 20h 44m      5d 30m  531d 10h 46m     8.9%  10d 3h 36m     232
-    strict        65     217    41d 11h 34m  10d 3h 12m   349d 23h 5m     5.8%  8d 23h 44m     222
-    roomy          7       7     4d 13h 54m          0m   126d 10h 2m     2.1%  8d 23h 11m     108
+               Users             Refused as  Refused at    Time above    Share      Longest   Grace
+    Policy   blocked  Blocks  grace ran out  hard limit    soft limit  of time   stay above  resets
+    classic       23      48      3d 22h 1m   5d 4h 13m    606d 6h 8m    10.1%  10d 10h 20m     351
+    steady        29     140    18d 10h 47m    5d 1h 9m      582d 54m     9.7%   10d 9h 47m     221
+    strict        65     528     91d 12h 8m  12d 9h 57m    481d 9h 7m     8.0%   8d 23h 44m     227
+    roomy          7       8     4d 16h 47m          0m  130d 11h 57m     2.2%   8d 23h 11m     109
 
     A block lasts from a refused write until a write is accepted in full. Times are
     totals over all users, apart from the longest stay above the soft limit.
 
-    Blocked longest, over all policies: user 58, user 14, user 8, user 31, user 5.
+    Blocked longest, over all policies: user 58, user 44, user 50, user 60, user 86.
 
     """
 }
@@ -145,7 +145,7 @@ test "a block at the hard limit lasts through deletions, or for the whole run" w
                Users             Refused as   Refused at  Time above    Share     Longest   Grace
     Policy   blocked  Blocks  grace ran out   hard limit  soft limit  of time  stay above  resets
     nothing        6       6             0m  63d 21h 58m          0m     0.0%          0m       0
-    wall           5      22             0m   7d 17h 20m          0m     0.0%          0m       0
+    wall           5       7             0m       21d 1h          0m     0.0%          0m       0
 
     A block lasts from a refused write until a write is accepted in full. Times are
     totals over all users, apart from the longest stay above the soft limit.
@@ -169,14 +169,14 @@ test "a block lasts through resets, and through a change in the reason for refus
 
                  Users             Refused as  Refused at   Time above    Share     Longest   Grace
     Policy     blocked  Blocks  grace ran out  hard limit   soft limit  of time  stay above  resets
-    instant          6      20    14d 11h 40m          0m  21d 15h 32m    12.0%  6d 15h 56m      19
-    remembers        5      15         13d 8m          0m  25d 14h 16m    14.2%  7d 19h 48m       0
-    both             6      18    12d 12h 11m     19h 47m  28d 20h 35m    16.0%  3d 21h 53m      15
+    instant          6      79    34d 22h 21m          0m   42d 6h 38m    23.5%  6d 15h 56m      77
+    remembers        5      72     32d 7h 21m          0m   45d 3h 22m    25.1%  7d 19h 48m       0
+    both             6      76      32d 1h 2m   1d 1h 25m  47d 18h 57m    26.5%  3d 17h 48m      13
 
     A block lasts from a refused write until a write is accepted in full. Times are
     totals over all users, apart from the longest stay above the soft limit.
 
-    Blocked longest, over all policies: user 6, user 5, user 3, user 4, user 2.
+    Blocked longest, over all policies: user 6, user 5, user 3, user 4, user 1.
 
     """
 }
@@ -689,14 +689,14 @@ fn two_weeks_summary(anns_timeline: Str) -> Text {
     Policy   blocked  Blocks  grace ran out  hard limit   soft limit  of time  stay above  resets
     classic        0       0             0m          0m   14d 7h 41m    34.1%      6d 16h       2
     steady         1       1             6d          0m   14d 7h 41m    34.1%      6d 16h       1
-    strict         2       3    10d 17h 23m          8h  13d 13h 55m    32.3%   6d 9h 24m       1
+    strict         2       3    10d 23h 59m          8h  13d 20h 31m    33.0%      6d 16h       1
 
     A block lasts from a refused write until a write is accepted in full. Times are
     totals over all users, apart from the longest stay above the soft limit.
 
     User  Policy     First blocked  Blocks  Time refused       Timeline
     bob   steady  2027-01-12 00:01       1            6d  user-0002.svg
-    bob   strict  2027-01-06 00:01       2    10d 9h 23m  user-0002.svg
+    bob   strict  2027-01-06 00:01       2   10d 15h 59m  user-0002.svg
     ann   strict  2027-01-05 08:01       1           16h  {anns_timeline.pad_start(13)}
 
     """
@@ -914,7 +914,7 @@ test "the example's log gives the list in README.md" with scenarios {
     expect replay_log(example_policies, example_log, "--draw 1").stdout.ends_with("""
       User  Policy     First blocked  Blocks  Time refused       Timeline
       bob   steady  2027-01-12 00:01       1            6d  user-0002.svg
-      bob   strict  2027-01-06 00:01       2    10d 9h 23m  user-0002.svg
+      bob   strict  2027-01-06 00:01       2   10d 15h 59m  user-0002.svg
       ann   strict  2027-01-05 08:01       1           16h              -
 
       """)
@@ -1130,7 +1130,7 @@ test "grace that began before --from runs out on time, and an old lockout goes o
     output = replay_log(three_policies, two_weeks_log, "--from 2027-01-10 --to 2027-01-12").stdout
     expect listed_in(output) == [
       ["bob", "steady", "2027-01-12 00:01", "1", "23h 59m", "user-0002.svg"],
-      ["bob", "strict", "2027-01-10 00:00", "2", "1d 9h 23m", "user-0002.svg"],
+      ["bob", "strict", "2027-01-10 00:00", "2", "1d 15h 59m", "user-0002.svg"],
     ]
   })
 }
@@ -1211,7 +1211,7 @@ test "the example's dates give the summary in README.md" with scenarios {
     expect output.ends_with("""
       User  Policy     First blocked  Blocks  Time refused       Timeline
       bob   steady  2027-01-12 00:01       1       23h 59m  user-0002.svg
-      bob   strict  2027-01-10 00:00       2     1d 9h 23m  user-0002.svg
+      bob   strict  2027-01-10 00:00       2    1d 15h 59m  user-0002.svg
 
       """)
   })

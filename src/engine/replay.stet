@@ -18,7 +18,7 @@ const empty_account = Minute { requested: 0, usage: 0, grace_start: none, refusa
 // Returns what happens in each minute to a user who, with no quota, would hold `demand`.
 pub fn replay(policy: Policy, demand: [Bytes]) -> List<Minute> {
   claim result.size == demand.size
-  claim every now in 0..result.size { request_follows_demand(demand, result, now) }
+  claim every now in 0..result.size { request_follows_demand(policy, demand, result, now) }
   claim every now in 0..result.size { grace_starts_on_time(policy, result, now) }
   claim every now in 0..result.size { grace_resets_on_recovery(policy, result, now) }
   claim every now in 0..result.size { writes_follow_policy(policy, result, now) }
@@ -49,13 +49,13 @@ pub fn replay(policy: Policy, demand: [Bytes]) -> List<Minute> {
     invariant peak.held == minute_before(minutes, fall_start(demand, now)).usage
     invariant peak.demand == demand_before(demand, fall_start(demand, now))
     invariant previous_demand <= peak.demand
-    invariant is_share(previous.usage, peak.held, previous_demand, peak.demand)
+    invariant is_kept(policy, previous.usage, peak.held, previous_demand, peak.demand)
     invariant is_run_within_limit(policy, minutes, minutes_within_limit)
     invariant if previous.grace_start is some(start) {
       start < now and minutes[start].usage > policy.soft_limit
     }
 
-    invariant every at in 0..now { request_follows_demand(demand, minutes, at) }
+    invariant every at in 0..now { request_follows_demand(policy, demand, minutes, at) }
     invariant every at in 0..now { grace_starts_on_time(policy, minutes, at) }
     invariant every at in 0..now { grace_resets_on_recovery(policy, minutes, at) }
     invariant every at in 0..now { writes_follow_policy(policy, minutes, at) }
@@ -66,12 +66,13 @@ pub fn replay(policy: Policy, demand: [Bytes]) -> List<Minute> {
     requested: Bytes = if is_write {
       previous.usage + (current_demand - previous_demand)
     } else {
-      peak.kept_at(current_demand)
+      // Nobody deletes data that they still want, and that fits under the soft limit.
+      max(peak.share_at(current_demand), min(current_demand, policy.soft_limit))
     }
 
     if not is_write {
-      proof share_shrinks(
-        peak.held, peak.demand, previous_demand, previous.usage, current_demand, requested,
+      proof kept_shrinks(
+        policy, peak.held, peak.demand, previous_demand, previous.usage, current_demand, requested,
       )
     }
 
@@ -98,9 +99,9 @@ pub fn replay(policy: Policy, demand: [Bytes]) -> List<Minute> {
 // and not from the minute before, so that its rounding doesn't add up.
 type Peak { held: Bytes, demand: Bytes } where held <= demand
 
-// Returns what the user keeps when their demand has fallen to `demand`. They delete the same share
-// of what they hold, since they can't delete the data that was refused.
-fn Peak.kept_at(self, demand: Bytes) -> Bytes {
+// Returns the user's share of what they held, when their demand has fallen to `demand`. They delete
+// in proportion, since they can't delete the data that was refused.
+fn Peak.share_at(self, demand: Bytes) -> Bytes {
   require demand <= @demand
   claim is_share(result, @held, demand, @demand) and result <= demand
 
@@ -138,8 +139,13 @@ spec fn is_run_within_limit(policy: Policy, minutes: [Minute], length: Int) -> B
     and every at in first..minutes.size { minutes[at].usage <= policy.soft_limit }
 }
 
-// A user writes as much as their demand rises, and deletes the share by which it falls.
-spec fn request_follows_demand(demand: [Bytes], minutes: [Minute], now: Int) -> Bool {
+// A user writes as much as their demand rises, and deletes by the rule of `is_kept` when it falls.
+spec fn request_follows_demand(
+  policy: Policy,
+  demand: [Bytes],
+  minutes: [Minute],
+  now: Int,
+) -> Bool {
   rise = demand[now] - demand_before(demand, now)
   if rise > 0 {
     return minutes[now].requested == minute_before(minutes, now).usage + rise
@@ -147,7 +153,7 @@ spec fn request_follows_demand(demand: [Bytes], minutes: [Minute], now: Int) -> 
 
   start = fall_start(demand, now)
   held = minute_before(minutes, start).usage
-  is_share(minutes[now].requested, held, demand[now], demand_before(demand, start))
+  is_kept(policy, minutes[now].requested, held, demand[now], demand_before(demand, start))
 }
 
 // The minute after the last one before `now` in which demand rose, or 0 if there's none.
@@ -157,6 +163,14 @@ spec fn fall_start(demand: [Bytes], now: Int) -> Int {
   if now <= 0 { return 0 }
   if demand_before(demand, now) > demand_before(demand, now - 1) { return now }
   fall_start(demand, now - 1)
+}
+
+// A user who had `held` at a demand of `whole` keeps their share at a demand of `part`, or the
+// lesser of that demand and the soft limit, whichever is more.
+spec fn is_kept(policy: Policy, kept: Int, held: Int, part: Int, whole: Int) -> Bool {
+  least = min(part, policy.soft_limit)
+  (is_share(kept, held, part, whole) and kept >= least)
+    or (kept == least and kept * whole > held * part)
 }
 
 // `kept` is `held * part / whole` to the nearest byte, with a half rounded up.
@@ -212,7 +226,8 @@ spec fn had_full_grace(policy: Policy, minutes: [Minute], now: Int) -> Bool {
 }
 
 // However many minutes a fall in demand takes, the user keeps the same share of what they held, to
-// within a byte. So rounding never adds up, and deleting is never taken for a write.
+// within a byte, unless the lesser of their demand and the soft limit is more. So rounding never
+// adds up, and deleting is never taken for a write.
 pub proof fn falls_keep_share(policy: Policy, demand: [Bytes], first: Size, last: Size) {
   require first <= last < demand.size
   require every now in first..last { demand[now + 1] <= demand[now] }
@@ -220,7 +235,9 @@ pub proof fn falls_keep_share(policy: Policy, demand: [Bytes], first: Size, last
   spec minutes = replay(policy, demand)
   spec held = minutes[first].usage
   spec kept = minutes[last].usage
-  claim -demand[first] <= kept * demand[first] - held * demand[last] <= demand[first]
+  spec excess = kept * demand[first] - held * demand[last]
+  claim -demand[first] <= excess
+  claim excess <= demand[first] or kept == min(demand[last], policy.soft_limit)
   claim kept <= held
   claim if first < last { minutes[last].refusal is none }
 
@@ -231,7 +248,7 @@ pub proof fn falls_keep_share(policy: Policy, demand: [Bytes], first: Size, last
   follows_peak(policy, demand, last)
   prove every now in first..last + 1 { fall_start(demand, now + 1) == start }
   prove every now in first..last + 1 { demand[now] <= demand[first] }
-  share_shrinks(peak_held, peak_demand, demand[first], held, demand[last], kept)
+  kept_shrinks(policy, peak_held, peak_demand, demand[first], held, demand[last], kept)
 }
 
 // A user who is never refused holds just their demand.
@@ -247,14 +264,15 @@ pub proof fn usage_is_demand(policy: Policy, demand: [Bytes], now: Size) {
   if start > 0 { usage_is_demand(policy, demand, start - 1) }
 }
 
-// In every minute, usage is its share of what was held after the last write.
+// In every minute, usage is what's kept of what was held after the last write.
 proof fn follows_peak(policy: Policy, demand: [Bytes], now: Size) {
   require now < demand.size
 
   spec minutes = replay(policy, demand)
   spec start = fall_start(demand, now + 1)
   claim demand[now] <= demand_before(demand, start)
-  claim is_share(
+  claim is_kept(
+    policy,
     minutes[now].usage,
     minute_before(minutes, start).usage,
     demand[now],
@@ -262,6 +280,31 @@ proof fn follows_peak(policy: Policy, demand: [Bytes], now: Size) {
   )
 
   if now > 0 { follows_peak(policy, demand, now - 1) }
+}
+
+// Later in a fall, a user keeps no more. It's in proportion to within a byte, unless they'd then
+// hold less than both their demand and the soft limit.
+proof fn kept_shrinks(
+  policy: Policy,
+  held: Int,
+  whole: Int,
+  part: Int,
+  kept: Int,
+  later_part: Int,
+  later_kept: Int,
+) {
+  require 0 <= held <= whole and 0 <= later_part <= part <= whole
+  require is_kept(policy, kept, held, part, whole)
+  require is_kept(policy, later_kept, held, later_part, whole)
+
+  spec excess = later_kept * part - kept * later_part
+  claim later_kept <= kept
+  claim -part <= excess
+  claim excess <= part or later_kept == min(later_part, policy.soft_limit)
+
+  if is_share(kept, held, part, whole) and is_share(later_kept, held, later_part, whole) {
+    share_shrinks(held, whole, part, kept, later_part, later_kept)
+  }
 }
 
 // Two shares of the same whole are in order, and in proportion to within a byte.

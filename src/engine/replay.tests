@@ -101,7 +101,8 @@ fn model_usages(policy: Policy, demand: [Bytes]) -> List<Int> {
     requested = if top == now or demand[top] == 0 {
       held + wanted - wanted_before
     } else {
-      (2 * history[top] * wanted + demand[top]) / (2 * demand[top])
+      share = (2 * history[top] * wanted + demand[top]) / (2 * demand[top])
+      max(share, min(wanted, policy.soft_limit))
     }
 
     window = max(policy.recovery_window, 1)

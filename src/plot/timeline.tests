@@ -464,7 +464,7 @@ test "the axes and the curves are those of the period alone" {
 test "a write that was refused before the period is still missing in it" {
   panel = panel_in(short_grace, [200, 100], 1, 2)
   expect panel.bands().all(band => not band.label.starts_with("Refused"))
-  for (class, bytes) in [("usage", 50.0), ("demand", 100.0)] {
+  for (class, bytes) in [("usage", 55.0), ("demand", 100.0)] {
     points = panel.of_class(class)[0].points()
     expect points.all(((_, y)) => is_near(y, position_of(bytes, panel.size_labels())))
   }
