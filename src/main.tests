@@ -411,11 +411,37 @@ test "a huge number in any option either works or is rejected, by that option's 
   })
 }
 
-test "a reader that goes away ends the tool with 141" with scenarios {
+fn run_with_no_reader(arguments: Str) -> CommandResult {
+  process = start_command(arguments)
+  process.close_output()
+  exit_code = process.wait_for_exit(1m) else panic("it's still running")
+  CommandResult { exit_code, stderr: process.stderr() }
+}
+
+const lost_summary = "\"standard output\": it's closed"
+
+test "a reader that goes away costs no timeline, and the lost summary is reported" with scenarios {
+  draw = each(0..=3)
   with_tool(() => {
-    process = start_command("in.csv --users 1 --days 1")
-    process.close_output()
-    expect process.wait_for_exit(1m) == 141
+    expect run_command("in.csv --users 3 --days 1 --draw {draw} --out read").exit_code == 0
+    write_file("unread/user-0009.svg", "old")
+    of_old = if draw == 0 { "" } else { warning(1) }
+    expect run_with_no_reader("in.csv --users 3 --days 1 --draw {draw} --out unread")
+      == CommandResult {
+        exit_code: 3,
+        stderr: "{of_old}graceplot: the output is incomplete: {lost_summary}\n",
+      }
+
+    expect timelines_in("unread") == timelines_in("read")
+  })
+}
+
+test "a lost summary and a timeline that can't be saved are both reported" with scenarios {
+  with_tool(() => {
+    write_file("timelines/user-0001.svg/in-the-way", "")
+    problems = "{lost_summary}; \"timelines/user-0001.svg\": it's a folder"
+    expect run_with_no_reader("in.csv --users 1 --days 1")
+      == CommandResult { exit_code: 3, stderr: "graceplot: the output is incomplete: {problems}\n" }
   })
 }
 
