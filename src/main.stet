@@ -71,13 +71,28 @@ fn run(options: Options) {
   claim before io.list_names(_) { save_timelines returned _ }
   claim if options.draw == 0 { io.list_names never called }
 
+  // Any other way to print would end the program when its reader goes away.
+  claim never uses Stdout except [io.write_stdout]
+
   policies = read_policies(options.policies)
   plan = Study { policies, users: choose_users(options, policies) }
   results = plan.run()
   drawn = results.most_blocked(options.draw else plan.users.count())
   folder: Path = if options.out is some(out) { out.path() } else { "timelines" }
+  write_output(summary.text(plan, results, drawn), plan, drawn, folder)
+}
+
+fn write_output(text: Str, plan: Study, drawn: [UserNumber], folder: Path) {
+  // Whatever becomes of the summary, it doesn't cost the timelines or the warning of old ones.
+  claim if not drawn.is_empty() { save_timelines(plan, drawn, folder) called }
+  claim after save_timelines returned _ { warn_of_old_timelines(drawn, folder) called }
+
+  // It succeeds just if all of the output was written.
+  claim succeeds
+    == (io.printed() == text.bytes and (drawn.is_empty() or save_timelines returned _))
+
   {
-    io.with_stdout(add => add(summary.text(plan, results, drawn)))
+    io.with_stdout(add => add(text))
     if not drawn.is_empty() {
       save_timelines(plan, drawn, folder)
       warn_of_old_timelines(drawn, folder)
