@@ -32,6 +32,7 @@
 16. The dates never change what happens in a minute, or how it's shaded.
 17. Nobody ever holds less than the lesser of their demand and the soft limit, or more than their
     demand.
+18. Failing to write the summary never costs a timeline.
 
 ## Other rules
 - Grace of N minutes includes the minute in which it starts, and keeps running during a dip. With
@@ -70,6 +71,7 @@
 - Once it has saved them all, it counts the other entries directly in the folder that are named
   `user-`, four or more digits and `.svg`, even folders and links. The count has no commas. It says
   nothing if there are none or the folder can't be listed, and with `--draw 0` it doesn't look.
+- If the summary is lost and a timeline can't be saved either, one message gives both reasons.
 - A log is CSV like the policy file, with exactly its three columns and at least one reading. Its
   names follow the rules for policy names, but repeat. Two spellings of one name are refused, though
   the plain spaces around a cell are no part of its spelling.

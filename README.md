@@ -62,7 +62,9 @@ how many on standard error, and still exits with 0:
 
     graceplot: timelines left from earlier runs: 98
 
-It exits with 2 for bad input, and with 3 if it can't write its output.
+It exits with 2 for bad input, and with 3 if it can't write its output. If the summary can't be
+written in full, as when it's piped into `head`, the timelines are still saved. Then the run says on
+standard error that the output is incomplete, and exits with 3.
 
 ## Replaying your own users
 
@@ -181,6 +183,9 @@ In the files:
   that counts them for the table. What it draws from them is only tested.
 - The folder is listed only after the timelines are saved, and never with `--draw 0`. Counting the
   ones that are left from earlier runs is only tested.
+- Whether or not the summary could be written, the run goes on to save the timelines, and then to
+  look for old ones. It succeeds only if the whole summary was written and the saving didn't fail.
+  That each chosen user gets a file, the message and the exit code are only tested.
 
 ## What's only tested
 - Reading the options and the policies' values, choosing the scale, and the shape of the synthetic

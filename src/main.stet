@@ -88,17 +88,21 @@ fn write_output(text: Str, plan: Study, drawn: [UserNumber], folder: Path) {
   claim after save_timelines returned _ { warn_of_old_timelines(drawn, folder) called }
 
   // It succeeds just if all of the output was written.
-  claim succeeds
-    == (io.printed() == text.bytes and (drawn.is_empty() or save_timelines returned _))
+  claim succeeds == (io.printed() == text.bytes and (drawn.is_empty() or save_timelines returned _))
 
-  {
-    io.with_stdout(add => add(text))
-    if not drawn.is_empty() {
+  var problems = List<Text>()
+  io.write_stdout(text) catch e { problems.push("{e}") }
+  if not drawn.is_empty() {
+    {
       save_timelines(plan, drawn, folder)
       warn_of_old_timelines(drawn, folder)
+    } catch e {
+      problems.push("{e}")
     }
-  } catch e {
-    fail Failure.write_failed("the output is incomplete: {e}")
+  }
+
+  if not problems.is_empty() {
+    fail Failure.write_failed("the output is incomplete: {problems.join("; ")}")
   }
 }
 
@@ -138,7 +142,7 @@ fn save_timeline(plan: Study, user: UserNumber, folder: Path) {
 
 // A timeline that this run didn't draw could pass for one that it did.
 fn warn_of_old_timelines(drawn: [UserNumber], folder: Path) {
-  // The output is complete by now, so a folder that can't be listed doesn't fail the run.
+  // The timelines are saved by now, so a folder that can't be listed doesn't fail the run.
   names = io.list_names(folder) catch _ { return }
   written = Set.of(drawn.map(user => timeline.file_name(user)))
   count = names.count(name => is_named_like_timeline(name) and not written.has(name))
