@@ -1373,3 +1373,49 @@ test "deleting stops at the soft limit until demand is under it" with scenarios 
     ) == CommandResult { stdout }
   })
 }
+
+test "a second log is refused, and doesn't replace the first" with scenarios {
+  with_tool(() => {
+    write_file("jan.csv", "{log_header}ann,2027-01-04,9G\nann,2027-01-31,16G\n")
+    write_file("feb.csv", "{log_header}bob,2027-02-01,1G\n")
+    expect run_command("in.csv --usage jan.csv --usage feb.csv")
+      == rejection("--usage was given twice (see --help)")
+    expect all_files().keys().sorted() == ["feb.csv", "in.csv", "jan.csv"]
+  })
+}
+
+table ValidOption | letter: Str | value: Str   | others: Str {
+  out             | "o"         | "folder"     | "--usage usage.csv"
+  usage           | ""          | "usage.csv"  | "--draw 1"
+  from            | ""          | "2027-01-04" | "--usage usage.csv"
+  to              | ""          | "2027-01-04" | "--usage usage.csv"
+  users           | "u"         | "1"          | "--days 1"
+  days            | ""          | "1"          | "--users 1"
+  seed            | ""          | "1"          | "--users 1 --days 1"
+  scale           | ""          | "1M"         | "--users 1 --days 1"
+  draw            | ""          | "0"          | "--usage usage.csv"
+}
+
+fn ValidOption.spellings(self) -> List<Text> {
+  long: List<Text> = ["--{@name} {@value}", "--{@name}={@value}"]
+  if @letter.is_empty() { long } else { long + ["-{@letter} {@value}", "-{@letter}{@value}"] }
+}
+
+test "any option that's given twice is refused, in any spelling, even with the same value"
+    with scenarios {
+  option = each(ValidOption.all)
+  with_tool(() => {
+    write_file("usage.csv", "{log_header}ann,2027-01-04,8G\n")
+    for first in option.spellings() {
+      for second in option.spellings() {
+        expect run_command("{first} in.csv {option.others} {second}")
+          == rejection("--{option.name} was given twice (see --help)")
+      }
+    }
+
+    expect all_files().keys().sorted() == ["in.csv", "usage.csv"]
+    for once in option.spellings() {
+      expect run_command("{once} in.csv {option.others}").exit_code == 0
+    }
+  })
+}
