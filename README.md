@@ -47,6 +47,8 @@ overlap, each shows at the foot of the plot. Point at a band for its exact times
 | `--out FOLDER` | timelines | Where the timelines go |
 | `--draw N` | everyone | Draws only the N users who were blocked longest. With 0, it just prints the table |
 
+An option that's given twice is bad input, in any spelling and even with the same value.
+
 Made-up users' growth doesn't level off, so long runs outgrow the limits. Over a year, each of the
 example's policies blocks over 90 users in 100.
 

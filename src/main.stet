@@ -55,7 +55,7 @@ claim never uses files except [files.read, io.make_folders, io.save]
 claim never uses io.save except [save_timeline]
 
 fn main() -> u8 {
-  options = cli.read<Options>("graceplot") catch e { return cli.report(e) }
+  options = cli.read<Options>("graceplot", reject_repeats: true) catch e { return cli.report(e) }
   run(options) catch failure {
     return match failure {
       :bad_input(message) => report_error(2, message)
