@@ -1419,3 +1419,34 @@ test "any option that's given twice is refused, in any spelling, even with the s
     }
   })
 }
+
+const cut_warning =
+  "graceplot: usage.csv: the last line has no line break, so the log may be cut short\n"
+
+test "a log that's cut inside its last size is replayed, with a warning" with scenarios {
+  options = each("", "--draw 0")
+  with_tool(() => {
+    log = "{log_header}ann,2027-01-04,9G\nann,2027-01-05,12G\nann,2027-01-20,13"
+    stdout = """
+      1 user from 2027-01-04 00:00 to 2027-01-20 00:00, as recorded
+
+      Policy   Soft limit  Hard limit  Grace  Recovery
+      classic    10.0 GiB    15.0 GiB     7d        0m
+      steady     10.0 GiB    15.0 GiB     7d        2d
+      strict     10.0 GiB    12.0 GiB     1d        2d
+
+                 Users             Refused as  Refused at  Time above    Share     Longest   Grace
+      Policy   blocked  Blocks  grace ran out  hard limit  soft limit  of time  stay above  resets
+      classic        0       0             0m          0m       3d 4h    19.8%       3d 4h       1
+      steady         0       0             0m          0m       3d 4h    19.8%       3d 4h       1
+      strict         0       0             0m          0m       3d 4h    19.8%       3d 4h       1
+
+      A block lasts from a refused write until a write is accepted in full. Times are
+      totals over all users, apart from the longest stay above the soft limit.
+
+      Nobody was blocked.
+
+      """
+    expect replay_log(three_policies, log, options) == CommandResult { stdout, stderr: cut_warning }
+  })
+}
