@@ -1450,3 +1450,43 @@ test "a log that's cut inside its last size is replayed, with a warning" with sc
     expect replay_log(three_policies, log, options) == CommandResult { stdout, stderr: cut_warning }
   })
 }
+
+test "wherever a log is cut inside a line, it's refused or replayed with one warning"
+    with scenarios {
+  ending = each("\n", "\r\n")
+  lines = each(
+    "user,time,used\nann,2027-01-04,9\n\nbob,2027-01-04 00:03,1.5K\n",
+    "used,user,time\n25,ann,2027-01-04 00:02\n12,bob,2027-01-04 00:03:30\n",
+    "time,used,user\n2027-01-04,25,\"Doe, J\"\n2027-01-04 00:01,12,ann\n",
+  )
+  log = lines.replace("\n", ending)
+  with_tool(() => {
+    for size in 0..=log.size {
+      cut = log[..size]
+      is_whole = cut.ends_with("\n")
+      result = replay_log(small_policies, cut, "--draw 0")
+      if result.exit_code == 2 {
+        expect size < log.size and result.stdout == "" and not result.stderr.contains("cut short")
+      } else {
+        stdout = replay_log(small_policies, "{cut}{ending}", "--draw 0").stdout
+        expect result == CommandResult { stdout, stderr: if is_whole { "" } else { cut_warning } }
+      }
+    }
+  })
+}
+
+test "a policy file needs no line break at its end" with scenarios {
+  with_tool(() => {
+    result = replay_log("{header}week,10G,15G,7d,12", "{log_header}ann,2027-01-04,8G\n")
+    expect result.exit_code == 0 and result.stderr == ""
+  })
+}
+
+test "a log that may be cut short says so before dates that it doesn't reach are refused"
+    with scenarios {
+  with_tool(() => {
+    result = replay_log(three_policies, "{log_header}ann,2027-01-04,8", "--from 2027-01-05")
+    expect result.exit_code == 2
+    expect result.stderr.starts_with("{cut_warning}graceplot: --from would leave no minute")
+  })
+}
