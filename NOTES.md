@@ -79,6 +79,8 @@
   second. A user's readings in one minute count once if they're the same size, or else are refused.
 - A bad log's message gives the line of its first faulty row, which is the later of two that
   disagree. A log that isn't UTF-8 is refused for that first, with the line where it stops being so.
+- A log that may be cut short is warned of as soon as it's accepted, so also if the dates are then
+  refused. A log that's refused gets no such warning, and nor does a policy file.
 - A log's run includes its earliest and latest minutes, and has at most 3,650 days of minutes,
   whatever dates are asked for. Every user counts for all of the dates in the share of time.
 - A recorded user's demand is 0 before their first reading, and stays at their last. Between two

@@ -99,6 +99,12 @@ other users can give someone another number. A timeline has the user's name, and
 dip between two readings is missed, and a user whom your quota already holds back looks as if they
 wanted no more. So a policy may treat people differently from how it does here.
 
+A log that's cut short can still be valid, as when `13G` becomes `13`. So if it doesn't end with a
+line break, it's replayed as usual, with a warning on standard error. A log that's cut just after a
+line break can't be noticed.
+
+    graceplot: usage.csv: the last line has no line break, so the log may be cut short
+
 A log of 1,000 users, hourly for 90 days, takes about 9 seconds on four cores and 270 MB.
 
 ## Showing just some dates

@@ -224,7 +224,15 @@ fn bad_time(option: Str) -> Failure {
 
 fn read_log(file: cli.File) -> Recording {
   contents = io.read(file.path()) catch e { fail Failure.bad_input("{e}") }
-  usage_log.parse(contents) catch e { fail Failure.bad_input("{file.text()}: {e.message}") }
+  log = usage_log.parse(contents) catch e { fail Failure.bad_input("{file.text()}: {e.message}") }
+
+  // What's left of a size or a name that was cut short can still be a valid one.
+  if not contents.ends_with("\n") {
+    name = system.unquoted_line(file.text())
+    Log.line("graceplot: {name}: the last line has no line break, so the log may be cut short")
+  }
+
+  log
 }
 
 fn choose_scale(given: Text?, policies: [Policy]) -> Scale {

@@ -700,6 +700,7 @@ const two_weeks_log = """
   2027-01-18,ann,9G
   2027-01-18,bob,13G
   2027-01-18,cy,6G
+
   """
 
 fn two_weeks_summary(anns_timeline: Str) -> Text {
@@ -772,6 +773,7 @@ test "a recorded dip is measured to the minute, with its line rounded down" with
       ann,2027-01-04 09:11,100
       ann,2027-01-04 09:12,110
       ann,2027-01-04 09:20,126
+
       """
     stdout = """
       1 user from 2027-01-04 09:00 to 2027-01-04 09:20, as recorded
@@ -813,6 +815,7 @@ test "a log can have a leap day, a huge size and a name with markup in it" with 
       R&D <lab>,2028-02-28 23:00,0
       Zoe,2028-02-28 23:30,3G
       R&D <lab>,2028-03-01 01:00,9007199254740992002
+
       """
     stdout = """
       3 users from 2028-02-28 23:00 to 2028-03-01 01:00, as recorded
@@ -992,6 +995,7 @@ test "--from leaves old blocks out of the list and the ranking, and keeps every 
       bob,2027-03-13,12G
       bob,2027-03-31,12G
       cy,2027-01-10,4G
+
       """
     stdout = """
       3 users from 2027-03-01 00:00 to 2027-03-31 00:00, as recorded
@@ -1029,6 +1033,7 @@ fn replay_half_hour(dates: Str) -> CommandResult {
     ann,2027-01-04 09:00,90
     ann,2027-01-04 09:30,120
     bob,2027-01-04 09:25,50
+
     """
   replay_log("{header}quick,100,200,5,0\ntight,100,104,1h,0\n", log, dates)
 }
