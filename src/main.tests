@@ -1495,3 +1495,16 @@ test "a log that may be cut short says so before dates that it doesn't reach are
     expect result.stderr.starts_with("{cut_warning}graceplot: --from would leave no minute")
   })
 }
+
+test "a missing quote is blamed on its own row, in a log or a policy file" with scenarios {
+  with_tool(() => {
+    problem = "there's text after a cell's closing quote"
+    hint = "(a quote inside a quoted cell has to be doubled)"
+    log = "{log_header}\"ann,2027-01-04,1G\nbob,2027-01-04,1G\n\"Doe, J\",2027-01-04,1G\n"
+    expect replay_log(three_policies, log) == rejection("usage.csv: {problem}, on line 2 {hint}")
+
+    rows = "a,10G,15G,7d,0\n\nb,\"10G,15G,7d,0\nc,10G,15G,7d,0\n\"d, e\",10G,15G,7d,0\n"
+    write_file("in.csv", "{header}{rows}")
+    expect run_command("in.csv") == rejection("in.csv: {problem}, on line 4 {hint}")
+  })
+}
