@@ -77,8 +77,10 @@
   the plain spaces around a cell are no part of its spelling.
 - A log's times are real ones from 1970 to 9999, with no zones, clock changes or fractions of a
   second. A user's readings in one minute count once if they're the same size, or else are refused.
-- A bad log's message gives the line of its first faulty row, which is the later of two that
-  disagree. A log that isn't UTF-8 is refused for that first, with the line where it stops being so.
+- A bad log's or policy file's message gives the line on which its first faulty row begins. Of two
+  rows that disagree, that's the later.
+- A log that isn't UTF-8 is refused for that before any row is read, with the line where it stops
+  being so, even if that's inside a row of several lines.
 - A log that may be cut short is warned of as soon as it's accepted, so also if the dates are then
   refused. A log that's refused gets no such warning, and nor does a policy file.
 - A log's run includes its earliest and latest minutes, and has at most 3,650 days of minutes,

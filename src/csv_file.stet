@@ -46,3 +46,18 @@ pub fn cell(row: csv.Reader, column: Str) -> Text {
 pub fn invalid_row(row: csv.Reader, problem: Str) -> Invalid {
   Invalid { message: "line {row.line}: {problem}" }
 }
+
+// The reader gives the line where it noticed the fault, which after a missing quote can be far into
+// the file. This gives the line on which that row begins.
+pub fn invalid_csv(text: Str, error: csv.ParseError) -> Invalid {
+  // The lines before the fault are valid, so a row begins just where their quotes are paired.
+  var row_start: Size = 1, lines_read: Size = 0, quotes = 0
+  for line in text.split('\n') {
+    lines_read += 1
+    if lines_read == error.line { break }
+    quotes += line.count("\"")
+    if quotes % 2 == 0 { row_start = lines_read + 1 }
+  }
+
+  Invalid { message: "{csv.ParseError { ..error, line: row_start }}" }
+}

@@ -11,7 +11,7 @@ pub fn parse(text: Str) -> List<Policy> {
   // A row of the table or a panel is known only by its name, so no two may share one.
   claim if succeeds { not result.is_empty() and have_own_names(result) }
 
-  policies = read_rows(text) catch csv.ParseError(e) { fail Invalid { message: "{e}" } }
+  policies = read_rows(text) catch csv.ParseError(e) { fail csv_file.invalid_csv(text, e) }
   if policies.is_empty() { fail Invalid { message: "there are no policies" } }
   policies
 }

@@ -10,7 +10,8 @@ const columns: List<Text> = ["user", "time", "used"]
 const most_days = 3650
 
 pub fn parse(contents: [u8]) -> Recording {
-  readings = read_rows(decode(contents)) catch csv.ParseError(e) { fail Invalid { message: "{e}" } }
+  text = decode(contents)
+  readings = read_rows(text) catch csv.ParseError(e) { fail csv_file.invalid_csv(text, e) }
   if readings.is_empty() { fail Invalid { message: "there are no readings" } }
 
   log = Recording(readings)
