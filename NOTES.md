@@ -1,13 +1,9 @@
 # Notes
 
 ## Open questions
-- Should what happened before `--from` carry into the dates? Today it does: the replay starts with
-  the log, so grace that began in February can run out in March, and refused writes stay lost.
-  Starting afresh would show a policy that's brought in on that day, but would give everyone new
-  grace, so the same month would look different with different dates.
-- Should a block count if it lasts into the dates, but no write is refused in them? Today it
-  doesn't, since it has no refused minute to list or shade there. So a user who was locked out in
-  February and tried no write in March isn't in March's list.
+- If a log stops being UTF-8 inside a row of several lines, should the message give the line on
+  which that row begins? Today it gives the line that has the bad byte. That's a fault of the file,
+  found before any row is read, and after a missing quote the row could begin far above it.
 
 ## Rules that always hold
 1. Nobody's usage is ever above the hard limit.
@@ -40,11 +36,13 @@
 - Grace resets in the last minute of the recovery window, even if it hadn't run out. A window of 0
   acts as one of 1 minute.
 - If grace has run out and usage dips to the soft limit, but not for a full recovery window, the
-  write that crosses the limit again is accepted, up to the hard limit. It earns no new grace.
+  write that crosses the limit again is accepted, up to the hard limit. It earns no new grace. If
+  it's cut short, the refusal counts under the hard limit.
 - A refused write is lost, and isn't tried again. The user doesn't tidy up because of it.
 - Growth doesn't level off. Made-up users gain up to 0.5% of the scale a day for the whole run.
 - A minute's growth stands for many small writes. If it would pass the hard limit, usage fills to
-  the limit and the rest is refused. If grace has run out as well, the refusal counts under grace.
+  the limit and the rest is refused. But if grace has run out and usage is already above the soft
+  limit, all of it is refused, and that counts under grace.
 - A block starts when a write is refused, wholly or in part. Only a write that's accepted in full
   ends it, or the end of the run: not a minute without a write, a deletion, a reset or a change in
   the reason for refusal. Its minutes without a refused write aren't counted or shaded as refused.
@@ -79,8 +77,7 @@
   second. A user's readings in one minute count once if they're the same size, or else are refused.
 - A bad log's or policy file's message gives the line on which its first faulty row begins. Of two
   rows that disagree, that's the later.
-- A log that isn't UTF-8 is refused for that before any row is read, with the line where it stops
-  being so, even if that's inside a row of several lines.
+- A log that isn't UTF-8 is refused for that first, with the line where it stops being so.
 - A log that may be cut short is warned of as soon as it's accepted, so also if the dates are then
   refused. A log that's refused gets no such warning, and nor does a policy file.
 - A log's run includes its earliest and latest minutes, and has at most 3,650 days of minutes,
@@ -92,8 +89,10 @@
   that lasts to the end of the dates ends a minute after the time in the heading.
 - A log's timeline has a whole date and time in each label, and its labels never overlap. Its
   curves go on to the end of the last minute, so that a run of one minute can be seen.
-- A block counts once if it has a refused write in the dates, wherever it began. "First blocked" is
-  the first refused minute in them, and a stay above the soft limit counts only its minutes in them.
+- What happened before `--from` carries into the dates, including grace and refused writes.
+- A block counts only if it has a refused write in the dates, and then once, wherever it began.
+  "First blocked" is the first refused minute in them, and a stay above the soft limit counts only
+  its minutes in them.
 - A reset counts, and has its marker, if the last minute of its recovery window is in the dates.
 - A band that reaches past the dates is cut there, and so are the times that it gives. So a recovery
   that's completed after the dates is shaded up to their end, and has no marker.

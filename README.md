@@ -33,7 +33,8 @@ users, apart from the longest stay, and a minute counts as refused only if a wri
 it. The summary names the users who were blocked longest, by those minutes, such as user 14. Open
 timelines/user-0014.svg in a browser to see a panel for each policy, with grace in yellow, grace
 that has run out in orange, refused writes in red or purple, and resets in green. Where bands
-overlap, each shows at the foot of the plot. Point at a band for its exact times.
+overlap, each shows at the foot of the plot. Point at a band for its exact times. In a long timeline,
+bands of one shade can hide each other, and showing fewer dates uncovers them.
 
 | Option | Default | What it sets |
 |-|-|-|
@@ -82,7 +83,8 @@ The log is a CSV file, with its columns and rows in any order:
 A time can have `T` for the space, and seconds, which are dropped. A date alone means 00:00. There
 are no zones or clock changes, so log in UTC if you can. The run lasts from the log's first minute
 to its last, for up to 3,650 days. A user's demand is 0 before their first reading, follows a
-straight line from each reading to the next, and stays at their last.
+straight line from each reading to the next, and stays at their last. So a user who has left needs a
+last reading of 0.
 
 The tables are as above, and then a list says whom to warn, with the worst cases first:
 
@@ -200,6 +202,8 @@ In the files:
   usage.
 - Reading a log's rows, names and times, and refusing a bad one. So it's only tested that a repeated
   row counts once, and that reordering the file's rows changes no summary or timeline.
+- Refusing an option that's given twice, the warning that a log may be cut short, and the line
+  that's given for a faulty row.
 - That a timeline draws no minute outside the dates, and has the whole log's bands within them. That
   dates which cover the whole log give the same summary and timelines as none.
 - That the same command gives the same table and timelines.

@@ -59,6 +59,12 @@ test "writes work again at the soft limit, but crossing it earns no new grace" {
   expect refusals(policy_with(1, 3), demand) == "..G..G"
 }
 
+test "a write that crosses the soft limit after a dip is cut short by the hard limit, not by grace" {
+  demand: List<Bytes> = [11, 11, 9, 25, 26]
+  expect usages(policy_with(1, 3), demand) == [11, 11, 9, 20, 20]
+  expect refusals(policy_with(1, 3), demand) == "...HG"
+}
+
 test "with no grace, only the write that crosses the soft limit is accepted" {
   expect refusals(policy_with(0, 3), [10, 11, 12]) == "..G"
 }
