@@ -50,12 +50,13 @@ fn Progress.add_user(edit self, tallies: List<Tally>) {
   claim @results.totals.size == old @results.totals.size
 
   for at, tally in tallies {
-    // The totals before `at` include this user, and the rest are as they were.
+    // The totals before `at` include this user.
     invariant @results.totals.size == tallies.size
     invariant every done in 0..at {
       is_total(@results.totals[done], old @by_user + [tallies], done)
     }
 
+    // The totals that the loop has yet to reach are as they were.
     invariant every rest in at..tallies.size {
       @results.totals[rest] == (old @results.totals)[rest]
     }
