@@ -193,9 +193,10 @@ In the files:
   that counts them for the table. What it draws from them is only tested.
 - The folder is listed only after the timelines are saved, and never with `--draw 0`. Counting the
   ones that are left from earlier runs is only tested.
-- Whether or not the summary could be written, the run goes on to save the timelines, and then to
-  look for old ones. It succeeds only if the whole summary was written and the saving didn't fail.
-  That each chosen user gets a file, the message and the exit code are only tested.
+- Whether or not the summary could be written, the code that writes it goes on to save any
+  timelines, and if that works, to look for old ones. It succeeds just if the whole summary was
+  written and the saving didn't fail. The message, the exit code and that each chosen user gets a
+  file are only tested.
 
 ## What's only tested
 - Reading the options and the policies' values, choosing the scale, and the shape of the synthetic
