@@ -15,6 +15,35 @@ fn with_tool(scene: fn()) {
   scenarios.run(main, autostart: false, files: [("in.csv", policies)], scene)
 }
 
+// A run may never remove a file, and one that's refused has to leave them all as they were. Both
+// are checked here, so that no test has to.
+fn run_tool(arguments: Str) -> CommandResult {
+  before = all_files()
+  result = run_command(arguments)
+  after = all_files()
+  expect before.all((path, _) => after.has(path))
+  if result.exit_code == 2 { expect after == before }
+  result
+}
+
+fn replay_made_up(policies: Str, options: Str = "") -> CommandResult {
+  write_file("in.csv", policies)
+  run_tool("in.csv {options}")
+}
+
+fn replay_log(policies: Str, log: Str, options: Str = "") -> CommandResult {
+  write_file("in.csv", policies)
+  write_file("usage.csv", log)
+  run_tool("in.csv --usage usage.csv {options}")
+}
+
+fn all_files() -> Map<Text, List<u8>> { main_host().edit_disk(disk => copy disk.files) }
+
+// Returns the path of every file but the policies and the log.
+fn saved_files() -> List<Text> {
+  all_files().keys().filter(path => path is not "in.csv" | "usage.csv").sorted()
+}
+
 fn rejection(message: Str) -> CommandResult {
   CommandResult { exit_code: 2, stderr: "graceplot: {message}\n" }
 }
@@ -27,8 +56,10 @@ fn results_of(name: Str, output: Str) -> Text {
 
 test "the table compares the policies" with scenarios {
   with_tool(() => {
-    write_file("in.csv", "{header}no-room,0,0,7d,0\nalways-over,0,1G,7d,0\nroomy,1G,1G,0,0\n")
-    output = run_command("in.csv --users 3 --days 2 --scale 1M").stdout
+    output = replay_made_up(
+      "{header}no-room,0,0,7d,0\nalways-over,0,1G,7d,0\nroomy,1G,1G,0,0\n",
+      "--users 3 --days 2 --scale 1M",
+    ).stdout
     expect output.starts_with("3 users over 2 days, at a scale of 1.0 MiB, with seed 1\n")
     expect results_of("no-room", output).starts_with("no-room 3 ")
     expect results_of("always-over", output) == "always-over 0 0 0m 0m 6d 100.0% 2d 0"
@@ -39,8 +70,8 @@ test "the table compares the policies" with scenarios {
 test "the defaults are those in README.md" with scenarios {
   with_tool(() => {
     write_file("in.csv", "{header}a,1M,9M,0,0\nb,4M,9M,0,0\nc,3M,9M,0,0\nd,2M,9M,0,0\n")
-    expect run_command("in.csv --days 1 --draw 0").stdout.starts_with("100 users over 1 day,")
-    expect run_command("in.csv --users 1 --draw 0").stdout
+    expect run_tool("in.csv --days 1 --draw 0").stdout.starts_with("100 users over 1 day,")
+    expect run_tool("in.csv --users 1 --draw 0").stdout
       .starts_with("1 user over 60 days, at a scale of 2.0 MiB, with seed 1\n")
   })
 }
@@ -49,8 +80,7 @@ const example_policies: Str = embed "../examples/policies.csv"
 
 test "the example's policies are read as README.md describes them" with scenarios {
   with_tool(() => {
-    write_file("in.csv", example_policies)
-    expect run_command("in.csv --users 1 --days 1").stdout.contains("""
+    expect replay_made_up(example_policies, "--users 1 --days 1").stdout.contains("""
       classic    10.0 GiB    15.0 GiB     7d        0m
       steady     10.0 GiB    15.0 GiB     7d        2d
       strict     10.0 GiB    12.0 GiB     1d        2d
@@ -62,139 +92,139 @@ test "the example's policies are read as README.md describes them" with scenario
 test "roomy's eight lockouts are eight blocks, with limits in G or in K" with scenarios {
   unit = each("G", "K")
   with_tool(() => {
-    write_file("in.csv", "{header}roomy,12{unit},20{unit},3d,12h\n")
-    output = run_command("in.csv --scale 10{unit} --draw 0").stdout
+    output =
+      replay_made_up("{header}roomy,12{unit},20{unit},3d,12h\n", "--scale 10{unit} --draw 0").stdout
     expect cells_of("roomy", output)[..3] == ["roomy", "7", "8"]
   })
 }
 
-// Returns what a run prints, which has to succeed with nothing on standard error.
-fn printed_for(policies: Str, options: Str) -> Text {
-  var printed = ""
-  with_tool(() => {
-    write_file("in.csv", policies)
-    result = run_command("in.csv {options}")
-    expect result.exit_code == 0 and result.stderr == ""
-    printed = result.stdout
-  })
-
-  printed
-}
-
 test "the example gives the table in README.md" with scenarios {
-  expect printed_for(example_policies, "--draw 0") == """
-    100 users over 60 days, at a scale of 10.0 GiB, with seed 1
+  with_tool(() => {
+    stdout = """
+      100 users over 60 days, at a scale of 10.0 GiB, with seed 1
 
-    Policy   Soft limit  Hard limit  Grace  Recovery
-    classic    10.0 GiB    15.0 GiB     7d        0m
-    steady     10.0 GiB    15.0 GiB     7d        2d
-    strict     10.0 GiB    12.0 GiB     1d        2d
-    roomy      12.0 GiB    20.0 GiB     3d       12h
+      Policy   Soft limit  Hard limit  Grace  Recovery
+      classic    10.0 GiB    15.0 GiB     7d        0m
+      steady     10.0 GiB    15.0 GiB     7d        2d
+      strict     10.0 GiB    12.0 GiB     1d        2d
+      roomy      12.0 GiB    20.0 GiB     3d       12h
 
-               Users             Refused as   Refused at    Time above    Share      Longest   Grace
-    Policy   blocked  Blocks  grace ran out   hard limit    soft limit  of time   stay above  resets
-    classic       23      48      8d 20h 7m   9d 12h 45m  606d 20h 10m    10.1%  10d 10h 33m     352
-    steady        29     144     40d 8h 30m    9d 9h 30m   582d 14h 5m     9.7%      10d 10h     221
-    strict        65     544    205d 7h 12m  20d 16h 14m   482d 8h 11m     8.0%   8d 23h 44m     227
-    roomy          7       8    10d 19h 15m           0m  130d 13h 59m     2.2%   8d 23h 11m     109
+                 Users             Refused as   Refused at    Time above    Share      Longest   Grace
+      Policy   blocked  Blocks  grace ran out   hard limit    soft limit  of time   stay above  resets
+      classic       23      48      8d 20h 7m   9d 12h 45m  606d 20h 10m    10.1%  10d 10h 33m     352
+      steady        29     144     40d 8h 30m    9d 9h 30m   582d 14h 5m     9.7%      10d 10h     221
+      strict        65     544    205d 7h 12m  20d 16h 14m   482d 8h 11m     8.0%   8d 23h 44m     227
+      roomy          7       8    10d 19h 15m           0m  130d 13h 59m     2.2%   8d 23h 11m     109
 
-    A block lasts from a refused write until a write is accepted in full. Times are
-    totals over all users, apart from the longest stay above the soft limit.
+      A block lasts from a refused write until a write is accepted in full. Times are
+      totals over all users, apart from the longest stay above the soft limit.
 
-    Blocked longest, over all policies: user 58, user 44, user 14, user 50, user 84.
+      Blocked longest, over all policies: user 58, user 44, user 14, user 50, user 84.
 
-    """
+      """
+    expect replay_made_up(example_policies, "--draw 0") == CommandResult { stdout }
+  })
 }
 
 test "with K for G, the example has nearly the same blocks" with scenarios {
-  expect printed_for(example_policies.replace("G", "K"), "--draw 0") == """
-    100 users over 60 days, at a scale of 10.0 KiB, with seed 1
+  with_tool(() => {
+    stdout = """
+      100 users over 60 days, at a scale of 10.0 KiB, with seed 1
 
-    Policy   Soft limit  Hard limit  Grace  Recovery
-    classic    10.0 KiB    15.0 KiB     7d        0m
-    steady     10.0 KiB    15.0 KiB     7d        2d
-    strict     10.0 KiB    12.0 KiB     1d        2d
-    roomy      12.0 KiB    20.0 KiB     3d       12h
+      Policy   Soft limit  Hard limit  Grace  Recovery
+      classic    10.0 KiB    15.0 KiB     7d        0m
+      steady     10.0 KiB    15.0 KiB     7d        2d
+      strict     10.0 KiB    12.0 KiB     1d        2d
+      roomy      12.0 KiB    20.0 KiB     3d       12h
 
-               Users             Refused as  Refused at    Time above    Share      Longest   Grace
-    Policy   blocked  Blocks  grace ran out  hard limit    soft limit  of time   stay above  resets
-    classic       23      48      3d 22h 1m   5d 4h 13m    606d 6h 8m    10.1%  10d 10h 20m     351
-    steady        29     140    18d 10h 47m    5d 1h 9m      582d 54m     9.7%   10d 9h 47m     221
-    strict        65     528     91d 12h 8m  12d 9h 57m    481d 9h 7m     8.0%   8d 23h 44m     227
-    roomy          7       8     4d 16h 47m          0m  130d 11h 57m     2.2%   8d 23h 11m     109
+                 Users             Refused as  Refused at    Time above    Share      Longest   Grace
+      Policy   blocked  Blocks  grace ran out  hard limit    soft limit  of time   stay above  resets
+      classic       23      48      3d 22h 1m   5d 4h 13m    606d 6h 8m    10.1%  10d 10h 20m     351
+      steady        29     140    18d 10h 47m    5d 1h 9m      582d 54m     9.7%   10d 9h 47m     221
+      strict        65     528     91d 12h 8m  12d 9h 57m    481d 9h 7m     8.0%   8d 23h 44m     227
+      roomy          7       8     4d 16h 47m          0m  130d 11h 57m     2.2%   8d 23h 11m     109
 
-    A block lasts from a refused write until a write is accepted in full. Times are
-    totals over all users, apart from the longest stay above the soft limit.
+      A block lasts from a refused write until a write is accepted in full. Times are
+      totals over all users, apart from the longest stay above the soft limit.
 
-    Blocked longest, over all policies: user 58, user 44, user 50, user 60, user 86.
+      Blocked longest, over all policies: user 58, user 44, user 50, user 60, user 86.
 
-    """
+      """
+    expect replay_made_up(example_policies.replace("G", "K"), "--draw 0")
+      == CommandResult { stdout }
+  })
 }
 
 test "a block at the hard limit lasts through deletions, or for the whole run" with scenarios {
-  expect printed_for(
-    "{header}nothing,0,0,0,0\nwall,8G,8G,7d,0\n",
-    "--users 6 --days 20 --scale 10G --draw 0",
-  ) == """
-    6 users over 20 days, at a scale of 10.0 GiB, with seed 1
+  with_tool(() => {
+    stdout = """
+      6 users over 20 days, at a scale of 10.0 GiB, with seed 1
 
-    Policy   Soft limit  Hard limit  Grace  Recovery
-    nothing         0 B         0 B     0m        0m
-    wall        8.0 GiB     8.0 GiB     7d        0m
+      Policy   Soft limit  Hard limit  Grace  Recovery
+      nothing         0 B         0 B     0m        0m
+      wall        8.0 GiB     8.0 GiB     7d        0m
 
-               Users             Refused as   Refused at  Time above    Share     Longest   Grace
-    Policy   blocked  Blocks  grace ran out   hard limit  soft limit  of time  stay above  resets
-    nothing        6       6             0m  63d 21h 58m          0m     0.0%          0m       0
-    wall           5       7             0m       21d 1h          0m     0.0%          0m       0
+                 Users             Refused as   Refused at  Time above    Share     Longest   Grace
+      Policy   blocked  Blocks  grace ran out   hard limit  soft limit  of time  stay above  resets
+      nothing        6       6             0m  63d 21h 58m          0m     0.0%          0m       0
+      wall           5       7             0m       21d 1h          0m     0.0%          0m       0
 
-    A block lasts from a refused write until a write is accepted in full. Times are
-    totals over all users, apart from the longest stay above the soft limit.
+      A block lasts from a refused write until a write is accepted in full. Times are
+      totals over all users, apart from the longest stay above the soft limit.
 
-    Blocked longest, over all policies: user 6, user 5, user 4, user 2, user 1.
+      Blocked longest, over all policies: user 6, user 5, user 4, user 2, user 1.
 
-    """
+      """
+    expect replay_made_up(
+      "{header}nothing,0,0,0,0\nwall,8G,8G,7d,0\n",
+      "--users 6 --days 20 --scale 10G --draw 0",
+    ) == CommandResult { stdout }
+  })
 }
 
 test "a block lasts through resets, and through a change in the reason for refusal" with scenarios {
-  expect printed_for(
-    "{header}instant,7G,20G,0,0\nremembers,7G,20G,2d,30d\nboth,7G,8G,6h,1d\n",
-    "--users 6 --days 30 --scale 10G --draw 0",
-  ) == """
-    6 users over 30 days, at a scale of 10.0 GiB, with seed 1
+  with_tool(() => {
+    stdout = """
+      6 users over 30 days, at a scale of 10.0 GiB, with seed 1
 
-    Policy     Soft limit  Hard limit  Grace  Recovery
-    instant       7.0 GiB    20.0 GiB     0m        0m
-    remembers     7.0 GiB    20.0 GiB     2d       30d
-    both          7.0 GiB     8.0 GiB     6h        1d
+      Policy     Soft limit  Hard limit  Grace  Recovery
+      instant       7.0 GiB    20.0 GiB     0m        0m
+      remembers     7.0 GiB    20.0 GiB     2d       30d
+      both          7.0 GiB     8.0 GiB     6h        1d
 
-                 Users             Refused as  Refused at   Time above    Share     Longest   Grace
-    Policy     blocked  Blocks  grace ran out  hard limit   soft limit  of time  stay above  resets
-    instant          6      79    34d 22h 21m          0m   42d 6h 38m    23.5%  6d 15h 56m      77
-    remembers        5      72     32d 7h 21m          0m   45d 3h 22m    25.1%  7d 19h 48m       0
-    both             6      76      32d 1h 2m   1d 1h 25m  47d 18h 57m    26.5%  3d 17h 48m      13
+                   Users             Refused as  Refused at   Time above    Share     Longest   Grace
+      Policy     blocked  Blocks  grace ran out  hard limit   soft limit  of time  stay above  resets
+      instant          6      79    34d 22h 21m          0m   42d 6h 38m    23.5%  6d 15h 56m      77
+      remembers        5      72     32d 7h 21m          0m   45d 3h 22m    25.1%  7d 19h 48m       0
+      both             6      76      32d 1h 2m   1d 1h 25m  47d 18h 57m    26.5%  3d 17h 48m      13
 
-    A block lasts from a refused write until a write is accepted in full. Times are
-    totals over all users, apart from the longest stay above the soft limit.
+      A block lasts from a refused write until a write is accepted in full. Times are
+      totals over all users, apart from the longest stay above the soft limit.
 
-    Blocked longest, over all policies: user 6, user 5, user 3, user 4, user 1.
+      Blocked longest, over all policies: user 6, user 5, user 3, user 4, user 1.
 
-    """
+      """
+    expect replay_made_up(
+      "{header}instant,7G,20G,0,0\nremembers,7G,20G,2d,30d\nboth,7G,8G,6h,1d\n",
+      "--users 6 --days 30 --scale 10G --draw 0",
+    ) == CommandResult { stdout }
+  })
 }
 
 test "the same command gives the same table, and another seed gives another" with scenarios {
   with_tool(() => {
-    first = run_command("in.csv --users 8 --days 20")
+    first = run_tool("in.csv --users 8 --days 20")
     expect first.exit_code == 0 and first.stdout.contains("at a scale of 1.0 MiB")
-    expect run_command("in.csv --users 8 --days 20") == first
-    reseeded = run_command("in.csv --users 8 --days 20 --seed 2")
+    expect run_tool("in.csv --users 8 --days 20") == first
+    reseeded = run_tool("in.csv --users 8 --days 20 --seed 2")
     expect results_of("tight", reseeded.stdout) != results_of("tight", first.stdout)
   })
 }
 
 test "each user gets a timeline, which doesn't depend on how many others there are" with scenarios {
   with_tool(() => {
-    expect run_command("in.csv --users 2 --days 2").exit_code == 0
-    expect run_command("in.csv --users 3 --days 2 --out a/b").exit_code == 0
+    expect run_tool("in.csv --users 2 --days 2").exit_code == 0
+    expect run_tool("in.csv --users 3 --days 2 --out a/b").exit_code == 0
     second = read_file("timelines/user-0002.svg") else panic("it wasn't saved")
     expect second.contains(">User 2<") and second.contains(">tight<") and second.contains(">loose<")
     expect read_file("timelines/user-0003.svg") is none
@@ -205,8 +235,8 @@ test "each user gets a timeline, which doesn't depend on how many others there a
 
 test "--draw picks the most blocked users, and doesn't change the table" with scenarios {
   with_tool(() => {
-    table = run_command("in.csv --users 8 --days 20 --draw 0")
-    expect run_command("in.csv --users 8 --days 20 --draw 1 --out worst") == table
+    table = run_tool("in.csv --users 8 --days 20 --draw 0")
+    expect run_tool("in.csv --users 8 --days 20 --draw 1 --out worst") == table
     drawn = List
       .filled_by(8, at => at + 1)
       .filter(user => read_file("worst/user-000{user}.svg") is not none)
@@ -217,12 +247,12 @@ test "--draw picks the most blocked users, and doesn't change the table" with sc
 
 test "a run replaces the timelines that it draws, and leaves other files alone" with scenarios {
   with_tool(() => {
-    expect run_command("in.csv --users 2 --days 1").exit_code == 0
+    expect run_tool("in.csv --users 2 --days 1").exit_code == 0
     first = read_file("timelines/user-0001.svg")
     second = read_file("timelines/user-0002.svg") else panic("it wasn't saved")
     write_file("timelines/notes.txt", "mine")
 
-    expect run_command("in.csv --users 1 --days 1 --seed 2").exit_code == 0
+    expect run_tool("in.csv --users 1 --days 1 --seed 2").exit_code == 0
     expect read_file("timelines/user-0001.svg") is some(new)
       and new != first
       and new.contains("seed 2")
@@ -259,14 +289,14 @@ test "a run says how many timelines are left from earlier runs, and keeps them" 
     write_file("timelines/user-0001.svg", "old\n")
     for name in kept { write_file("timelines/{name}", "old\n") }
 
-    expect run_command("in.csv --users 3 --days 2")
+    expect run_tool("in.csv --users 3 --days 2")
       == CommandResult { stdout: quiet_summary(1), stderr: warning(2) }
     expect kept.all(name => read_file("timelines/{name}") == "old\n")
     [first, second, third] =
       [1, 2, 3].map(user => read_file("timelines/user-000{user}.svg")) else panic("there are three")
     expect [first, second, third].all(svg => svg is some(text) and text.contains("seed 1"))
 
-    expect run_command("in.csv --users 3 --days 2 --seed 2 --draw 1")
+    expect run_tool("in.csv --users 3 --days 2 --seed 2 --draw 1")
       == CommandResult { stdout: quiet_summary(2), stderr: warning(4) }
     expect kept.all(name => read_file("timelines/{name}") == "old\n")
     expect read_file("timelines/user-0001.svg") is some(new) and new.contains("seed 2")
@@ -299,8 +329,6 @@ type Few = Int where 0 <= it <= 4
 data Run { users: Few, draw: Few? } where users > 0
 type Runs = List<Run> where 1 <= it.size <= 4
 
-fn all_files() -> Map<Text, List<u8>> { main_host().edit_disk(disk => copy disk.files) }
-
 test "whatever the folder holds, a run writes just what it draws, and counts the other timelines" (
   strays: Set<Stray>,
   runs: Runs,
@@ -310,7 +338,7 @@ test "whatever the folder holds, a run writes just what it draws, and counts the
     for seed, run in runs {
       before = all_files()
       draw = if run.draw is some(count) { " --draw {count}" } else { "" }
-      result = run_command("in.csv --out out --days 1 --users {run.users} --seed {seed}{draw}")
+      result = run_tool("in.csv --out out --days 1 --users {run.users} --seed {seed}{draw}")
 
       // Each run has a seed of its own, so a timeline says which run drew it.
       after = all_files()
@@ -334,7 +362,7 @@ test "a folder that can be written but not listed gets its timelines, and no war
   with_tool(() => {
     write_file("timelines/user-0009.svg", "old")
     file_details.chmod("timelines", 0b011_000_000)
-    result = run_command("in.csv --users 1 --days 1")
+    result = run_tool("in.csv --users 1 --days 1")
     expect result.exit_code == 0 and result.stderr == ""
     expect read_file("timelines/user-0001.svg") is not none
   })
@@ -344,7 +372,7 @@ test "one timeline that can't be saved is reported, though the others can be" wi
   with_tool(() => {
     write_file("timelines/user-0002.svg/in-the-way", "")
     write_file("timelines/user-0009.svg", "old")
-    result = run_command("in.csv --users 3 --days 1")
+    result = run_tool("in.csv --users 3 --days 1")
     expect result.exit_code == 3
     expect result.stderr
       == "graceplot: the output is incomplete: \"timelines/user-0002.svg\": it's a folder\n"
@@ -353,7 +381,7 @@ test "one timeline that can't be saved is reported, though the others can be" wi
 
 test "a folder that can't be made is reported" with scenarios {
   with_tool(() => {
-    result = run_command("in.csv --users 1 --days 1 --out in.csv")
+    result = run_tool("in.csv --users 1 --days 1 --out in.csv")
     expect result.exit_code == 3
     expect result.stderr == "graceplot: the output is incomplete: \"in.csv\": it isn't a folder\n"
   })
@@ -361,28 +389,26 @@ test "a folder that can't be made is reported" with scenarios {
 
 test "bad input is rejected with a reason" with scenarios {
   with_tool(() => {
-    expect run_command("x") == rejection("\"x\": no such file or folder")
-    expect run_command("in.csv --users 0")
+    expect run_tool("x") == rejection("\"x\": no such file or folder")
+    expect run_tool("in.csv --users 0")
       == rejection("--users: has to be from 1 to 100,000,000 (see --help)")
-    expect run_command("in.csv --days 3651")
+    expect run_tool("in.csv --days 3651")
       == rejection("--days: has to be from 1 to 3650 (see --help)")
     for scale in ["0", "129P", "big"] {
-      expect run_command("in.csv --scale {scale}")
+      expect run_tool("in.csv --scale {scale}")
         == rejection("--scale has to be a size from 1 byte to 128P, such as 10G")
     }
 
-    write_file("in.csv", "{header}a,2,1,0,0")
-    expect run_command("in.csv")
+    expect replay_made_up("{header}a,2,1,0,0")
       == rejection("in.csv: line 2: the soft limit is above the hard limit")
-    write_file("in.csv", "{header}a,0,1,0,0")
-    expect run_command("in.csv")
+    expect replay_made_up("{header}a,0,1,0,0")
       == rejection("give --scale, since the median soft limit is 0 or above 128P")
   })
 }
 
 test "too many users are rejected, and don't crash the tool" with scenarios {
   with_tool(() => {
-    expect run_command("in.csv --users 9223372036854775807")
+    expect run_tool("in.csv --users 9223372036854775807")
       == rejection("--users: has to be from 1 to 100,000,000 (see --help)")
   })
 }
@@ -401,7 +427,7 @@ test "a huge number in any option either works or is rejected, by that option's 
   with_tool(() => {
     powers = List.filled_by(38, at => i128(1) << (64 - at))
     for number in powers + [option.largest + 1] {
-      result = run_command("in.csv --{option.name} {number} {option.others}")
+      result = run_tool("in.csv --{option.name} {number} {option.others}")
       if number <= option.largest {
         expect result.exit_code == 0 and result.stderr == ""
       } else {
@@ -423,7 +449,7 @@ const lost_summary = "\"standard output\": it's closed"
 test "a reader that goes away costs no timeline, and the lost summary is reported" with scenarios {
   draw = each(0..=3)
   with_tool(() => {
-    expect run_command("in.csv --users 3 --days 1 --draw {draw} --out read").exit_code == 0
+    expect run_tool("in.csv --users 3 --days 1 --draw {draw} --out read").exit_code == 0
     write_file("unread/user-0009.svg", "old")
     of_old = if draw == 0 { "" } else { warning(1) }
     expect run_with_no_reader("in.csv --users 3 --days 1 --draw {draw} --out unread")
@@ -456,7 +482,6 @@ fn timeline_of(user: Int) -> picture.Picture {
 
 test "a saved timeline opens in a browser, and shows a name that has markup in it" with scenarios {
   with_tool(() => {
-    write_file("in.csv", "{header}R&D <lab>,10G,12G,1d,2d\n")
     stdout = """
       1 user over 30 days, at a scale of 14.0 GiB, with seed 1
 
@@ -473,7 +498,8 @@ test "a saved timeline opens in a browser, and shows a name that has markup in i
       Nobody was blocked.
 
       """
-    expect run_command("in.csv --users 1 --days 30 --scale 14G") == CommandResult { stdout }
+    expect replay_made_up("{header}R&D <lab>,10G,12G,1d,2d\n", "--users 1 --days 30 --scale 14G")
+      == CommandResult { stdout }
     expect timeline_of(1).panels.map(panel => panel.heading()[0]) == ["R&D <lab>"]
   })
 }
@@ -512,7 +538,7 @@ test "each user adds to the table just what their timeline shows" with scenarios
   with_tool(() => {
     write_file("in.csv", compared_policies)
     for user_count in 1..=4 {
-      output = run_command("in.csv --users {user_count} {compared_options}").stdout
+      output = run_tool("in.csv --users {user_count} {compared_options}").stdout
       timelines = List.filled_by(user_count, at => timeline_of(at + 1))
       for at, name in ["tight", "longer"] {
         panels = timelines.map(drawing => drawing.panels[at])
@@ -538,8 +564,7 @@ test "each user adds to the table just what their timeline shows" with scenarios
 test "the users who are named and drawn are those whose timelines show most refusals"
     with scenarios {
   with_tool(() => {
-    write_file("in.csv", compared_policies)
-    output = run_command("in.csv --users 9 {compared_options}").stdout
+    output = replay_made_up(compared_policies, "--users 9 {compared_options}").stdout
     ranked = List.filled_by(9, at => at + 1).sorted_by(user => {
       -timeline_of(user).panels.sum(panel => minutes_shaded(panel, "Refused"))
     })
@@ -547,7 +572,7 @@ test "the users who are named and drawn are those whose timelines show most refu
     names = ranked[..5].map(user => "user {user}").join(", ")
     expect output.ends_with("Blocked longest, over all policies: {names}.\n")
 
-    expect run_command("in.csv --users 9 {compared_options} --draw 3 --out worst").exit_code == 0
+    expect run_tool("in.csv --users 9 {compared_options} --draw 3 --out worst").exit_code == 0
     for place, user in ranked {
       name = "user-000{user}.svg"
       expect read_file("worst/{name}")
@@ -558,8 +583,7 @@ test "the users who are named and drawn are those whose timelines show most refu
 
 test "the curves and the time above the soft limit are those of each user's replay" with scenarios {
   with_tool(() => {
-    write_file("in.csv", compared_policies)
-    output = run_command("in.csv --users 3 {compared_options}").stdout
+    output = replay_made_up(compared_policies, "--users 3 {compared_options}").stdout
     for at, policy in policy_file.parse(compared_policies) {
       var minutes_above = 0, longest_stay = 0
       for user in 1..=3 {
@@ -601,12 +625,6 @@ fn check_usage_curve(panel: Panel, usage: [Bytes]) {
 
 const log_header = "user,time,used\n"
 const three_policies = "{header}classic,10G,15G,7d,0\nsteady,10G,15G,7d,2d\nstrict,10G,12G,1d,2d\n"
-
-fn replay_log(policies: Str, log: Str, options: Str = "") -> CommandResult {
-  write_file("in.csv", policies)
-  write_file("usage.csv", log)
-  run_command("in.csv --usage usage.csv {options}")
-}
 
 fn heading_of(user: Int) -> List<Text> {
   picture.named(timeline_of(user).header, "tspan").map(part => part.text)
@@ -652,7 +670,7 @@ test "a log needs no scale, so its soft limits can be 0" with scenarios {
 
 test "a bad log is rejected with its name and line, and nothing is saved" with scenarios {
   with_tool(() => {
-    expect run_command("in.csv --usage x") == rejection("\"x\": no such file or folder")
+    expect run_tool("in.csv --usage x") == rejection("\"x\": no such file or folder")
     expect replay_log(
       three_policies,
       "{log_header}ann,2027-01-04 09:30:05,8G\nbob,2027-01-04 09:30,9G\nann,2027-01-04 09:30:40,9G\n",
@@ -664,7 +682,6 @@ test "a bad log is rejected with its name and line, and nothing is saved" with s
       == rejection(
         "usage.csv: line 3: time has to be a real one from 1970 to 9999, such as 2027-01-04 09:30"
       )
-    expect all_files().keys().sorted() == ["in.csv", "usage.csv"]
   })
 }
 
@@ -681,8 +698,6 @@ test "a log can't be given with an option for made-up users, even at its default
       expect replay_log(three_policies, "{log_header}ann,2027-01-04,8G\n", options)
         == rejection("--usage can't be used with {named}")
     }
-
-    expect all_files().keys().sorted() == ["in.csv", "usage.csv"]
   })
 }
 
@@ -803,7 +818,7 @@ test "a recorded dip is measured to the minute, with its line rounded down" with
       log,
       "--draw 0",
     ) == CommandResult { stdout }
-    expect all_files().keys().sorted() == ["in.csv", "usage.csv"]
+    expect saved_files().is_empty()
   })
 }
 
@@ -1022,7 +1037,7 @@ test "--from leaves old blocks out of the list and the ranking, and keeps every 
 
       """
     expect replay_log(three_policies, log, "--from 2027-03-01 --draw 1") == CommandResult { stdout }
-    expect all_files().keys().sorted() == ["in.csv", "timelines/user-0002.svg", "usage.csv"]
+    expect saved_files() == ["timelines/user-0002.svg"]
     expect heading_of(2) == ["bob", "from 2027-03-01 00:00 to 2027-03-31 00:00, as recorded"]
   })
 }
@@ -1111,8 +1126,6 @@ test "dates that leave no minute are rejected, by the options that were given" w
       expect replay_log(three_policies, two_weeks_log, options)
         == rejection("{named} would leave {ending}")
     }
-
-    expect all_files().keys().sorted() == ["in.csv", "usage.csv"]
   })
 }
 
@@ -1127,8 +1140,6 @@ test "a bad time is rejected by its option's name" with scenarios {
       expect replay_log(three_policies, two_weeks_log, options)
         == rejection("{named} has to be a real time from 1970 to 9999, such as 2027-01-04 09:30")
     }
-
-    expect all_files().keys().sorted() == ["in.csv", "usage.csv"]
   })
 }
 
@@ -1139,10 +1150,8 @@ test "dates are rejected without a log" with scenarios {
       ("--to 2027-01-04", "--to"),
       ("--to 2027-01-05 --from 2027-01-04", "--from and --to"),
     ] {
-      expect run_command("in.csv {options}") == rejection("{named} can't be used without --usage")
+      expect run_tool("in.csv {options}") == rejection("{named} can't be used without --usage")
     }
-
-    expect all_files().keys() == ["in.csv"]
   })
 }
 
@@ -1383,9 +1392,8 @@ test "a second log is refused, and doesn't replace the first" with scenarios {
   with_tool(() => {
     write_file("jan.csv", "{log_header}ann,2027-01-04,9G\nann,2027-01-31,16G\n")
     write_file("feb.csv", "{log_header}bob,2027-02-01,1G\n")
-    expect run_command("in.csv --usage jan.csv --usage feb.csv")
+    expect run_tool("in.csv --usage jan.csv --usage feb.csv")
       == rejection("--usage was given twice (see --help)")
-    expect all_files().keys().sorted() == ["feb.csv", "in.csv", "jan.csv"]
   })
 }
 
@@ -1413,14 +1421,13 @@ test "any option that's given twice is refused, in any spelling, even with the s
     write_file("usage.csv", "{log_header}ann,2027-01-04,8G\n")
     for first in option.spellings() {
       for second in option.spellings() {
-        expect run_command("{first} in.csv {option.others} {second}")
+        expect run_tool("{first} in.csv {option.others} {second}")
           == rejection("--{option.name} was given twice (see --help)")
       }
     }
 
-    expect all_files().keys().sorted() == ["in.csv", "usage.csv"]
     for once in option.spellings() {
-      expect run_command("{once} in.csv {option.others}").exit_code == 0
+      expect run_tool("{once} in.csv {option.others}").exit_code == 0
     }
   })
 }
@@ -1504,7 +1511,6 @@ test "a missing quote is blamed on its own row, in a log or a policy file" with 
     expect replay_log(three_policies, log) == rejection("usage.csv: {problem}, on line 2 {hint}")
 
     rows = "a,10G,15G,7d,0\n\nb,\"10G,15G,7d,0\nc,10G,15G,7d,0\n\"d, e\",10G,15G,7d,0\n"
-    write_file("in.csv", "{header}{rows}")
-    expect run_command("in.csv") == rejection("in.csv: {problem}, on line 4 {hint}")
+    expect replay_made_up("{header}{rows}") == rejection("in.csv: {problem}, on line 4 {hint}")
   })
 }
