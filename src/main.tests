@@ -7,6 +7,7 @@ import plot/picture { Panel, minutes_in, position_of }
 import server/scenarios {
   CommandResult, main_host, read_file, run_command, start_command, write_file,
 }
+import ./end_to_end/printed { ResultsRow, list_of, listed_in, results_of, summary_of }
 
 const header = "name,soft,hard,grace,recovery\n"
 
@@ -48,12 +49,6 @@ fn rejection(message: Str) -> CommandResult {
   CommandResult { exit_code: 2, stderr: "graceplot: {message}\n" }
 }
 
-// Returns the cells of a policy's row in the table of results, with one space between words.
-fn results_of(name: Str, output: Str) -> Text {
-  row = output.lines().last_where(line => line.starts_with(name)) else panic("there's no such row")
-  row.words().list().join(" ")
-}
-
 test "the table compares the policies" with scenarios {
   with_tool(() => {
     output = replay_made_up(
@@ -61,9 +56,10 @@ test "the table compares the policies" with scenarios {
       "--users 3 --days 2 --scale 1M",
     ).stdout
     expect output.starts_with("3 users over 2 days, at a scale of 1.0 MiB, with seed 1\n")
-    expect results_of("no-room", output).starts_with("no-room 3 ")
-    expect results_of("always-over", output) == "always-over 0 0 0m 0m 6d 100.0% 2d 0"
-    expect results_of("roomy", output) == "roomy 0 0 0m 0m 0m 0.0% 0m 0"
+    expect results_of("no-room", output).users_blocked == 3
+    expect results_of("always-over", output)
+      == ResultsRow { time_above: "6d", share_of_time: "100.0%", longest_stay: "2d" }
+    expect results_of("roomy", output) == ResultsRow {}
   })
 }
 
@@ -94,62 +90,49 @@ test "roomy's eight lockouts are eight blocks, with limits in G or in K" with sc
   with_tool(() => {
     output =
       replay_made_up("{header}roomy,12{unit},20{unit},3d,12h\n", "--scale 10{unit} --draw 0").stdout
-    expect cells_of("roomy", output)[..3] == ["roomy", "7", "8"]
+    row = results_of("roomy", output)
+    expect row.users_blocked == 7 and row.blocks == 8
   })
 }
 
 test "the example gives the table in README.md" with scenarios {
   with_tool(() => {
-    stdout = """
+    stdout = summary_of("""
       100 users over 60 days, at a scale of 10.0 GiB, with seed 1
 
-      Policy   Soft limit  Hard limit  Grace  Recovery
       classic    10.0 GiB    15.0 GiB     7d        0m
       steady     10.0 GiB    15.0 GiB     7d        2d
       strict     10.0 GiB    12.0 GiB     1d        2d
       roomy      12.0 GiB    20.0 GiB     3d       12h
 
-                 Users             Refused as   Refused at    Time above    Share      Longest   Grace
-      Policy   blocked  Blocks  grace ran out   hard limit    soft limit  of time   stay above  resets
       classic       23      48      8d 20h 7m   9d 12h 45m  606d 20h 10m    10.1%  10d 10h 33m     352
       steady        29     144     40d 8h 30m    9d 9h 30m   582d 14h 5m     9.7%      10d 10h     221
       strict        65     544    205d 7h 12m  20d 16h 14m   482d 8h 11m     8.0%   8d 23h 44m     227
       roomy          7       8    10d 19h 15m           0m  130d 13h 59m     2.2%   8d 23h 11m     109
 
-      A block lasts from a refused write until a write is accepted in full. Times are
-      totals over all users, apart from the longest stay above the soft limit.
-
       Blocked longest, over all policies: user 58, user 44, user 14, user 50, user 84.
-
-      """
+      """)
     expect replay_made_up(example_policies, "--draw 0") == CommandResult { stdout }
   })
 }
 
 test "with K for G, the example has nearly the same blocks" with scenarios {
   with_tool(() => {
-    stdout = """
+    stdout = summary_of("""
       100 users over 60 days, at a scale of 10.0 KiB, with seed 1
 
-      Policy   Soft limit  Hard limit  Grace  Recovery
       classic    10.0 KiB    15.0 KiB     7d        0m
       steady     10.0 KiB    15.0 KiB     7d        2d
       strict     10.0 KiB    12.0 KiB     1d        2d
       roomy      12.0 KiB    20.0 KiB     3d       12h
 
-                 Users             Refused as  Refused at    Time above    Share      Longest   Grace
-      Policy   blocked  Blocks  grace ran out  hard limit    soft limit  of time   stay above  resets
       classic       23      48      3d 22h 1m   5d 4h 13m    606d 6h 8m    10.1%  10d 10h 20m     351
       steady        29     140    18d 10h 47m    5d 1h 9m      582d 54m     9.7%   10d 9h 47m     221
       strict        65     528     91d 12h 8m  12d 9h 57m    481d 9h 7m     8.0%   8d 23h 44m     227
       roomy          7       8     4d 16h 47m          0m  130d 11h 57m     2.2%   8d 23h 11m     109
 
-      A block lasts from a refused write until a write is accepted in full. Times are
-      totals over all users, apart from the longest stay above the soft limit.
-
       Blocked longest, over all policies: user 58, user 44, user 50, user 60, user 86.
-
-      """
+      """)
     expect replay_made_up(example_policies.replace("G", "K"), "--draw 0")
       == CommandResult { stdout }
   })
@@ -157,24 +140,17 @@ test "with K for G, the example has nearly the same blocks" with scenarios {
 
 test "a block at the hard limit lasts through deletions, or for the whole run" with scenarios {
   with_tool(() => {
-    stdout = """
+    stdout = summary_of("""
       6 users over 20 days, at a scale of 10.0 GiB, with seed 1
 
-      Policy   Soft limit  Hard limit  Grace  Recovery
       nothing         0 B         0 B     0m        0m
       wall        8.0 GiB     8.0 GiB     7d        0m
 
-                 Users             Refused as   Refused at  Time above    Share     Longest   Grace
-      Policy   blocked  Blocks  grace ran out   hard limit  soft limit  of time  stay above  resets
       nothing        6       6             0m  63d 21h 58m          0m     0.0%          0m       0
       wall           5       7             0m       21d 1h          0m     0.0%          0m       0
 
-      A block lasts from a refused write until a write is accepted in full. Times are
-      totals over all users, apart from the longest stay above the soft limit.
-
       Blocked longest, over all policies: user 6, user 5, user 4, user 2, user 1.
-
-      """
+      """)
     expect replay_made_up(
       "{header}nothing,0,0,0,0\nwall,8G,8G,7d,0\n",
       "--users 6 --days 20 --scale 10G --draw 0",
@@ -184,26 +160,19 @@ test "a block at the hard limit lasts through deletions, or for the whole run" w
 
 test "a block lasts through resets, and through a change in the reason for refusal" with scenarios {
   with_tool(() => {
-    stdout = """
+    stdout = summary_of("""
       6 users over 30 days, at a scale of 10.0 GiB, with seed 1
 
-      Policy     Soft limit  Hard limit  Grace  Recovery
       instant       7.0 GiB    20.0 GiB     0m        0m
       remembers     7.0 GiB    20.0 GiB     2d       30d
       both          7.0 GiB     8.0 GiB     6h        1d
 
-                   Users             Refused as  Refused at   Time above    Share     Longest   Grace
-      Policy     blocked  Blocks  grace ran out  hard limit   soft limit  of time  stay above  resets
       instant          6      79    34d 22h 21m          0m   42d 6h 38m    23.5%  6d 15h 56m      77
       remembers        5      72     32d 7h 21m          0m   45d 3h 22m    25.1%  7d 19h 48m       0
       both             6      76      32d 1h 2m   1d 1h 25m  47d 18h 57m    26.5%  3d 17h 48m      13
 
-      A block lasts from a refused write until a write is accepted in full. Times are
-      totals over all users, apart from the longest stay above the soft limit.
-
       Blocked longest, over all policies: user 6, user 5, user 3, user 4, user 1.
-
-      """
+      """)
     expect replay_made_up(
       "{header}instant,7G,20G,0,0\nremembers,7G,20G,2d,30d\nboth,7G,8G,6h,1d\n",
       "--users 6 --days 30 --scale 10G --draw 0",
@@ -262,22 +231,15 @@ test "a run replaces the timelines that it draws, and leaves other files alone" 
 }
 
 fn quiet_summary(seed: Int) -> Text {
-  """
+  summary_of("""
     3 users over 2 days, at a scale of 10.0 GiB, with seed {seed}
 
-    Policy  Soft limit  Hard limit  Grace  Recovery
     week      10.0 GiB    15.0 GiB     7d       12h
 
-              Users             Refused as  Refused at  Time above    Share     Longest   Grace
-    Policy  blocked  Blocks  grace ran out  hard limit  soft limit  of time  stay above  resets
     week          0       0             0m          0m          0m     0.0%          0m       0
 
-    A block lasts from a refused write until a write is accepted in full. Times are
-    totals over all users, apart from the longest stay above the soft limit.
-
     Nobody was blocked.
-
-    """
+    """)
 }
 
 fn warning(count: Int) -> Text { "graceplot: timelines left from earlier runs: {count}\n" }
@@ -482,22 +444,15 @@ fn timeline_of(user: Int) -> picture.Picture {
 
 test "a saved timeline opens in a browser, and shows a name that has markup in it" with scenarios {
   with_tool(() => {
-    stdout = """
+    stdout = summary_of("""
       1 user over 30 days, at a scale of 14.0 GiB, with seed 1
 
-      Policy     Soft limit  Hard limit  Grace  Recovery
       R&D <lab>    10.0 GiB    12.0 GiB     1d        2d
 
-                   Users             Refused as  Refused at  Time above    Share     Longest   Grace
-      Policy     blocked  Blocks  grace ran out  hard limit  soft limit  of time  stay above  resets
       R&D <lab>        0       0             0m          0m     11h 17m     1.6%      7h 24m       2
 
-      A block lasts from a refused write until a write is accepted in full. Times are
-      totals over all users, apart from the longest stay above the soft limit.
-
       Nobody was blocked.
-
-      """
+      """)
     expect replay_made_up("{header}R&D <lab>,10G,12G,1d,2d\n", "--users 1 --days 30 --scale 14G")
       == CommandResult { stdout }
     expect timeline_of(1).panels.map(panel => panel.heading()[0]) == ["R&D <lab>"]
@@ -522,18 +477,6 @@ fn blocks_shaded(panel: Panel, user: UserNumber) -> Int {
   count
 }
 
-// Returns the cells of a policy's row in the table of results.
-fn cells_of(name: Str, output: Str) -> List<Text> {
-  cells_in(
-    output.lines().last_where(line => line.starts_with(name)) else panic("there's no such row")
-  )
-}
-
-// Cells are at least two spaces apart.
-fn cells_in(row: Str) -> List<Text> {
-  row.split_text("  ").filter(cell => not cell.is_blank()).map(cell => copy cell.trim())
-}
-
 test "each user adds to the table just what their timeline shows" with scenarios {
   with_tool(() => {
     write_file("in.csv", compared_policies)
@@ -542,19 +485,20 @@ test "each user adds to the table just what their timeline shows" with scenarios
       timelines = List.filled_by(user_count, at => timeline_of(at + 1))
       for at, name in ["tight", "longer"] {
         panels = timelines.map(drawing => drawing.panels[at])
-        [_, blocked, blocks, for_grace, at_hard_limit, _, _, _, resets] =
-          cells_of(name, output) else panic("a row has nine cells")
+        row = results_of(name, output)
         expect panels.all(panel => panel.heading()[0] == name)
-        expect blocked.to_int() == panels.count(panel => minutes_shaded(panel, "Refused") > 0)
-        expect blocks.to_int()
+        expect row.users_blocked == panels.count(panel => minutes_shaded(panel, "Refused") > 0)
+        expect row.blocks
           == List.filled_by(user_count, index => blocks_shaded(panels[index], index + 1)).sum()
-        expect minutes_in(for_grace)
+        expect minutes_in(row.refused_for_grace)
           == panels.sum(panel => minutes_shaded(panel, "Refused: no grace"))
-        expect minutes_in(at_hard_limit)
+        expect minutes_in(row.refused_at_hard_limit)
           == panels.sum(panel => minutes_shaded(panel, "Refused: hard limit"))
-        expect resets.to_int() == panels.sum(panel => panel.of_class("reset").size)
+        expect row.resets == panels.sum(panel => panel.of_class("reset").size)
         if user_count == 4 {
-          expect for_grace != "0m" and at_hard_limit != "0m" and resets != "0"
+          expect row.refused_for_grace != "0m"
+            and row.refused_at_hard_limit != "0m"
+            and row.resets > 0
         }
       }
     }
@@ -601,10 +545,10 @@ test "the curves and the time above the soft limit are those of each user's repl
         }
       }
 
-      [.., above, share, longest, _] = cells_of(policy.name, output) else panic("it's too short")
-      expect minutes_above > 0 and minutes_in(above) == minutes_above
-      expect share == "{(F64(minutes_above) / (3.0 * 12.0 * 14.4)).to_fixed(1)}%"
-      expect minutes_in(longest) == longest_stay
+      row = results_of(policy.name, output)
+      expect minutes_above > 0 and minutes_in(row.time_above) == minutes_above
+      expect row.share_of_time == "{(F64(minutes_above) / (3.0 * 12.0 * 14.4)).to_fixed(1)}%"
+      expect minutes_in(row.longest_stay) == longest_stay
     }
   })
 }
@@ -632,26 +576,19 @@ fn heading_of(user: Int) -> List<Text> {
 
 test "a log with one reading is replayed and drawn, as a run of one minute" with scenarios {
   with_tool(() => {
-    stdout = """
+    stdout = summary_of("""
       1 user from 2027-01-04 09:30 to 2027-01-04 09:30, as recorded
 
-      Policy   Soft limit  Hard limit  Grace  Recovery
       classic    10.0 GiB    15.0 GiB     7d        0m
       steady     10.0 GiB    15.0 GiB     7d        2d
       strict     10.0 GiB    12.0 GiB     1d        2d
 
-                 Users             Refused as  Refused at  Time above    Share     Longest   Grace
-      Policy   blocked  Blocks  grace ran out  hard limit  soft limit  of time  stay above  resets
       classic        0       0             0m          0m          1m   100.0%          1m       0
       steady         0       0             0m          0m          1m   100.0%          1m       0
       strict         0       0             0m          0m          1m   100.0%          1m       0
 
-      A block lasts from a refused write until a write is accepted in full. Times are
-      totals over all users, apart from the longest stay above the soft limit.
-
       Nobody was blocked.
-
-      """
+      """)
     expect replay_log(three_policies, "{log_header}ann,2027-01-04 09:30,11G\n")
       == CommandResult { stdout }
     expect heading_of(1) == ["ann", "from 2027-01-04 09:30 to 2027-01-04 09:30, as recorded"]
@@ -664,7 +601,8 @@ test "a log needs no scale, so its soft limits can be 0" with scenarios {
   with_tool(() => {
     result =
       replay_log("{header}over,0,1G,7d,0\n", "{log_header}a,2027-01-04,1\nb,2027-01-04 00:03,1")
-    expect results_of("over", result.stdout) == "over 0 0 0m 0m 5m 62.5% 4m 0"
+    expect results_of("over", result.stdout)
+      == ResultsRow { time_above: "5m", share_of_time: "62.5%", longest_stay: "4m" }
   })
 }
 
@@ -719,29 +657,21 @@ const two_weeks_log = """
   """
 
 fn two_weeks_summary(anns_timeline: Str) -> Text {
-  """
+  summary_of("""
     3 users from 2027-01-04 00:00 to 2027-01-18 00:00, as recorded
 
-    Policy   Soft limit  Hard limit  Grace  Recovery
     classic    10.0 GiB    15.0 GiB     7d        0m
     steady     10.0 GiB    15.0 GiB     7d        2d
     strict     10.0 GiB    12.0 GiB     1d        2d
 
-               Users             Refused as  Refused at   Time above    Share     Longest   Grace
-    Policy   blocked  Blocks  grace ran out  hard limit   soft limit  of time  stay above  resets
     classic        0       0             0m          0m   14d 7h 41m    34.1%      6d 16h       2
     steady         1       1             6d          0m   14d 7h 41m    34.1%      6d 16h       1
     strict         2       3    10d 23h 59m          8h  13d 20h 31m    33.0%      6d 16h       1
 
-    A block lasts from a refused write until a write is accepted in full. Times are
-    totals over all users, apart from the longest stay above the soft limit.
-
-    User  Policy     First blocked  Blocks  Time refused       Timeline
     bob   steady  2027-01-12 00:01       1            6d  user-0002.svg
     bob   strict  2027-01-06 00:01       2   10d 15h 59m  user-0002.svg
     ann   strict  2027-01-05 08:01       1           16h  {anns_timeline.pad_start(13)}
-
-    """
+    """)
 }
 
 test "a log's summary lists whom to warn, and the timelines that this run draws" with scenarios {
@@ -790,29 +720,21 @@ test "a recorded dip is measured to the minute, with its line rounded down" with
       ann,2027-01-04 09:20,126
 
       """
-    stdout = """
+    stdout = summary_of("""
       1 user from 2027-01-04 09:00 to 2027-01-04 09:20, as recorded
 
-      Policy  Soft limit  Hard limit  Grace  Recovery
       quick        100 B       200 B     5m        0m
       slow         100 B       200 B     5m        4m
       slower       100 B       200 B     5m        5m
 
-                Users             Refused as  Refused at  Time above    Share     Longest   Grace
-      Policy  blocked  Blocks  grace ran out  hard limit  soft limit  of time  stay above  resets
       quick         1       1             4m          0m         14m    66.7%          9m       2
       slow          1       1             4m          0m         14m    66.7%          9m       1
       slower        1       1             8m          0m         14m    66.7%          9m       0
 
-      A block lasts from a refused write until a write is accepted in full. Times are
-      totals over all users, apart from the longest stay above the soft limit.
-
-      User  Policy     First blocked  Blocks  Time refused  Timeline
       ann   quick   2027-01-04 09:17       1            4m         -
       ann   slow    2027-01-04 09:17       1            4m         -
       ann   slower  2027-01-04 09:13       1            8m         -
-
-      """
+      """)
     expect replay_log(
       "{header}quick,100,200,5,0\nslow,100,200,5,4\nslower,100,200,5,5\n",
       log,
@@ -832,28 +754,20 @@ test "a log can have a leap day, a huge size and a name with markup in it" with 
       R&D <lab>,2028-03-01 01:00,9007199254740992002
 
       """
-    stdout = """
+    stdout = summary_of("""
       3 users from 2028-02-28 23:00 to 2028-03-01 01:00, as recorded
 
-      Policy  Soft limit  Hard limit  Grace  Recovery
       small      1.0 GiB     2.0 GiB     1h        0m
       vast       3.9 EiB     7.8 EiB     0m        0m
 
-                Users             Refused as  Refused at  Time above    Share     Longest   Grace
-      Policy  blocked  Blocks  grace ran out  hard limit  soft limit  of time  stay above  resets
       small         3       3          1d 1h       1h 2m  2d 16h 32m    82.7%       1d 2h       0
       vast          1       1            13h          0m      13h 1m    16.7%      13h 1m       0
 
-      A block lasts from a refused write until a write is accepted in full. Times are
-      totals over all users, apart from the longest stay above the soft limit.
-
-      User       Policy     First blocked  Blocks  Time refused       Timeline
       R&D <lab>  small   2028-02-28 23:01       1         1d 2h  user-0001.svg
       R&D <lab>  vast    2028-02-29 12:01       1           13h  user-0001.svg
       Zoe        small   2028-02-28 23:30       1            1m  user-0002.svg
       ann        small   2028-02-29 12:00       1            1m  user-0003.svg
-
-      """
+      """)
     expect replay_log("{header}small,1G,2G,1h,0\nvast,4000P,8000P,0,0\n", log)
       == CommandResult { stdout }
     expect heading_of(1) == ["R&D <lab>", "from 2028-02-28 23:00 to 2028-03-01 01:00, as recorded"]
@@ -894,20 +808,14 @@ test "reordering or repeating a log's rows changes no summary or timeline" (
   })
 }
 
-// Returns the cells of each row in the list of blocked users.
-fn listed_in(output: Str) -> List<List<Text>> {
-  (_, some(list)) = output.cut_text("Timeline\n") else return []
-  list.lines().map(row => cells_in(row))
-}
-
 fn check_list_adds_up(output: Str) {
   for name in ["wall", "quick", "slow"] {
-    [_, blocked, blocks, for_grace, at_hard_limit, ..] =
-      cells_of(name, output) else panic("it's too short")
-    rows = listed_in(output).filter(row => row[1] == name)
-    expect blocked.to_int() == rows.size
-    expect blocks.to_int() == rows.sum(row => row[3].to_int() else panic("it's a number"))
-    expect minutes_in(for_grace) + minutes_in(at_hard_limit) == rows.sum(row => minutes_in(row[4]))
+    total = results_of(name, output)
+    rows = listed_in(output).filter(row => row.policy == name)
+    expect total.users_blocked == rows.size
+    expect total.blocks == rows.sum(row => row.blocks)
+    expect minutes_in(total.refused_for_grace) + minutes_in(total.refused_at_hard_limit)
+      == rows.sum(row => minutes_in(row.time_refused))
   }
 }
 
@@ -935,9 +843,10 @@ fn check_list_matches_timelines(output: Str, user_count: Int) {
     }
   }
 
-  expect listed_in(output)
-      .map(row => (row[0], row[1], picture.time_in(row[2]), minutes_in(row[4]), row[5]))
-    == shown
+  expect listed_in(output).map(row => {
+    first = picture.time_in(row.first_blocked)
+    (row.user, row.policy, first, minutes_in(row.time_refused), row.timeline)
+  }) == shown
 }
 
 test "the list has just the refusals that the timelines show, with the worst users first" (
@@ -955,40 +864,30 @@ const example_log: Str = embed "../examples/usage.csv"
 
 test "the example's log gives the list in README.md" with scenarios {
   with_tool(() => {
-    expect replay_log(example_policies, example_log, "--draw 1").stdout.ends_with("""
-      User  Policy     First blocked  Blocks  Time refused       Timeline
+    expect replay_log(example_policies, example_log, "--draw 1").stdout.ends_with(list_of("""
       bob   steady  2027-01-12 00:01       1            6d  user-0002.svg
       bob   strict  2027-01-06 00:01       2   10d 15h 59m  user-0002.svg
       ann   strict  2027-01-05 08:01       1           16h              -
-
-      """)
+      """))
   })
 }
 
 test "--to with a date alone shows the log to the end of that day" with scenarios {
   with_tool(() => {
-    stdout = """
+    stdout = summary_of("""
       3 users from 2027-01-04 00:00 to 2027-01-06 23:59, as recorded
 
-      Policy   Soft limit  Hard limit  Grace  Recovery
       classic    10.0 GiB    15.0 GiB     7d        0m
       steady     10.0 GiB    15.0 GiB     7d        2d
       strict     10.0 GiB    12.0 GiB     1d        2d
 
-                 Users             Refused as  Refused at  Time above    Share     Longest   Grace
-      Policy   blocked  Blocks  grace ran out  hard limit  soft limit  of time  stay above  resets
       classic        0       0             0m          0m  3d 21h 41m    43.4%  1d 23h 59m       1
       steady         0       0             0m          0m  3d 21h 41m    43.4%  1d 23h 59m       0
       strict         2       2      1d 7h 59m          8h  3d 15h 58m    40.7%  1d 23h 59m       0
 
-      A block lasts from a refused write until a write is accepted in full. Times are
-      totals over all users, apart from the longest stay above the soft limit.
-
-      User  Policy     First blocked  Blocks  Time refused       Timeline
       bob   strict  2027-01-06 00:01       1       23h 59m  user-0002.svg
       ann   strict  2027-01-05 08:01       1           16h  user-0001.svg
-
-      """
+      """)
     expect replay_log(three_policies, two_weeks_log, "--to 2027-01-06") == CommandResult { stdout }
     expect heading_of(3) == ["cy", "from 2027-01-04 00:00 to 2027-01-06 23:59, as recorded"]
   })
@@ -1012,30 +911,22 @@ test "--from leaves old blocks out of the list and the ranking, and keeps every 
       cy,2027-01-10,4G
 
       """
-    stdout = """
+    stdout = summary_of("""
       3 users from 2027-03-01 00:00 to 2027-03-31 00:00, as recorded
 
-      Policy   Soft limit  Hard limit  Grace  Recovery
       classic    10.0 GiB    15.0 GiB     7d        0m
       steady     10.0 GiB    15.0 GiB     7d        2d
       strict     10.0 GiB    12.0 GiB     1d        2d
 
-                 Users             Refused as  Refused at  Time above    Share     Longest   Grace
-      Policy   blocked  Blocks  grace ran out  hard limit  soft limit  of time  stay above  resets
       classic        1       1             1d          0m  28d 7h 59m    31.5%         26d       1
       steady         1       1             1d          0m  28d 7h 59m    31.5%         26d       1
       strict         2       2             8d          0m  28d 4h 21m    31.3%         26d       1
 
-      A block lasts from a refused write until a write is accepted in full. Times are
-      totals over all users, apart from the longest stay above the soft limit.
-
-      User  Policy      First blocked  Blocks  Time refused       Timeline
       bob   classic  2027-03-12 00:01       1            1d  user-0002.svg
       bob   steady   2027-03-12 00:01       1            1d  user-0002.svg
       bob   strict   2027-03-06 00:01       1            7d  user-0002.svg
       ann   strict   2027-03-04 00:01       1            1d              -
-
-      """
+      """)
     expect replay_log(three_policies, log, "--from 2027-03-01 --draw 1") == CommandResult { stdout }
     expect saved_files() == ["timelines/user-0002.svg"]
     expect heading_of(2) == ["bob", "from 2027-03-01 00:00 to 2027-03-31 00:00, as recorded"]
@@ -1055,26 +946,18 @@ fn replay_half_hour(dates: Str) -> CommandResult {
 
 test "the dates can be times as in a log, and both minutes are included" with scenarios {
   with_tool(() => {
-    stdout = """
+    stdout = summary_of("""
       2 users from 2027-01-04 09:04 to 2027-01-04 09:20, as recorded
 
-      Policy  Soft limit  Hard limit  Grace  Recovery
       quick        100 B       200 B     5m        0m
       tight        100 B       104 B     1h        0m
 
-                Users             Refused as  Refused at  Time above    Share     Longest   Grace
-      Policy  blocked  Blocks  grace ran out  hard limit  soft limit  of time  stay above  resets
       quick         1       1             5m          0m         10m    29.4%         10m       0
       tight         1       1             0m          6m         10m    29.4%         10m       0
 
-      A block lasts from a refused write until a write is accepted in full. Times are
-      totals over all users, apart from the longest stay above the soft limit.
-
-      User  Policy     First blocked  Blocks  Time refused       Timeline
       ann   quick   2027-01-04 09:16       1            5m  user-0001.svg
       ann   tight   2027-01-04 09:15       1            6m  user-0001.svg
-
-      """
+      """)
     expect replay_half_hour("--from 2027-01-04T09:04:30 --to '2027-01-04 09:20'")
       == CommandResult { stdout }
     expect replay_half_hour("--from ' 2027-01-04 09:04' --to '2027-01-04T09:20:59 '")
@@ -1084,24 +967,17 @@ test "the dates can be times as in a log, and both minutes are included" with sc
 
 test "the dates can be one minute" with scenarios {
   with_tool(() => {
-    stdout = """
+    stdout = summary_of("""
       2 users from 2027-01-04 09:10 to 2027-01-04 09:10, as recorded
 
-      Policy  Soft limit  Hard limit  Grace  Recovery
       quick        100 B       200 B     5m        0m
       tight        100 B       104 B     1h        0m
 
-                Users             Refused as  Refused at  Time above    Share     Longest   Grace
-      Policy  blocked  Blocks  grace ran out  hard limit  soft limit  of time  stay above  resets
       quick         0       0             0m          0m          0m     0.0%          0m       0
       tight         0       0             0m          0m          0m     0.0%          0m       0
 
-      A block lasts from a refused write until a write is accepted in full. Times are
-      totals over all users, apart from the longest stay above the soft limit.
-
       Nobody was blocked.
-
-      """
+      """)
     expect replay_half_hour("--from '2027-01-04 09:10' --to '2027-01-04 09:10'")
       == CommandResult { stdout }
   })
@@ -1168,10 +1044,10 @@ test "a bad log is rejected as before, though its fault is outside the dates" wi
 test "grace that began before --from runs out on time, and an old lockout goes on" with scenarios {
   with_tool(() => {
     output = replay_log(three_policies, two_weeks_log, "--from 2027-01-10 --to 2027-01-12").stdout
-    expect listed_in(output) == [
-      ["bob", "steady", "2027-01-12 00:01", "1", "23h 59m", "user-0002.svg"],
-      ["bob", "strict", "2027-01-10 00:00", "2", "1d 15h 59m", "user-0002.svg"],
-    ]
+    expect output.ends_with(list_of("""
+      bob   steady  2027-01-12 00:01       1       23h 59m  user-0002.svg
+      bob   strict  2027-01-10 00:00       2    1d 15h 59m  user-0002.svg
+      """))
   })
 }
 
@@ -1231,11 +1107,13 @@ test "any dates show and count just that part of the whole log's timelines" (
         })
       }
 
-      cells = cells_of(name, output)
-      expect cells[1].to_int() == panels.count(panel => minutes_shaded(panel, "Refused") > 0)
-      expect minutes_in(cells[3]) == panels.sum(panel => minutes_shaded(panel, "Refused: no grace"))
-      expect minutes_in(cells[4]) == panels.sum(panel => minutes_shaded(panel, "Refused: hard"))
-      expect cells[8].to_int() == resets
+      row = results_of(name, output)
+      expect row.users_blocked == panels.count(panel => minutes_shaded(panel, "Refused") > 0)
+      expect minutes_in(row.refused_for_grace)
+        == panels.sum(panel => minutes_shaded(panel, "Refused: no grace"))
+      expect minutes_in(row.refused_at_hard_limit)
+        == panels.sum(panel => minutes_shaded(panel, "Refused: hard"))
+      expect row.resets == resets
       expect panels.sum(panel => panel.of_class("reset").size) == resets
     }
 
@@ -1248,12 +1126,10 @@ test "the example's dates give the summary in README.md" with scenarios {
   with_tool(() => {
     output = replay_log(example_policies, example_log, "--from 2027-01-10 --to 2027-01-12").stdout
     expect output.starts_with("3 users from 2027-01-10 00:00 to 2027-01-12 23:59, as recorded\n")
-    expect output.ends_with("""
-      User  Policy     First blocked  Blocks  Time refused       Timeline
+    expect output.ends_with(list_of("""
       bob   steady  2027-01-12 00:01       1       23h 59m  user-0002.svg
       bob   strict  2027-01-10 00:00       2    1d 15h 59m  user-0002.svg
-
-      """)
+      """))
   })
 }
 
@@ -1268,32 +1144,24 @@ test "an old spike doesn't keep a user off a later month's list" with scenarios 
       ann,2026-12-31,16G
 
       """
-    stdout = """
+    stdout = summary_of("""
       1 user from 2026-12-01 00:00 to 2026-12-31 00:00, as recorded
 
-      Policy   Soft limit  Hard limit  Grace  Recovery
       classic    10.0 GiB    15.0 GiB     7d        0m
       steady     10.0 GiB    15.0 GiB     7d        2d
       strict     10.0 GiB    12.0 GiB     1d        2d
       roomy      12.0 GiB    20.0 GiB     3d       12h
 
-                 Users             Refused as  Refused at  Time above    Share     Longest   Grace
-      Policy   blocked  Blocks  grace ran out  hard limit  soft limit  of time  stay above  resets
       classic        1       1     18d 17h 9m          0m  25d 17h 9m    85.7%  25d 17h 9m       0
       steady         1       1     18d 17h 9m          0m  25d 17h 9m    85.7%  25d 17h 9m       0
       strict         1       1     24d 17h 9m          0m  25d 17h 9m    85.7%  25d 17h 9m       0
       roomy          1       1     14d 3h 26m          0m  17d 3h 26m    57.1%  17d 3h 26m       0
 
-      A block lasts from a refused write until a write is accepted in full. Times are
-      totals over all users, apart from the longest stay above the soft limit.
-
-      User  Policy      First blocked  Blocks  Time refused       Timeline
       ann   classic  2026-12-12 06:52       1    18d 17h 9m  user-0001.svg
       ann   steady   2026-12-12 06:52       1    18d 17h 9m  user-0001.svg
       ann   strict   2026-12-06 06:52       1    24d 17h 9m  user-0001.svg
       ann   roomy    2026-12-16 20:35       1    14d 3h 26m  user-0001.svg
-
-      """
+      """)
     expect replay_log(example_policies, log, "--from 2026-12-01") == CommandResult { stdout }
   })
 }
@@ -1309,32 +1177,24 @@ test "a spike that ends above the soft limit leaves a user at that limit" with s
       ann,2027-02-21,16G
 
       """
-    stdout = """
+    stdout = summary_of("""
       1 user from 2027-02-01 00:00 to 2027-02-21 00:00, as recorded
 
-      Policy   Soft limit  Hard limit  Grace  Recovery
       classic    10.0 GiB    15.0 GiB     7d        0m
       steady     10.0 GiB    15.0 GiB     7d        2d
       strict     10.0 GiB    12.0 GiB     1d        2d
       roomy      12.0 GiB    20.0 GiB     3d       12h
 
-                 Users             Refused as  Refused at  Time above    Share     Longest   Grace
-      Policy   blocked  Blocks  grace ran out  hard limit  soft limit  of time  stay above  resets
       classic        1       1            13d          0m         20d   100.0%         20d       0
       steady         1       1            13d          0m         20d   100.0%         20d       0
       strict         1       1            19d          0m         20d   100.0%         20d       0
       roomy          1       1            17d          0m         20d   100.0%         20d       0
 
-      A block lasts from a refused write until a write is accepted in full. Times are
-      totals over all users, apart from the longest stay above the soft limit.
-
-      User  Policy      First blocked  Blocks  Time refused       Timeline
       ann   classic  2027-02-08 00:01       1           13d  user-0001.svg
       ann   steady   2027-02-08 00:01       1           13d  user-0001.svg
       ann   strict   2027-02-02 00:01       1           19d  user-0001.svg
       ann   roomy    2027-02-04 00:01       1           17d  user-0001.svg
-
-      """
+      """)
     expect replay_log(example_policies, log, "--from 2027-02-01") == CommandResult { stdout }
   })
 }
@@ -1357,29 +1217,21 @@ test "deleting stops at the soft limit until demand is under it" with scenarios 
       ann,2027-01-04 09:11,112
 
       """
-    stdout = """
+    stdout = summary_of("""
       1 user from 2027-01-04 09:00 to 2027-01-04 09:11, as recorded
 
-      Policy  Soft limit  Hard limit  Grace  Recovery
       quick        100 B       120 B     2m        0m
       slow         100 B       120 B     2m        7m
       flat         100 B       100 B     1h        0m
 
-                Users             Refused as  Refused at  Time above    Share     Longest   Grace
-      Policy  blocked  Blocks  grace ran out  hard limit  soft limit  of time  stay above  resets
       quick         1       2             1m          1m          6m    50.0%          3m       2
       slow          1       2             2m          1m          6m    50.0%          3m       0
       flat          1       2             0m          5m          0m     0.0%          0m       0
 
-      A block lasts from a refused write until a write is accepted in full. Times are
-      totals over all users, apart from the longest stay above the soft limit.
-
-      User  Policy     First blocked  Blocks  Time refused  Timeline
       ann   quick   2027-01-04 09:01       2            2m         -
       ann   slow    2027-01-04 09:01       2            3m         -
       ann   flat    2027-01-04 09:01       2            5m         -
-
-      """
+      """)
     expect replay_log(
       "{header}quick,100,120,2,0\nslow,100,120,2,7\nflat,100,100,1h,0\n",
       log,
@@ -1439,26 +1291,19 @@ test "a log that's cut inside its last size is replayed, with a warning" with sc
   options = each("", "--draw 0")
   with_tool(() => {
     log = "{log_header}ann,2027-01-04,9G\nann,2027-01-05,12G\nann,2027-01-20,13"
-    stdout = """
+    stdout = summary_of("""
       1 user from 2027-01-04 00:00 to 2027-01-20 00:00, as recorded
 
-      Policy   Soft limit  Hard limit  Grace  Recovery
       classic    10.0 GiB    15.0 GiB     7d        0m
       steady     10.0 GiB    15.0 GiB     7d        2d
       strict     10.0 GiB    12.0 GiB     1d        2d
 
-                 Users             Refused as  Refused at  Time above    Share     Longest   Grace
-      Policy   blocked  Blocks  grace ran out  hard limit  soft limit  of time  stay above  resets
       classic        0       0             0m          0m       3d 4h    19.8%       3d 4h       1
       steady         0       0             0m          0m       3d 4h    19.8%       3d 4h       1
       strict         0       0             0m          0m       3d 4h    19.8%       3d 4h       1
 
-      A block lasts from a refused write until a write is accepted in full. Times are
-      totals over all users, apart from the longest stay above the soft limit.
-
       Nobody was blocked.
-
-      """
+      """)
     expect replay_log(three_policies, log, options) == CommandResult { stdout, stderr: cut_warning }
   })
 }
