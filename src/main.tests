@@ -600,7 +600,7 @@ test "a log with one reading is replayed and drawn, as a run of one minute" with
 test "a log needs no scale, so its soft limits can be 0" with scenarios {
   with_tool(() => {
     result =
-      replay_log("{header}over,0,1G,7d,0\n", "{log_header}a,2027-01-04,1\nb,2027-01-04 00:03,1")
+      replay_log("{header}over,0,1G,7d,0\n", "{log_header}a,2027-01-04,1\nb,2027-01-04 00:03,1\n")
     expect results_of("over", result.stdout)
       == ResultsRow { time_above: "5m", share_of_time: "62.5%", longest_stay: "4m" }
   })
@@ -788,6 +788,9 @@ fn rows_of(log: SmallLog) -> List<Text> {
   log.map(((user, minute), used) => "{small_names[user]},2027-01-04 09:{minute.zero_pad(2)},{used}")
 }
 
+// The last row has a line break too, or the tool would warn that the log may be cut short.
+fn log_of(rows: [Text]) -> Text { "{log_header}{rows.join("\n")}\n" }
+
 fn timelines_in(folder: Str) -> List<Text?> {
   List.filled_by(4, at => read_file("{folder}/user-000{at + 1}.svg"))
 }
@@ -801,9 +804,9 @@ test "reordering or repeating a log's rows changes no summary or timeline" (
   var shuffled = rows + repeats.map(at => rows[at % rows.size]), rng = random.new(seed)
   rng.shuffle(edit shuffled)
   with_tool(() => {
-    first = replay_log(small_policies, log_header + rows.join("\n"), "--out first")
-    expect first.exit_code == 0 and timelines_in("first")[0] is not none
-    expect replay_log(small_policies, log_header + shuffled.join("\n"), "--out second") == first
+    first = replay_log(small_policies, log_of(rows), "--out first")
+    expect first.exit_code == 0 and first.stderr == "" and timelines_in("first")[0] is not none
+    expect replay_log(small_policies, log_of(shuffled), "--out second") == first
     expect timelines_in("second") == timelines_in("first")
   })
 }
@@ -821,7 +824,7 @@ fn check_list_adds_up(output: Str) {
 
 test "for each policy, the list adds up to the table" (log: SmallLog) with scenarios {
   with_tool(() => {
-    output = replay_log(small_policies, log_header + rows_of(log).join("\n"), "--draw 0").stdout
+    output = replay_log(small_policies, log_of(rows_of(log)), "--draw 0").stdout
     check_list_adds_up(output)
   })
 }
@@ -853,7 +856,7 @@ test "the list has just the refusals that the timelines show, with the worst use
   log: SmallLog,
 ) with scenarios {
   with_tool(() => {
-    output = replay_log(small_policies, log_header + rows_of(log).join("\n")).stdout
+    output = replay_log(small_policies, log_of(rows_of(log))).stdout
     names = Set.of(log.map(((user, _), _) => small_names[user])).keys().sorted()
     expect List.filled_by(names.size, at => heading_of(at + 1)[0]) == names
     check_list_matches_timelines(output, names.size)
@@ -1059,10 +1062,10 @@ fn dates_of(first: Int, last: Int) -> Text {
 test "dates that cover the whole log give the same summary and timelines as none" (log: SmallLog)
     with scenarios {
   minutes = log.map(((_, minute), _) => minute).sorted()
-  text = log_header + rows_of(log).join("\n")
+  text = log_of(rows_of(log))
   with_tool(() => {
     plain = replay_log(small_policies, text, "--out plain")
-    expect plain.exit_code == 0 and timelines_in("plain")[0] is not none
+    expect plain.exit_code == 0 and plain.stderr == "" and timelines_in("plain")[0] is not none
     for at, dates in [
       dates_of(minutes[0], minutes[minutes.size - 1]),
       "--from 1970-01-01",
@@ -1086,8 +1089,8 @@ test "any dates show and count just that part of the whole log's timelines" (
   other: Soon,
 ) with scenarios {
   // Another user makes the log last the whole half hour.
-  others = "{log_header}zed,2027-01-04 09:00,1\nzed,2027-01-04 09:29,35\n"
-  log = others + rows_of(readings).join("\n")
+  others: List<Text> = ["zed,2027-01-04 09:00,1", "zed,2027-01-04 09:29,35"]
+  log = log_of(others + rows_of(readings))
   user_count = 1 + Set.of(readings.map(((user, _), _) => user)).size
   start = picture.time_in("2027-01-04 09:00") + min(one, other)
   end = picture.time_in("2027-01-04 09:00") + max(one, other) + 1
