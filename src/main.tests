@@ -7,6 +7,10 @@ import plot/picture { Panel, minutes_in, position_of }
 import server/scenarios {
   CommandResult, main_host, read_file, run_command, start_command, write_file,
 }
+import ./end_to_end/drawn {
+  check_row_matches_panels, heading_of, minutes_shaded, ranked_by_shading, refusals_in, timeline_of,
+  timelines_in,
+}
 import ./end_to_end/printed { ResultsRow, list_of, listed_in, results_of, summary_of }
 
 const header = "name,soft,hard,grace,recovery\n"
@@ -438,10 +442,6 @@ const compared_policies = "{header}tight,600K,800K,1d,12h\nlonger,700K,900K,2d,0
 const compared_options = "--days 12 --seed 3 --scale 1M"
 const compared_population = Population { seed: 3, scale: 1 << 20, days: 12 }
 
-fn timeline_of(user: Int) -> picture.Picture {
-  picture.parse(read_file("timelines/user-000{user}.svg") else panic("it wasn't saved"))
-}
-
 test "a saved timeline opens in a browser, and shows a name that has markup in it" with scenarios {
   with_tool(() => {
     stdout = summary_of("""
@@ -459,15 +459,10 @@ test "a saved timeline opens in a browser, and shows a name that has markup in i
   })
 }
 
-fn minutes_shaded(panel: Panel, label: Str) -> Int {
-  panel.bands().filter(band => band.label.starts_with(label)).sum(band => band.end - band.start)
-}
-
 // A write that isn't shaded as refused was accepted in full, and only that parts two blocks.
 fn blocks_shaded(panel: Panel, user: UserNumber) -> Int {
   demand = compared_population.demand(user)
-  refusals =
-    panel.bands().filter(band => band.label.starts_with("Refused")).sorted_by(band => band.start)
+  refusals = refusals_in(panel).sorted_by(band => band.start)
   var count = min(refusals.size, 1)
   for at in 1..refusals.size {
     gap = demand[refusals[at - 1].end - 1..refusals[at].start]
@@ -487,14 +482,9 @@ test "each user adds to the table just what their timeline shows" with scenarios
         panels = timelines.map(drawing => drawing.panels[at])
         row = results_of(name, output)
         expect panels.all(panel => panel.heading()[0] == name)
-        expect row.users_blocked == panels.count(panel => minutes_shaded(panel, "Refused") > 0)
+        check_row_matches_panels(row, panels)
         expect row.blocks
           == List.filled_by(user_count, index => blocks_shaded(panels[index], index + 1)).sum()
-        expect minutes_in(row.refused_for_grace)
-          == panels.sum(panel => minutes_shaded(panel, "Refused: no grace"))
-        expect minutes_in(row.refused_at_hard_limit)
-          == panels.sum(panel => minutes_shaded(panel, "Refused: hard limit"))
-        expect row.resets == panels.sum(panel => panel.of_class("reset").size)
         if user_count == 4 {
           expect row.refused_for_grace != "0m"
             and row.refused_at_hard_limit != "0m"
@@ -509,10 +499,7 @@ test "the users who are named and drawn are those whose timelines show most refu
     with scenarios {
   with_tool(() => {
     output = replay_made_up(compared_policies, "--users 9 {compared_options}").stdout
-    ranked = List.filled_by(9, at => at + 1).sorted_by(user => {
-      -timeline_of(user).panels.sum(panel => minutes_shaded(panel, "Refused"))
-    })
-
+    ranked = ranked_by_shading(9)
     names = ranked[..5].map(user => "user {user}").join(", ")
     expect output.ends_with("Blocked longest, over all policies: {names}.\n")
 
@@ -531,12 +518,11 @@ test "the curves and the time above the soft limit are those of each user's repl
     for at, policy in policy_file.parse(compared_policies) {
       var minutes_above = 0, longest_stay = 0
       for user in 1..=3 {
-        drawing = timeline_of(user)
-        expect picture.named(drawing.header, "tspan").map(part => part.text)
+        expect heading_of(user)
           == ["User {user}", "over 12 days, at a scale of 1.0 MiB, with seed 3"]
 
         usage = replay.replay(policy, compared_population.demand(user)).map(minute => minute.usage)
-        check_usage_curve(drawing.panels[at], usage)
+        check_usage_curve(timeline_of(user).panels[at], usage)
         var stay = 0
         for bytes in usage {
           stay = if bytes > policy.soft_limit { stay + 1 } else { 0 }
@@ -569,10 +555,6 @@ fn check_usage_curve(panel: Panel, usage: [Bytes]) {
 
 const log_header = "user,time,used\n"
 const three_policies = "{header}classic,10G,15G,7d,0\nsteady,10G,15G,7d,2d\nstrict,10G,12G,1d,2d\n"
-
-fn heading_of(user: Int) -> List<Text> {
-  picture.named(timeline_of(user).header, "tspan").map(part => part.text)
-}
 
 test "a log with one reading is replayed and drawn, as a run of one minute" with scenarios {
   with_tool(() => {
@@ -791,10 +773,6 @@ fn rows_of(log: SmallLog) -> List<Text> {
 // The last row has a line break too, or the tool would warn that the log may be cut short.
 fn log_of(rows: [Text]) -> Text { "{log_header}{rows.join("\n")}\n" }
 
-fn timelines_in(folder: Str) -> List<Text?> {
-  List.filled_by(4, at => read_file("{folder}/user-000{at + 1}.svg"))
-}
-
 test "reordering or repeating a log's rows changes no summary or timeline" (
   log: SmallLog,
   repeats: List<u8>,
@@ -830,16 +808,11 @@ test "for each policy, the list adds up to the table" (log: SmallLog) with scena
 }
 
 fn check_list_matches_timelines(output: Str, user_count: Int) {
-  ranked = List.filled_by(user_count, at => at + 1).sorted_by(user => {
-    -timeline_of(user).panels.sum(panel => minutes_shaded(panel, "Refused"))
-  })
-
   var shown = List<(Text, Text, Int, Int, Text)>()
-  for user in ranked {
+  for user in ranked_by_shading(user_count) {
     name = heading_of(user)[0]
     for panel in timeline_of(user).panels {
-      refusals = panel.bands().filter(band => band.label.starts_with("Refused"))
-      first = refusals.map(band => band.start).min() else continue
+      first = refusals_in(panel).map(band => band.start).min() else continue
       shown.push(
         (name, panel.heading()[0], first, minutes_shaded(panel, "Refused"), "user-000{user}.svg")
       )
@@ -1111,13 +1084,8 @@ test "any dates show and count just that part of the whole log's timelines" (
       }
 
       row = results_of(name, output)
-      expect row.users_blocked == panels.count(panel => minutes_shaded(panel, "Refused") > 0)
-      expect minutes_in(row.refused_for_grace)
-        == panels.sum(panel => minutes_shaded(panel, "Refused: no grace"))
-      expect minutes_in(row.refused_at_hard_limit)
-        == panels.sum(panel => minutes_shaded(panel, "Refused: hard"))
+      check_row_matches_panels(row, panels)
       expect row.resets == resets
-      expect panels.sum(panel => panel.of_class("reset").size) == resets
     }
 
     check_list_adds_up(output)

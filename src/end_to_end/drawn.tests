@@ -1,0 +1,44 @@
+// Reads the timelines that a run saved, and compares them with its table.
+import plot/picture { Band, Panel, Picture, minutes_in }
+import server/scenarios { read_file }
+import ./printed { ResultsRow }
+
+pub fn timeline_of(user: Int) -> Picture {
+  picture.parse(read_file("timelines/user-000{user}.svg") else panic("it wasn't saved"))
+}
+
+// Returns the files of the first four users, as they were saved.
+pub fn timelines_in(folder: Str) -> List<Text?> {
+  List.filled_by(4, at => read_file("{folder}/user-000{at + 1}.svg"))
+}
+
+// Returns the user's name, and what's said of the run.
+pub fn heading_of(user: Int) -> List<Text> {
+  picture.named(timeline_of(user).header, "tspan").map(part => part.text)
+}
+
+pub fn refusals_in(panel: Panel) -> List<Band> {
+  panel.bands().filter(band => band.label.starts_with("Refused"))
+}
+
+// Adds up the bands whose label starts with this.
+pub fn minutes_shaded(panel: Panel, label: Str) -> Int {
+  panel.bands().filter(band => band.label.starts_with(label)).sum(band => band.end - band.start)
+}
+
+// Returns the users with the most minutes shaded as refused first, and by number in a tie.
+pub fn ranked_by_shading(user_count: Int) -> List<Int> {
+  List.filled_by(user_count, at => at + 1).sorted_by(user => {
+    -timeline_of(user).panels.sum(panel => minutes_shaded(panel, "Refused"))
+  })
+}
+
+// `panels` has each user's panel for the row's policy.
+pub fn check_row_matches_panels(row: ResultsRow, panels: [Panel]) {
+  expect row.users_blocked == panels.count(panel => minutes_shaded(panel, "Refused") > 0)
+  expect minutes_in(row.refused_for_grace)
+    == panels.sum(panel => minutes_shaded(panel, "Refused: no grace"))
+  expect minutes_in(row.refused_at_hard_limit)
+    == panels.sum(panel => minutes_shaded(panel, "Refused: hard limit"))
+  expect row.resets == panels.sum(panel => panel.of_class("reset").size)
+}
