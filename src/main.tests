@@ -8,21 +8,24 @@ import server/scenarios {
   CommandResult, main_host, read_file, run_command, start_command, write_file,
 }
 import ./end_to_end/drawn {
-  check_row_matches_panels, heading_of, minutes_shaded, ranked_by_shading, refusals_in, timeline_of,
-  timelines_in,
+  check_list_matches_timelines, check_row_matches_panels, heading_of, ranked_by_shading,
+  refusals_in, timeline_of, timelines_in,
 }
-import ./end_to_end/printed { ResultsRow, list_of, listed_in, results_of, summary_of }
+import ./end_to_end/inputs {
+  SmallLog, Soon, example_policies, log_header, log_of, policy_header, rows_of, small_names,
+  small_policies, three_policies, two_weeks_log, two_weeks_summary,
+}
+import ./end_to_end/printed { ResultsRow, check_list_adds_up, list_of, results_of, summary_of }
 
-const header = "name,soft,hard,grace,recovery\n"
-
-fn with_tool(scene: fn()) {
-  policies = "{header}tight,1M,1.2M,1h,1d\nloose,1G,2G,7d,0\n"
+// The machine starts with just in.csv, which has two policies.
+pub fn with_tool(scene: fn()) {
+  policies = "{policy_header}tight,1M,1.2M,1h,1d\nloose,1G,2G,7d,0\n"
   scenarios.run(main, autostart: false, files: [("in.csv", policies)], scene)
 }
 
 // A run may never remove a file, and one that's refused has to leave them all as they were. Both
 // are checked here, so that no test has to.
-fn run_tool(arguments: Str) -> CommandResult {
+pub fn run_tool(arguments: Str) -> CommandResult {
   before = all_files()
   result = run_command(arguments)
   after = all_files()
@@ -31,32 +34,36 @@ fn run_tool(arguments: Str) -> CommandResult {
   result
 }
 
-fn replay_made_up(policies: Str, options: Str = "") -> CommandResult {
+pub fn replay_made_up(policies: Str, options: Str = "") -> CommandResult {
   write_file("in.csv", policies)
   run_tool("in.csv {options}")
 }
 
-fn replay_log(policies: Str, log: Str, options: Str = "") -> CommandResult {
+pub fn replay_log(policies: Str, log: Str, options: Str = "") -> CommandResult {
   write_file("in.csv", policies)
   write_file("usage.csv", log)
   run_tool("in.csv --usage usage.csv {options}")
 }
 
-fn all_files() -> Map<Text, List<u8>> { main_host().edit_disk(disk => copy disk.files) }
+pub fn all_files() -> Map<Text, List<u8>> { main_host().edit_disk(disk => copy disk.files) }
 
 // Returns the path of every file but the policies and the log.
-fn saved_files() -> List<Text> {
+pub fn saved_files() -> List<Text> {
   all_files().keys().filter(path => path is not "in.csv" | "usage.csv").sorted()
 }
 
-fn rejection(message: Str) -> CommandResult {
+pub fn rejection(message: Str) -> CommandResult {
   CommandResult { exit_code: 2, stderr: "graceplot: {message}\n" }
+}
+
+pub fn old_timelines_warning(count: Int) -> Text {
+  "graceplot: timelines left from earlier runs: {count}\n"
 }
 
 test "the table compares the policies" with scenarios {
   with_tool(() => {
     output = replay_made_up(
-      "{header}no-room,0,0,7d,0\nalways-over,0,1G,7d,0\nroomy,1G,1G,0,0\n",
+      "{policy_header}no-room,0,0,7d,0\nalways-over,0,1G,7d,0\nroomy,1G,1G,0,0\n",
       "--users 3 --days 2 --scale 1M",
     ).stdout
     expect output.starts_with("3 users over 2 days, at a scale of 1.0 MiB, with seed 1\n")
@@ -67,56 +74,15 @@ test "the table compares the policies" with scenarios {
   })
 }
 
-test "the defaults are those in README.md" with scenarios {
-  with_tool(() => {
-    write_file("in.csv", "{header}a,1M,9M,0,0\nb,4M,9M,0,0\nc,3M,9M,0,0\nd,2M,9M,0,0\n")
-    expect run_tool("in.csv --days 1 --draw 0").stdout.starts_with("100 users over 1 day,")
-    expect run_tool("in.csv --users 1 --draw 0").stdout
-      .starts_with("1 user over 60 days, at a scale of 2.0 MiB, with seed 1\n")
-  })
-}
-
-const example_policies: Str = embed "../examples/policies.csv"
-
-test "the example's policies are read as README.md describes them" with scenarios {
-  with_tool(() => {
-    expect replay_made_up(example_policies, "--users 1 --days 1").stdout.contains("""
-      classic    10.0 GiB    15.0 GiB     7d        0m
-      steady     10.0 GiB    15.0 GiB     7d        2d
-      strict     10.0 GiB    12.0 GiB     1d        2d
-      roomy      12.0 GiB    20.0 GiB     3d       12h
-      """)
-  })
-}
-
 test "roomy's eight lockouts are eight blocks, with limits in G or in K" with scenarios {
   unit = each("G", "K")
   with_tool(() => {
-    output =
-      replay_made_up("{header}roomy,12{unit},20{unit},3d,12h\n", "--scale 10{unit} --draw 0").stdout
+    output = replay_made_up(
+      "{policy_header}roomy,12{unit},20{unit},3d,12h\n",
+      "--scale 10{unit} --draw 0",
+    ).stdout
     row = results_of("roomy", output)
     expect row.users_blocked == 7 and row.blocks == 8
-  })
-}
-
-test "the example gives the table in README.md" with scenarios {
-  with_tool(() => {
-    stdout = summary_of("""
-      100 users over 60 days, at a scale of 10.0 GiB, with seed 1
-
-      classic    10.0 GiB    15.0 GiB     7d        0m
-      steady     10.0 GiB    15.0 GiB     7d        2d
-      strict     10.0 GiB    12.0 GiB     1d        2d
-      roomy      12.0 GiB    20.0 GiB     3d       12h
-
-      classic       23      48      8d 20h 7m   9d 12h 45m  606d 20h 10m    10.1%  10d 10h 33m     352
-      steady        29     144     40d 8h 30m    9d 9h 30m   582d 14h 5m     9.7%      10d 10h     221
-      strict        65     544    205d 7h 12m  20d 16h 14m   482d 8h 11m     8.0%   8d 23h 44m     227
-      roomy          7       8    10d 19h 15m           0m  130d 13h 59m     2.2%   8d 23h 11m     109
-
-      Blocked longest, over all policies: user 58, user 44, user 14, user 50, user 84.
-      """)
-    expect replay_made_up(example_policies, "--draw 0") == CommandResult { stdout }
   })
 }
 
@@ -156,7 +122,7 @@ test "a block at the hard limit lasts through deletions, or for the whole run" w
       Blocked longest, over all policies: user 6, user 5, user 4, user 2, user 1.
       """)
     expect replay_made_up(
-      "{header}nothing,0,0,0,0\nwall,8G,8G,7d,0\n",
+      "{policy_header}nothing,0,0,0,0\nwall,8G,8G,7d,0\n",
       "--users 6 --days 20 --scale 10G --draw 0",
     ) == CommandResult { stdout }
   })
@@ -178,7 +144,7 @@ test "a block lasts through resets, and through a change in the reason for refus
       Blocked longest, over all policies: user 6, user 5, user 3, user 4, user 1.
       """)
     expect replay_made_up(
-      "{header}instant,7G,20G,0,0\nremembers,7G,20G,2d,30d\nboth,7G,8G,6h,1d\n",
+      "{policy_header}instant,7G,20G,0,0\nremembers,7G,20G,2d,30d\nboth,7G,8G,6h,1d\n",
       "--users 6 --days 30 --scale 10G --draw 0",
     ) == CommandResult { stdout }
   })
@@ -246,24 +212,22 @@ fn quiet_summary(seed: Int) -> Text {
     """)
 }
 
-fn warning(count: Int) -> Text { "graceplot: timelines left from earlier runs: {count}\n" }
-
 test "a run says how many timelines are left from earlier runs, and keeps them" with scenarios {
   with_tool(() => {
-    write_file("in.csv", "{header}week,10G,15G,7d,12h\n")
+    write_file("in.csv", "{policy_header}week,10G,15G,7d,12h\n")
     kept = ["user-0009.svg", "user-10000.svg", "user-7.svg", "user-0009.svg.bak", "notes.txt"]
     write_file("timelines/user-0001.svg", "old\n")
     for name in kept { write_file("timelines/{name}", "old\n") }
 
     expect run_tool("in.csv --users 3 --days 2")
-      == CommandResult { stdout: quiet_summary(1), stderr: warning(2) }
+      == CommandResult { stdout: quiet_summary(1), stderr: old_timelines_warning(2) }
     expect kept.all(name => read_file("timelines/{name}") == "old\n")
     [first, second, third] =
       [1, 2, 3].map(user => read_file("timelines/user-000{user}.svg")) else panic("there are three")
     expect [first, second, third].all(svg => svg is some(text) and text.contains("seed 1"))
 
     expect run_tool("in.csv --users 3 --days 2 --seed 2 --draw 1")
-      == CommandResult { stdout: quiet_summary(2), stderr: warning(4) }
+      == CommandResult { stdout: quiet_summary(2), stderr: old_timelines_warning(4) }
     expect kept.all(name => read_file("timelines/{name}") == "old\n")
     expect read_file("timelines/user-0001.svg") is some(new) and new.contains("seed 2")
     expect read_file("timelines/user-0002.svg") == second
@@ -318,7 +282,8 @@ test "whatever the folder holds, a run writes just what it draws, and counts the
 
       left = timelines.size - drawn.size + strays.count(stray => stray.is_counted)
       expect result.exit_code == 0
-      expect result.stderr == if left == 0 or run.draw == 0 { "" } else { warning(left) }
+      expect result.stderr
+        == if left == 0 or run.draw == 0 { "" } else { old_timelines_warning(left) }
     }
   })
 }
@@ -365,9 +330,9 @@ test "bad input is rejected with a reason" with scenarios {
         == rejection("--scale has to be a size from 1 byte to 128P, such as 10G")
     }
 
-    expect replay_made_up("{header}a,2,1,0,0")
+    expect replay_made_up("{policy_header}a,2,1,0,0")
       == rejection("in.csv: line 2: the soft limit is above the hard limit")
-    expect replay_made_up("{header}a,0,1,0,0")
+    expect replay_made_up("{policy_header}a,0,1,0,0")
       == rejection("give --scale, since the median soft limit is 0 or above 128P")
   })
 }
@@ -417,7 +382,7 @@ test "a reader that goes away costs no timeline, and the lost summary is reporte
   with_tool(() => {
     expect run_tool("in.csv --users 3 --days 1 --draw {draw} --out read").exit_code == 0
     write_file("unread/user-0009.svg", "old")
-    of_old = if draw == 0 { "" } else { warning(1) }
+    of_old = if draw == 0 { "" } else { old_timelines_warning(1) }
     expect run_with_no_reader("in.csv --users 3 --days 1 --draw {draw} --out unread")
       == CommandResult {
         exit_code: 3,
@@ -438,7 +403,7 @@ test "a lost summary and a timeline that can't be saved are both reported" with 
 }
 
 // These users meet both kinds of refusal under each policy, and have resets.
-const compared_policies = "{header}tight,600K,800K,1d,12h\nlonger,700K,900K,2d,0\n"
+const compared_policies = "{policy_header}tight,600K,800K,1d,12h\nlonger,700K,900K,2d,0\n"
 const compared_options = "--days 12 --seed 3 --scale 1M"
 const compared_population = Population { seed: 3, scale: 1 << 20, days: 12 }
 
@@ -453,8 +418,10 @@ test "a saved timeline opens in a browser, and shows a name that has markup in i
 
       Nobody was blocked.
       """)
-    expect replay_made_up("{header}R&D <lab>,10G,12G,1d,2d\n", "--users 1 --days 30 --scale 14G")
-      == CommandResult { stdout }
+    expect replay_made_up(
+      "{policy_header}R&D <lab>,10G,12G,1d,2d\n",
+      "--users 1 --days 30 --scale 14G",
+    ) == CommandResult { stdout }
     expect timeline_of(1).panels.map(panel => panel.heading()[0]) == ["R&D <lab>"]
   })
 }
@@ -553,9 +520,6 @@ fn check_usage_curve(panel: Panel, usage: [Bytes]) {
   }
 }
 
-const log_header = "user,time,used\n"
-const three_policies = "{header}classic,10G,15G,7d,0\nsteady,10G,15G,7d,2d\nstrict,10G,12G,1d,2d\n"
-
 test "a log with one reading is replayed and drawn, as a run of one minute" with scenarios {
   with_tool(() => {
     stdout = summary_of("""
@@ -581,8 +545,10 @@ test "a log with one reading is replayed and drawn, as a run of one minute" with
 
 test "a log needs no scale, so its soft limits can be 0" with scenarios {
   with_tool(() => {
-    result =
-      replay_log("{header}over,0,1G,7d,0\n", "{log_header}a,2027-01-04,1\nb,2027-01-04 00:03,1\n")
+    result = replay_log(
+      "{policy_header}over,0,1G,7d,0\n",
+      "{log_header}a,2027-01-04,1\nb,2027-01-04 00:03,1\n",
+    )
     expect results_of("over", result.stdout)
       == ResultsRow { time_above: "5m", share_of_time: "62.5%", longest_stay: "4m" }
   })
@@ -621,41 +587,6 @@ test "a log can't be given with an option for made-up users, even at its default
   })
 }
 
-const two_weeks_log = """
-  time,user,used
-  2027-01-04,ann,8G
-  2027-01-04,bob,9G
-  2027-01-04,cy,4G
-  2027-01-06,ann,14G
-  2027-01-06,bob,11G
-  2027-01-07,ann,7G
-  2027-01-10,bob,11.5G
-  2027-01-11,bob,9.5G
-  2027-01-12,bob,11G
-  2027-01-18,ann,9G
-  2027-01-18,bob,13G
-  2027-01-18,cy,6G
-
-  """
-
-fn two_weeks_summary(anns_timeline: Str) -> Text {
-  summary_of("""
-    3 users from 2027-01-04 00:00 to 2027-01-18 00:00, as recorded
-
-    classic    10.0 GiB    15.0 GiB     7d        0m
-    steady     10.0 GiB    15.0 GiB     7d        2d
-    strict     10.0 GiB    12.0 GiB     1d        2d
-
-    classic        0       0             0m          0m   14d 7h 41m    34.1%      6d 16h       2
-    steady         1       1             6d          0m   14d 7h 41m    34.1%      6d 16h       1
-    strict         2       3    10d 23h 59m          8h  13d 20h 31m    33.0%      6d 16h       1
-
-    bob   steady  2027-01-12 00:01       1            6d  user-0002.svg
-    bob   strict  2027-01-06 00:01       2   10d 15h 59m  user-0002.svg
-    ann   strict  2027-01-05 08:01       1           16h  {anns_timeline.pad_start(13)}
-    """)
-}
-
 test "a log's summary lists whom to warn, and the timelines that this run draws" with scenarios {
   with_tool(() => {
     expect replay_log(three_policies, two_weeks_log)
@@ -682,7 +613,7 @@ test "a log's summary lists whom to warn, and the timelines that this run draws"
       """
     write_file("timelines/user-0002.svg", "old")
     expect replay_log(three_policies, "{rewritten}\n".replace("\n", "\r\n"), "--draw 1")
-      == CommandResult { stdout: two_weeks_summary("-"), stderr: warning(2) }
+      == CommandResult { stdout: two_weeks_summary("-"), stderr: old_timelines_warning(2) }
     expect read_file("timelines/user-0002.svg") == bobs
   })
 }
@@ -718,7 +649,7 @@ test "a recorded dip is measured to the minute, with its line rounded down" with
       ann   slower  2027-01-04 09:13       1            8m         -
       """)
     expect replay_log(
-      "{header}quick,100,200,5,0\nslow,100,200,5,4\nslower,100,200,5,5\n",
+      "{policy_header}quick,100,200,5,0\nslow,100,200,5,4\nslower,100,200,5,5\n",
       log,
       "--draw 0",
     ) == CommandResult { stdout }
@@ -750,28 +681,11 @@ test "a log can have a leap day, a huge size and a name with markup in it" with 
       Zoe        small   2028-02-28 23:30       1            1m  user-0002.svg
       ann        small   2028-02-29 12:00       1            1m  user-0003.svg
       """)
-    expect replay_log("{header}small,1G,2G,1h,0\nvast,4000P,8000P,0,0\n", log)
+    expect replay_log("{policy_header}small,1G,2G,1h,0\nvast,4000P,8000P,0,0\n", log)
       == CommandResult { stdout }
     expect heading_of(1) == ["R&D <lab>", "from 2028-02-28 23:00 to 2028-03-01 01:00, as recorded"]
   })
 }
-
-type Quarter = Int where 0 <= it <= 3
-type Soon = Int where 0 <= it <= 29
-type Level = Int where 0 <= it <= 40
-
-// A size for some of four users, in some minutes of half an hour.
-type SmallLog = Map<(Quarter, Soon), Level> where not it.is_empty()
-
-const small_policies = "{header}wall,20,20,0,0\nquick,10,30,2,0\nslow,10,30,5,4\n"
-const small_names: List<Text> = ["Zoe", "ann", "b c", "\u{e9}"]
-
-fn rows_of(log: SmallLog) -> List<Text> {
-  log.map(((user, minute), used) => "{small_names[user]},2027-01-04 09:{minute.zero_pad(2)},{used}")
-}
-
-// The last row has a line break too, or the tool would warn that the log may be cut short.
-fn log_of(rows: [Text]) -> Text { "{log_header}{rows.join("\n")}\n" }
 
 test "reordering or repeating a log's rows changes no summary or timeline" (
   log: SmallLog,
@@ -789,40 +703,11 @@ test "reordering or repeating a log's rows changes no summary or timeline" (
   })
 }
 
-fn check_list_adds_up(output: Str) {
-  for name in ["wall", "quick", "slow"] {
-    total = results_of(name, output)
-    rows = listed_in(output).filter(row => row.policy == name)
-    expect total.users_blocked == rows.size
-    expect total.blocks == rows.sum(row => row.blocks)
-    expect minutes_in(total.refused_for_grace) + minutes_in(total.refused_at_hard_limit)
-      == rows.sum(row => minutes_in(row.time_refused))
-  }
-}
-
 test "for each policy, the list adds up to the table" (log: SmallLog) with scenarios {
   with_tool(() => {
     output = replay_log(small_policies, log_of(rows_of(log)), "--draw 0").stdout
     check_list_adds_up(output)
   })
-}
-
-fn check_list_matches_timelines(output: Str, user_count: Int) {
-  var shown = List<(Text, Text, Int, Int, Text)>()
-  for user in ranked_by_shading(user_count) {
-    name = heading_of(user)[0]
-    for panel in timeline_of(user).panels {
-      first = refusals_in(panel).map(band => band.start).min() else continue
-      shown.push(
-        (name, panel.heading()[0], first, minutes_shaded(panel, "Refused"), "user-000{user}.svg")
-      )
-    }
-  }
-
-  expect listed_in(output).map(row => {
-    first = picture.time_in(row.first_blocked)
-    (row.user, row.policy, first, minutes_in(row.time_refused), row.timeline)
-  }) == shown
 }
 
 test "the list has just the refusals that the timelines show, with the worst users first" (
@@ -833,18 +718,6 @@ test "the list has just the refusals that the timelines show, with the worst use
     names = Set.of(log.map(((user, _), _) => small_names[user])).keys().sorted()
     expect List.filled_by(names.size, at => heading_of(at + 1)[0]) == names
     check_list_matches_timelines(output, names.size)
-  })
-}
-
-const example_log: Str = embed "../examples/usage.csv"
-
-test "the example's log gives the list in README.md" with scenarios {
-  with_tool(() => {
-    expect replay_log(example_policies, example_log, "--draw 1").stdout.ends_with(list_of("""
-      bob   steady  2027-01-12 00:01       1            6d  user-0002.svg
-      bob   strict  2027-01-06 00:01       2   10d 15h 59m  user-0002.svg
-      ann   strict  2027-01-05 08:01       1           16h              -
-      """))
   })
 }
 
@@ -917,7 +790,7 @@ fn replay_half_hour(dates: Str) -> CommandResult {
     bob,2027-01-04 09:25,50
 
     """
-  replay_log("{header}quick,100,200,5,0\ntight,100,104,1h,0\n", log, dates)
+  replay_log("{policy_header}quick,100,200,5,0\ntight,100,104,1h,0\n", log, dates)
 }
 
 test "the dates can be times as in a log, and both minutes are included" with scenarios {
@@ -1093,17 +966,6 @@ test "any dates show and count just that part of the whole log's timelines" (
   })
 }
 
-test "the example's dates give the summary in README.md" with scenarios {
-  with_tool(() => {
-    output = replay_log(example_policies, example_log, "--from 2027-01-10 --to 2027-01-12").stdout
-    expect output.starts_with("3 users from 2027-01-10 00:00 to 2027-01-12 23:59, as recorded\n")
-    expect output.ends_with(list_of("""
-      bob   steady  2027-01-12 00:01       1       23h 59m  user-0002.svg
-      bob   strict  2027-01-10 00:00       2    1d 15h 59m  user-0002.svg
-      """))
-  })
-}
-
 test "an old spike doesn't keep a user off a later month's list" with scenarios {
   with_tool(() => {
     log = """
@@ -1204,7 +1066,7 @@ test "deleting stops at the soft limit until demand is under it" with scenarios 
       ann   flat    2027-01-04 09:01       2            5m         -
       """)
     expect replay_log(
-      "{header}quick,100,120,2,0\nslow,100,120,2,7\nflat,100,100,1h,0\n",
+      "{policy_header}quick,100,120,2,0\nslow,100,120,2,7\nflat,100,100,1h,0\n",
       log,
       "--draw 0",
     ) == CommandResult { stdout }
@@ -1305,7 +1167,7 @@ test "wherever a log is cut inside a line, it's refused or replayed with one war
 
 test "a policy file needs no line break at its end" with scenarios {
   with_tool(() => {
-    result = replay_log("{header}week,10G,15G,7d,12", "{log_header}ann,2027-01-04,8G\n")
+    result = replay_log("{policy_header}week,10G,15G,7d,12", "{log_header}ann,2027-01-04,8G\n")
     expect result.exit_code == 0 and result.stderr == ""
   })
 }
@@ -1327,6 +1189,7 @@ test "a missing quote is blamed on its own row, in a log or a policy file" with 
     expect replay_log(three_policies, log) == rejection("usage.csv: {problem}, on line 2 {hint}")
 
     rows = "a,10G,15G,7d,0\n\nb,\"10G,15G,7d,0\nc,10G,15G,7d,0\n\"d, e\",10G,15G,7d,0\n"
-    expect replay_made_up("{header}{rows}") == rejection("in.csv: {problem}, on line 4 {hint}")
+    expect replay_made_up("{policy_header}{rows}")
+      == rejection("in.csv: {problem}, on line 4 {hint}")
   })
 }

@@ -1,7 +1,7 @@
 // Reads the timelines that a run saved, and compares them with its table.
 import plot/picture { Band, Panel, Picture, minutes_in }
 import server/scenarios { read_file }
-import ./printed { ResultsRow }
+import ./printed { ResultsRow, listed_in }
 
 pub fn timeline_of(user: Int) -> Picture {
   picture.parse(read_file("timelines/user-000{user}.svg") else panic("it wasn't saved"))
@@ -41,4 +41,22 @@ pub fn check_row_matches_panels(row: ResultsRow, panels: [Panel]) {
   expect minutes_in(row.refused_at_hard_limit)
     == panels.sum(panel => minutes_shaded(panel, "Refused: hard limit"))
   expect row.resets == panels.sum(panel => panel.of_class("reset").size)
+}
+
+pub fn check_list_matches_timelines(output: Str, user_count: Int) {
+  var shown = List<(Text, Text, Int, Int, Text)>()
+  for user in ranked_by_shading(user_count) {
+    name = heading_of(user)[0]
+    for panel in timeline_of(user).panels {
+      first = refusals_in(panel).map(band => band.start).min() else continue
+      shown.push(
+        (name, panel.heading()[0], first, minutes_shaded(panel, "Refused"), "user-000{user}.svg")
+      )
+    }
+  }
+
+  expect listed_in(output).map(row => {
+    first = picture.time_in(row.first_blocked)
+    (row.user, row.policy, first, minutes_in(row.time_refused), row.timeline)
+  }) == shown
 }

@@ -1,5 +1,6 @@
 // Writes the summary that a test expects, and reads the one that the tool printed. It uses none of
 // the tool's own code.
+import plot/picture { minutes_in }
 
 const policy_headings: List<Text> = ["Policy", "Soft limit", "Hard limit", "Grace", "Recovery"]
 
@@ -110,3 +111,14 @@ fn cells_in(row: Str) -> List<Text> {
 }
 
 fn count_in(cell: Str) -> Int { cell.to_int() else panic("it isn't a number") }
+
+pub fn check_list_adds_up(output: Str) {
+  for name in ["wall", "quick", "slow"] {
+    total = results_of(name, output)
+    rows = listed_in(output).filter(row => row.policy == name)
+    expect total.users_blocked == rows.size
+    expect total.blocks == rows.sum(row => row.blocks)
+    expect minutes_in(total.refused_for_grace) + minutes_in(total.refused_at_hard_limit)
+      == rows.sum(row => minutes_in(row.time_refused))
+  }
+}
