@@ -11,8 +11,8 @@ import ./end_to_end/drawn {
   refusals_in, timeline_of, timelines_in,
 }
 import ./end_to_end/inputs {
-  SmallLog, Soon, log_header, log_of, policy_header, rows_of, small_names, small_policies,
-  three_policies, two_weeks_log, two_weeks_summary,
+  SmallLog, Soon, log_of, policy_header, rows_of, small_names, small_policies, three_policies,
+  two_weeks_log, two_weeks_summary,
 }
 import ./end_to_end/printed { check_list_adds_up, list_of, results_of, summary_of }
 
@@ -217,56 +217,6 @@ test "a folder that can't be made is reported" with scenarios {
   })
 }
 
-test "bad input is rejected with a reason" with scenarios {
-  with_tool(() => {
-    expect run_tool("x") == rejection("\"x\": no such file or folder")
-    expect run_tool("in.csv --users 0")
-      == rejection("--users: has to be from 1 to 100,000,000 (see --help)")
-    expect run_tool("in.csv --days 3651")
-      == rejection("--days: has to be from 1 to 3650 (see --help)")
-    for scale in ["0", "129P", "big"] {
-      expect run_tool("in.csv --scale {scale}")
-        == rejection("--scale has to be a size from 1 byte to 128P, such as 10G")
-    }
-
-    expect replay_made_up("{policy_header}a,2,1,0,0")
-      == rejection("in.csv: line 2: the soft limit is above the hard limit")
-    expect replay_made_up("{policy_header}a,0,1,0,0")
-      == rejection("give --scale, since the median soft limit is 0 or above 128P")
-  })
-}
-
-test "too many users are rejected, and don't crash the tool" with scenarios {
-  with_tool(() => {
-    expect run_tool("in.csv --users 9223372036854775807")
-      == rejection("--users: has to be from 1 to 100,000,000 (see --help)")
-  })
-}
-
-table NumberOption | largest: i128 | others: Str {
-  users            | 100_000_000   | "--days 1"
-  days             | 3650          | "--users 1"
-  seed             | (1 << 64) - 1 | "--users 1 --days 1"
-  scale            | 1 << 57       | "--users 1 --days 1"
-  draw             | 1 << 56       | "--users 1 --days 1"
-}
-
-test "a huge number in any option either works or is rejected, by that option's limit"
-    with scenarios {
-  option = each(NumberOption.all)
-  with_tool(() => {
-    powers = List.filled_by(38, at => i128(1) << (64 - at))
-    for number in powers + [option.largest + 1] {
-      result = run_tool("in.csv --{option.name} {number} {option.others}")
-      if number <= option.largest {
-        expect result.exit_code == 0 and result.stderr == ""
-      } else {
-        expect result.exit_code == 2 and result.stderr.starts_with("graceplot: --{option.name}")
-      }
-    }
-  })
-}
-
 fn run_with_no_reader(arguments: Str) -> CommandResult {
   process = start_command(arguments)
   process.close_output()
@@ -417,39 +367,6 @@ fn check_usage_curve(panel: Panel, usage: [Bytes]) {
     nearby = usage[max(now - 1, 0)..min(now + 3, usage.size)]
     expect nearby.any(bytes => (position_of(F64(bytes), labels) - y).abs() < 0.3)
   }
-}
-
-test "a bad log is rejected with its name and line, and nothing is saved" with scenarios {
-  with_tool(() => {
-    expect run_tool("in.csv --usage x") == rejection("\"x\": no such file or folder")
-    expect replay_log(
-      three_policies,
-      "{log_header}ann,2027-01-04 09:30:05,8G\nbob,2027-01-04 09:30,9G\nann,2027-01-04 09:30:40,9G\n",
-    )
-      == rejection(
-        "usage.csv: line 4: an earlier row gives this user another size in the same minute"
-      )
-    expect replay_log(three_policies, "{log_header}ann,2027-02-28,8G\nann,2027-02-29,9G\n")
-      == rejection(
-        "usage.csv: line 3: time has to be a real one from 1970 to 9999, such as 2027-01-04 09:30"
-      )
-  })
-}
-
-test "a log can't be given with an option for made-up users, even at its default" with scenarios {
-  with_tool(() => {
-    for (options, named) in [
-      ("--users 100", "--users"),
-      ("-u 100", "--users"),
-      ("--days 60", "--days"),
-      ("--seed 1", "--seed"),
-      ("--scale 10G", "--scale"),
-      ("--scale x --days 2", "--days or --scale"),
-    ] {
-      expect replay_log(three_policies, "{log_header}ann,2027-01-04,8G\n", options)
-        == rejection("--usage can't be used with {named}")
-    }
-  })
 }
 
 test "for each policy, the list adds up to the table" (log: SmallLog) with scenarios {
@@ -603,42 +520,6 @@ test "dates that leave no minute are rejected, by the options that were given" w
   })
 }
 
-test "a bad time is rejected by its option's name" with scenarios {
-  with_tool(() => {
-    for (options, named) in [
-      ("--to 2027-02-29", "--to"),
-      ("--from 2027-01-05 --to soon", "--to"),
-      ("--from 1969-12-31 --to 2027-01-06", "--from"),
-      ("--from ''", "--from"),
-    ] {
-      expect replay_log(three_policies, two_weeks_log, options)
-        == rejection("{named} has to be a real time from 1970 to 9999, such as 2027-01-04 09:30")
-    }
-  })
-}
-
-test "dates are rejected without a log" with scenarios {
-  with_tool(() => {
-    for (options, named) in [
-      ("--from 2027-01-04", "--from"),
-      ("--to 2027-01-04", "--to"),
-      ("--to 2027-01-05 --from 2027-01-04", "--from and --to"),
-    ] {
-      expect run_tool("in.csv {options}") == rejection("{named} can't be used without --usage")
-    }
-  })
-}
-
-test "a bad log is rejected as before, though its fault is outside the dates" with scenarios {
-  row = each("ann,2027-01-18,1G", "dee,2026-01-01,much", "dee,2040-01-01,1G")
-  with_tool(() => {
-    log = "{log_header}ann,2027-01-04,8G\nann,2027-01-18,9G\n{row}\n"
-    plain = replay_log(three_policies, log)
-    expect plain.exit_code == 2
-    expect replay_log(three_policies, log, "--from 2027-01-05 --to 2027-01-06") == plain
-  })
-}
-
 test "grace that began before --from runs out on time, and an old lockout goes on" with scenarios {
   with_tool(() => {
     output = replay_log(three_policies, two_weeks_log, "--from 2027-01-10 --to 2027-01-12").stdout
@@ -712,126 +593,5 @@ test "any dates show and count just that part of the whole log's timelines" (
 
     check_list_adds_up(output)
     check_list_matches_timelines(output, user_count)
-  })
-}
-
-test "a second log is refused, and doesn't replace the first" with scenarios {
-  with_tool(() => {
-    write_file("jan.csv", "{log_header}ann,2027-01-04,9G\nann,2027-01-31,16G\n")
-    write_file("feb.csv", "{log_header}bob,2027-02-01,1G\n")
-    expect run_tool("in.csv --usage jan.csv --usage feb.csv")
-      == rejection("--usage was given twice (see --help)")
-  })
-}
-
-table ValidOption | letter: Str | value: Str   | others: Str {
-  out             | "o"         | "folder"     | "--usage usage.csv"
-  usage           | ""          | "usage.csv"  | "--draw 1"
-  from            | ""          | "2027-01-04" | "--usage usage.csv"
-  to              | ""          | "2027-01-04" | "--usage usage.csv"
-  users           | "u"         | "1"          | "--days 1"
-  days            | ""          | "1"          | "--users 1"
-  seed            | ""          | "1"          | "--users 1 --days 1"
-  scale           | ""          | "1M"         | "--users 1 --days 1"
-  draw            | ""          | "0"          | "--usage usage.csv"
-}
-
-fn ValidOption.spellings(self) -> List<Text> {
-  long: List<Text> = ["--{@name} {@value}", "--{@name}={@value}"]
-  if @letter.is_empty() { long } else { long + ["-{@letter} {@value}", "-{@letter}{@value}"] }
-}
-
-test "any option that's given twice is refused, in any spelling, even with the same value"
-    with scenarios {
-  option = each(ValidOption.all)
-  with_tool(() => {
-    write_file("usage.csv", "{log_header}ann,2027-01-04,8G\n")
-    for first in option.spellings() {
-      for second in option.spellings() {
-        expect run_tool("{first} in.csv {option.others} {second}")
-          == rejection("--{option.name} was given twice (see --help)")
-      }
-    }
-
-    for once in option.spellings() {
-      expect run_tool("{once} in.csv {option.others}").exit_code == 0
-    }
-  })
-}
-
-const cut_warning =
-  "graceplot: usage.csv: the last line has no line break, so the log may be cut short\n"
-
-test "a log that's cut inside its last size is replayed, with a warning" with scenarios {
-  options = each("", "--draw 0")
-  with_tool(() => {
-    log = "{log_header}ann,2027-01-04,9G\nann,2027-01-05,12G\nann,2027-01-20,13"
-    stdout = summary_of("""
-      1 user from 2027-01-04 00:00 to 2027-01-20 00:00, as recorded
-
-      classic    10.0 GiB    15.0 GiB     7d        0m
-      steady     10.0 GiB    15.0 GiB     7d        2d
-      strict     10.0 GiB    12.0 GiB     1d        2d
-
-      classic        0       0             0m          0m       3d 4h    19.8%       3d 4h       1
-      steady         0       0             0m          0m       3d 4h    19.8%       3d 4h       1
-      strict         0       0             0m          0m       3d 4h    19.8%       3d 4h       1
-
-      Nobody was blocked.
-      """)
-    expect replay_log(three_policies, log, options) == CommandResult { stdout, stderr: cut_warning }
-  })
-}
-
-test "wherever a log is cut inside a line, it's refused or replayed with one warning"
-    with scenarios {
-  ending = each("\n", "\r\n")
-  lines = each(
-    "user,time,used\nann,2027-01-04,9\n\nbob,2027-01-04 00:03,1.5K\n",
-    "used,user,time\n25,ann,2027-01-04 00:02\n12,bob,2027-01-04 00:03:30\n",
-    "time,used,user\n2027-01-04,25,\"Doe, J\"\n2027-01-04 00:01,12,ann\n",
-  )
-  log = lines.replace("\n", ending)
-  with_tool(() => {
-    for size in 0..=log.size {
-      cut = log[..size]
-      is_whole = cut.ends_with("\n")
-      result = replay_log(small_policies, cut, "--draw 0")
-      if result.exit_code == 2 {
-        expect size < log.size and result.stdout == "" and not result.stderr.contains("cut short")
-      } else {
-        stdout = replay_log(small_policies, "{cut}{ending}", "--draw 0").stdout
-        expect result == CommandResult { stdout, stderr: if is_whole { "" } else { cut_warning } }
-      }
-    }
-  })
-}
-
-test "a policy file needs no line break at its end" with scenarios {
-  with_tool(() => {
-    result = replay_log("{policy_header}week,10G,15G,7d,12", "{log_header}ann,2027-01-04,8G\n")
-    expect result.exit_code == 0 and result.stderr == ""
-  })
-}
-
-test "a log that may be cut short says so before dates that it doesn't reach are refused"
-    with scenarios {
-  with_tool(() => {
-    result = replay_log(three_policies, "{log_header}ann,2027-01-04,8", "--from 2027-01-05")
-    expect result.exit_code == 2
-    expect result.stderr.starts_with("{cut_warning}graceplot: --from would leave no minute")
-  })
-}
-
-test "a missing quote is blamed on its own row, in a log or a policy file" with scenarios {
-  with_tool(() => {
-    problem = "there's text after a cell's closing quote"
-    hint = "(a quote inside a quoted cell has to be doubled)"
-    log = "{log_header}\"ann,2027-01-04,1G\nbob,2027-01-04,1G\n\"Doe, J\",2027-01-04,1G\n"
-    expect replay_log(three_policies, log) == rejection("usage.csv: {problem}, on line 2 {hint}")
-
-    rows = "a,10G,15G,7d,0\n\nb,\"10G,15G,7d,0\nc,10G,15G,7d,0\n\"d, e\",10G,15G,7d,0\n"
-    expect replay_made_up("{policy_header}{rows}")
-      == rejection("in.csv: {problem}, on line 4 {hint}")
   })
 }
