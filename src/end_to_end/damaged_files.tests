@@ -24,13 +24,21 @@ test "a bad log is rejected with its name and line, and nothing is saved" with s
   })
 }
 
-test "a bad log is rejected as before, though its fault is outside the dates" with scenarios {
+test "a bad log gets the same message, though its fault is outside the dates" with scenarios {
   row = each("ann,2027-01-18,1G", "dee,2026-01-01,much", "dee,2040-01-01,1G")
   with_tool(() => {
     log = "{log_header}ann,2027-01-04,8G\nann,2027-01-18,9G\n{row}\n"
     plain = replay_log(three_policies, log)
     expect plain.exit_code == 2
     expect replay_log(three_policies, log, "--from 2027-01-05 --to 2027-01-06") == plain
+  })
+}
+
+test "a log that's too long is rejected, though the dates are short" with scenarios {
+  with_tool(() => {
+    log = "{log_header}ann,2027-01-04,1G\nbob,2037-01-01,1G\n"
+    problem = "the run from 2027-01-04 00:00 to 2037-01-01 00:00 is longer than 3,650 days"
+    expect replay_log(three_policies, log, "--from 2036-12-01") == rejection("usage.csv: {problem}")
   })
 }
 

@@ -1,6 +1,6 @@
 // The summary for made-up users.
 import server/scenarios { CommandResult }
-import ../main { replay_made_up, run_tool, with_tool }
+import ../main { replay_made_up, run_tool, saved_files, with_tool }
 import ./inputs { example_policies, policy_header }
 import ./printed { ResultsRow, results_of, summary_of }
 
@@ -101,5 +101,30 @@ test "a block lasts through resets, and through a change in the reason for refus
       "{policy_header}instant,7G,20G,0,0\nremembers,7G,20G,2d,30d\nboth,7G,8G,6h,1d\n",
       "--users 6 --days 30 --scale 10G --draw 0",
     ) == CommandResult { stdout }
+  })
+}
+
+test "a spreadsheet's policies are replayed exactly, and rounded only in the table" with scenarios {
+  with_tool(() => {
+    rows = "0, 1d, 14G, 12G, a\r\n12h, 36h, 7G, 6G, b\r\n90, 2d, 10.04G, 8G, c\r\n0, 0, 20G, 20G, d"
+    policies = "\u{feff}Recovery, Grace, Hard, Soft, Name\r\n\r\n{rows}"
+    stdout = summary_of("""
+      8 users over 20 days, at a scale of 8.0 GiB, with seed 7
+
+      a         12.0 GiB    14.0 GiB      1d        0m
+      b          6.0 GiB     7.0 GiB  1d 12h       12h
+      c          8.0 GiB    10.0 GiB      2d    1h 30m
+      d         20.0 GiB    20.0 GiB      0m        0m
+
+      a             0       0             0m          0m          0m     0.0%          0m       0
+      b             8      49    25d 19h 38m   2d 6h 21m  71d 9h 24m    44.6%  6d 21h 40m      25
+      c             3       6      4d 4h 20m     12h 18m  17d 3h 47m    10.7%  6d 20h 44m       6
+      d             0       0             0m          0m          0m     0.0%          0m       0
+
+      Blocked longest, over all policies: user 3, user 4, user 6, user 7, user 1.
+      """)
+    expect replay_made_up(policies, "--users 8 --days 20 --seed 7 --draw 0")
+      == CommandResult { stdout }
+    expect saved_files().is_empty()
   })
 }

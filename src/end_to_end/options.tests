@@ -105,6 +105,7 @@ test "a log can't be given with an option for made-up users, even at its default
       ("--days 60", "--days"),
       ("--seed 1", "--seed"),
       ("--scale 10G", "--scale"),
+      ("--scale 10G --days 2", "--days or --scale"),
       ("--scale x --days 2", "--days or --scale"),
     ] {
       expect replay_log(three_policies, "{log_header}ann,2027-01-04,8G\n", options)
@@ -136,5 +137,12 @@ test "a bad time is rejected by its option's name" with scenarios {
       expect replay_log(three_policies, two_weeks_log, options)
         == rejection("{named} has to be a real time from 1970 to 9999, such as 2027-01-04 09:30")
     }
+  })
+}
+
+test "a bad time is reported before a bad log" with scenarios {
+  with_tool(() => {
+    expect replay_log(three_policies, "{log_header}ann,2027-01-04,much\n", "--to soon")
+      == rejection("--to has to be a real time from 1970 to 9999, such as 2027-01-04 09:30")
   })
 }

@@ -6,8 +6,8 @@ import ./drawn {
   check_list_matches_timelines, check_row_matches_panels, heading_of, timeline_of, timelines_in,
 }
 import ./inputs {
-  SmallLog, Soon, log_of, policy_header, rows_of, small_policies, three_policies, two_weeks_log,
-  two_weeks_summary,
+  SmallLog, Soon, log_header, log_of, policy_header, rows_of, small_policies, three_policies,
+  two_weeks_log, two_weeks_summary,
 }
 import ./printed { check_list_adds_up, list_of, results_of, summary_of }
 
@@ -155,6 +155,15 @@ test "dates that leave no minute are rejected, by the options that were given" w
   })
 }
 
+test "dates in the wrong order are rejected, though both are in the log" with scenarios {
+  with_tool(() => {
+    log = "{log_header}ann,2027-01-04,9G\nann,2027-01-06,14G\n"
+    ending = "no minute of the log, which runs from 2027-01-04 00:00 to 2027-01-06 00:00"
+    expect replay_log(three_policies, log, "--from 2027-01-06 --to 2027-01-05")
+      == rejection("--from and --to would leave {ending}")
+  })
+}
+
 test "grace that began before --from runs out on time, and an old lockout goes on" with scenarios {
   with_tool(() => {
     output = replay_log(three_policies, two_weeks_log, "--from 2027-01-10 --to 2027-01-12").stdout
@@ -162,6 +171,39 @@ test "grace that began before --from runs out on time, and an old lockout goes o
       bob   steady  2027-01-12 00:01       1       23h 59m  user-0002.svg
       bob   strict  2027-01-10 00:00       2    1d 15h 59m  user-0002.svg
       """))
+  })
+}
+
+test "blocks, stays and resets that cross an end of the dates count just what's inside"
+    with scenarios {
+  with_tool(() => {
+    log = """
+      user,time,used
+      ann,2027-01-04 09:00,101
+      ann,2027-01-04 09:30,131
+      bob,2027-01-04 09:00,101
+      bob,2027-01-04 09:07,101
+      bob,2027-01-04 09:08,90
+      cy,2027-01-04 09:00,50
+      cy,2027-01-04 09:07,50
+      cy,2027-01-04 09:08,101
+      cy,2027-01-04 09:17,110
+      cy,2027-01-04 09:18,90
+
+      """
+    stdout = summary_of("""
+      3 users from 2027-01-04 09:10 to 2027-01-04 09:19, as recorded
+
+      slow         100 B       200 B     5m        4m
+
+      slow          2       2            15m          0m         18m    60.0%         10m       1
+
+      ann   slow    2027-01-04 09:10       1           10m  user-0001.svg
+      cy    slow    2027-01-04 09:13       1            5m              -
+      """)
+    options = "--from '2027-01-04 09:10' --to '2027-01-04 09:19' --draw 1"
+    expect replay_log("{policy_header}slow,100,200,5,4\n", log, options) == CommandResult { stdout }
+    expect saved_files() == ["timelines/user-0001.svg"]
   })
 }
 

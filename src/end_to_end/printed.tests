@@ -112,6 +112,7 @@ fn cells_in(row: Str) -> List<Text> {
 
 fn count_in(cell: Str) -> Int { cell.to_int() else panic("it isn't a number") }
 
+// The run has to have used `small_policies`.
 pub fn check_list_adds_up(output: Str) {
   for name in ["wall", "quick", "slow"] {
     total = results_of(name, output)

@@ -113,6 +113,33 @@ test "a recorded dip is measured to the minute, with its line rounded down" with
   })
 }
 
+test "the write after a brief dip is refused at the hard limit, and the next for grace"
+    with scenarios {
+  with_tool(() => {
+    log = """
+      user,time,used
+      ann,2027-01-04 09:00,101
+      ann,2027-01-04 09:06,101
+      ann,2027-01-04 09:07,90
+      ann,2027-01-04 09:08,250
+      ann,2027-01-04 09:09,251
+
+      """
+    stdout = summary_of("""
+      1 user from 2027-01-04 09:00 to 2027-01-04 09:09, as recorded
+
+      slow         100 B       200 B     5m        4m
+
+      slow          1       1             1m          1m          9m    90.0%          7m       0
+
+      ann   slow    2027-01-04 09:08       1            2m         -
+      """)
+    expect replay_log("{policy_header}slow,100,200,5,4\n", log, "--draw 0")
+      == CommandResult { stdout }
+    expect saved_files().is_empty()
+  })
+}
+
 test "a log can have a leap day, a huge size and a name with markup in it" with scenarios {
   with_tool(() => {
     log = """

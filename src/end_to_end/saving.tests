@@ -1,9 +1,9 @@
 // Which files a run saves, what it says of older ones, and output that can't be written.
 import file_details
 import server/scenarios { CommandResult, read_file, start_command, write_file }
-import ../main { all_files, old_timelines_warning, run_tool, with_tool }
+import ../main { all_files, old_timelines_warning, replay_log, run_tool, saved_files, with_tool }
 import ./drawn { timelines_in }
-import ./inputs { policy_header }
+import ./inputs { log_header, policy_header, three_policies }
 import ./printed { summary_of }
 
 // What a folder might hold before the tool has run.
@@ -170,6 +170,29 @@ test "a folder that can't be made is reported" with scenarios {
     result = run_tool("in.csv --users 1 --days 1 --out in.csv")
     expect result.exit_code == 3
     expect result.stderr == "graceplot: the output is incomplete: \"in.csv\": it isn't a folder\n"
+  })
+}
+
+test "if the folder can't be made, the summary is still printed in full" with scenarios {
+  with_tool(() => {
+    log = "{log_header}ann,2027-01-04,9G\nann,2027-01-06,14G\n"
+    stdout = summary_of("""
+      1 user from 2027-01-04 00:00 to 2027-01-06 00:00, as recorded
+
+      classic    10.0 GiB    15.0 GiB     7d        0m
+      steady     10.0 GiB    15.0 GiB     7d        2d
+      strict     10.0 GiB    12.0 GiB     1d        2d
+
+      classic        0       0             0m          0m  1d 14h 24m    80.0%  1d 14h 24m       0
+      steady         0       0             0m          0m  1d 14h 24m    80.0%  1d 14h 24m       0
+      strict         1       1        14h 24m      4h 48m  1d 14h 24m    80.0%  1d 14h 24m       0
+
+      ann   strict  2027-01-05 04:49       1       19h 12m  user-0001.svg
+      """)
+    stderr = "graceplot: the output is incomplete: \"in.csv\": it isn't a folder\n"
+    expect replay_log(three_policies, log, "--out in.csv")
+      == CommandResult { exit_code: 3, stdout, stderr }
+    expect saved_files().is_empty()
   })
 }
 
