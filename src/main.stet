@@ -122,7 +122,7 @@ fn save_timeline(plan: Study, user: UserNumber, folder: Path) {
           plan.users.describe(),
           plan.policies,
           plan.users.demand(user),
-          plan.users.start(),
+          plan.users.clock(),
           plan.users.period(),
         ).bytes
   }
@@ -134,7 +134,7 @@ fn save_timeline(plan: Study, user: UserNumber, folder: Path) {
     plan.users.describe(),
     plan.policies,
     plan.users.demand(user),
-    plan.users.start(),
+    plan.users.clock(),
     plan.users.period(),
   )
   io.save(timeline_path(folder, user), svg, durable: false)

@@ -2,7 +2,8 @@
 import units { format_bytes, minutes_per_day }
 import engine/policy { Bytes }
 import engine/spans { Span }
-import units/calendar { DateTime }
+import units/calendar
+import units/run_clock { RunClock }
 import ./population { Population, UserNumber }
 import ./recording { Recording }
 
@@ -28,10 +29,10 @@ pub fn Users.period(self) -> Span {
   }
 }
 
-pub fn Users.start(self) -> DateTime? {
+pub fn Users.clock(self) -> RunClock {
   match self {
-    :made_up(_, _) => none
-    :recorded(log, _) => log.first
+    :made_up(_, _) => :elapsed
+    :recorded(log, _) => :dated(log.first)
   }
 }
 

@@ -1,15 +1,29 @@
 // The geometry of a panel: where a minute and a size go, and which of them get a tick.
-import units { format_minutes, minutes_per_day, minutes_per_hour }
+import units { minutes_per_day, minutes_per_hour }
 import engine/policy { Bytes }
 import units/calendar { DateTime }
+import units/run_clock { RunClock }
 
 internal const plot_width = 1080
 internal const plot_height = 170
 
 // A plot of `length` minutes, with `peak` bytes just below its top. Its origin is its top left.
-// `start` is when its first minute began, unless the user is made up.
-internal data Frame { length: Size, peak: Bytes, start: DateTime? = none }
-  where length > 0, peak > 0
+internal data Frame { length: Size, peak: Bytes, clock: RunClock } where length > 0, peak > 0
+
+// The right margin has room for half of a time label, whose baseline is `label_drop` below the
+// plot. A date reaches under the size labels, so it goes lower. A log can be so short that its last
+// minute is much of the plot, so its curves go on to the end of that minute.
+internal table Layout | right_margin: Int | label_drop: Int | curves_reach_end: Bool {
+  for_elapsed_time    | 50                | 16              | false
+  for_dates           | 70                | 20              | true
+}
+
+internal fn Frame.layout(self) -> Layout {
+  match @clock {
+    :elapsed => :for_elapsed_time
+    :dated(_) => :for_dates
+  }
+}
 
 const headroom = 1.1
 
@@ -22,21 +36,21 @@ internal fn Frame.y(self, bytes: Bytes) -> F64 {
   F64(plot_height) * (1.0 - F64(bytes) / (F64(@peak) * headroom))
 }
 
-// Says when a minute begins: its date and time, or else the time since the start.
-internal fn Frame.time_text(self, minute: Int) -> Text {
-  if @start is some(start) { calendar.format(start + minute) } else { format_minutes(minute) }
+internal fn Frame.time_ticks(self) -> List<Int> {
+  match @clock {
+    :elapsed => elapsed_ticks(@length)
+    :dated(run_start) => date_ticks(run_start, @length)
+  }
 }
 
-internal fn Frame.time_ticks(self) -> List<Int> {
-  if @start is some(start) { return date_ticks(start, @length) }
-
-  step = if @length <= 3 * minutes_per_day {
+fn elapsed_ticks(length: Size) -> List<Int> {
+  step = if length <= 3 * minutes_per_day {
     6 * minutes_per_hour
   } else {
-    round_step(@length / minutes_per_day, 12) * minutes_per_day
+    round_step(length / minutes_per_day, 12) * minutes_per_day
   }
 
-  multiples(step, @length)
+  multiples(step, length)
 }
 
 // A date and time is about 110 pixels wide, so the plot has room for this many steps between them.
@@ -79,9 +93,7 @@ fn multiples(step: Int, last: Int) -> List<Int> { List.filled_by(last / step + 1
 internal fn Frame.curve(self, values: [Bytes]) -> Text {
   var points =
     extremes(values, plot_width / column_width).map(minute => @point(minute, values[minute]))
-
-  // A log can be so short that its last minute is much of the plot, or all of it.
-  if @start is not none { points.push(@point(@length, values[@length - 1])) }
+  if @layout().curves_reach_end { points.push(@point(@length, values[@length - 1])) }
   points.join(" ")
 }
 

@@ -1,21 +1,25 @@
+import units/run_clock { clock_from }
+
 const gib = 1 << 30
 
+fn frame_of(length: Size, peak: Bytes) -> Frame { Frame { length, peak, clock: :elapsed } }
+
 test "time runs to the right, and size goes up" {
-  frame = Frame { length: 4, peak: 100 }
+  frame = frame_of(4, 100)
   expect frame.curve([0, 55, 100, 0]) == "0.0,170.0 270.0,85.0 540.0,15.5 810.0,170.0"
   expect frame.x(4) == 1080.0
 }
 
 test "ticks are round numbers" {
-  expect Frame { length: 1440, peak: 1 }.time_ticks() == [0, 360, 720, 1080, 1440]
-  expect Frame { length: 30 * 1440, peak: 1 }.time_ticks().map(minute => minute / 1440)
+  expect frame_of(1440, 1).time_ticks() == [0, 360, 720, 1080, 1440]
+  expect frame_of(30 * 1440, 1).time_ticks().map(minute => minute / 1440)
     == [0, 5, 10, 15, 20, 25, 30]
-  expect Frame { length: 1, peak: 17 * gib }.size_ticks() == [0, 5 * gib, 10 * gib, 15 * gib]
-  expect Frame { length: 1, peak: 1900 }.size_ticks() == [0, 512, 1024, 1536]
+  expect frame_of(1, 17 * gib).size_ticks() == [0, 5 * gib, 10 * gib, 15 * gib]
+  expect frame_of(1, 1900).size_ticks() == [0, 512, 1024, 1536]
 }
 
 test "any size has a few ticks, all within the plot" (size: Bytes) {
-  frame = Frame { length: 1, peak: max(size, 1) }
+  frame = frame_of(1, max(size, 1))
   ticks = frame.size_ticks()
   expect 2 <= ticks.size <= 6
   expect ticks.all(tick => 0.0 <= frame.y(tick) <= 170.0)
@@ -32,8 +36,8 @@ test "a curve keeps a dip and a peak that last one minute" {
 }
 
 fn date_labels(start: Str, length: Size) -> List<Text> {
-  frame = Frame { length, peak: 1, start: calendar.parse(start) }
-  frame.time_ticks().map(minute => frame.time_text(minute))
+  frame = Frame { length, peak: 1, clock: clock_from(start) }
+  frame.time_ticks().map(minute => frame.clock.format(minute))
 }
 
 test "a log's ticks are at round times, wherever it starts" {
@@ -47,7 +51,7 @@ test "a log's ticks are at round times, wherever it starts" {
 }
 
 fn check_date_ticks(start: DateTime, length: Size) {
-  frame = Frame { length, peak: 1, start }
+  frame = Frame { length, peak: 1, clock: :dated(start) }
   xs = frame.time_ticks().map(minute => frame.x(minute))
   expect xs.size >= 2 and xs.all(x => 0.0 <= x <= 1080.0)
   expect (every at in 1..xs.size { xs[at] - xs[at - 1] > 134.9 })

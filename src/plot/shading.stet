@@ -53,7 +53,7 @@ internal fn bands(frame: Frame, policy: Policy, history: [Minute], period: Span)
 fn band(frame: Frame, shade: Shade, span: Span) -> Html {
   x = frame.x(span.start)
   width = max(frame.x(span.end) - x, narrowest_band)
-  title = "{shade.label}, from {frame.time_text(span.start)} to {frame.time_text(span.end)}"
+  title = "{shade.label}, from {frame.clock.format(span.start)} to {frame.clock.format(span.end)}"
   """
     <rect class="{shade.name}" x="{x.to_fixed(1)}" width="{width.to_fixed(1)}" height="{shade.height()}"><title>{title}</title></rect>
 

@@ -10,7 +10,7 @@ const short_grace = Policy {
 }
 
 fn bands_of(demand: [Bytes]) -> List<Text> {
-  frame = Frame { length: demand.size, peak: 30 }
+  frame = Frame { length: demand.size, peak: 30, clock: :elapsed }
   bands(frame, short_grace, replay.replay(short_grace, demand), spans.whole(demand.size))
     .map(part => part.xml())
 }

@@ -6,7 +6,7 @@ import units { format_bytes, format_minutes }
 import engine/policy { Bytes, Policy }
 import engine/replay
 import engine/spans { Span }
-import units/calendar { DateTime }
+import units/run_clock { RunClock }
 import ./frame { Frame, plot_height, plot_width }
 import ./shading { Line }
 
@@ -19,23 +19,21 @@ const panel_height = panel_title_height + plot_height + 34
 
 pub fn file_name(user_number: Int) -> Text { "user-{user_number.zero_pad(4)}.svg" }
 
-// Replays each policy over the demand, and returns the SVG file. It shows the minutes of `only`, or
-// else all of them. If it's known when the demand's first minute began, its times have dates.
+// Replays each policy over the whole run's demand, and returns an SVG file that shows the period.
 pub fn draw(
   title: Str,
   subtitle: Str,
   policies: [Policy],
   demand: [Bytes],
-  start: DateTime? = none,
-  only: Span? = none,
+  clock: RunClock,
+  period: Span,
 ) -> Text {
   require not demand.is_empty()
 
-  period = only else spans.whole(demand.size)
   frame = Frame {
     length: period.length(),
     peak: highest_to_show(policies, demand[period.start..period.end]),
-    start: start.map(first => DateTime(first + period.start)),
+    clock: if clock is :dated(run_start) { :dated(run_start + period.start) } else { clock },
   }
 
   var panels = List<Html>()
@@ -45,8 +43,7 @@ pub fn draw(
     panels.push("<g class='panel' transform='translate({left_margin} {top})'>{content}</g>\n")
   }
 
-  // The right margin has room for half of a time label.
-  page_width = left_margin + plot_width + if start is none { 50 } else { 70 }
+  page_width = left_margin + plot_width + frame.layout().right_margin
   height = header_height + policies.size * panel_height
   page: Html = """
     <svg xmlns="http://www.w3.org/2000/svg" width="{page_width}" height="{height}" viewBox="0 0 {page_width} {height}">
@@ -101,14 +98,13 @@ fn describe(policy: Policy) -> Text {
 }
 
 fn axes(frame: Frame) -> List<Html> {
-  // A date reaches under the size labels, so it goes lower.
-  baseline = plot_height + if frame.start is none { 16 } else { 20 }
+  baseline = plot_height + frame.layout().label_drop
   var parts = List<Html>()
   for minute in frame.time_ticks() {
     x = frame.x(minute).to_fixed(1)
     parts.push("""
       <line class="grid" x1="{x}" x2="{x}" y2="{plot_height}"/>
-      <text x="{x}" y="{baseline}" text-anchor="middle">{frame.time_text(minute)}</text>
+      <text x="{x}" y="{baseline}" text-anchor="middle">{frame.clock.format(minute)}</text>
       """)
   }
 

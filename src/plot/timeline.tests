@@ -1,3 +1,4 @@
+import units/run_clock { clock_from }
 import ./picture { Panel, named, position_of }
 
 const short_grace = Policy {
@@ -8,9 +9,14 @@ const short_grace = Policy {
   recovery_window: 2,
 }
 
+// Draws all of a made-up user's run.
+fn draw_whole(policies: [Policy], demand: [Bytes], title: Str = "", subtitle: Str = "") -> Text {
+  draw(title, subtitle, policies, demand, :elapsed, spans.whole(demand.size))
+}
+
 test "each policy has a panel with its own usage, beside the demand" {
   tight = Policy { ..short_grace, name: "tight", hard_limit: 55 }
-  panels = draw("User 1", "", [short_grace, tight], [0, 100]).split_text("class='panel'").list()
+  panels = draw_whole([short_grace, tight], [0, 100]).split_text("class='panel'").list()
   expect panels.size == 3
   expect panels[1].contains(">short<") and panels[2].contains(">tight<")
   expect panels[1].contains("class='usage' points='0.0,170.0 540.0,15.5'")
@@ -22,23 +28,23 @@ test "each policy has a panel with its own usage, beside the demand" {
 }
 
 test "a limit far above the demand doesn't flatten the plot" {
-  svg = draw("", "", [short_grace], [30])
+  svg = draw_whole([short_grace], [30])
   expect svg.contains("class='soft_limit' x2='1080'")
   expect not svg.contains("class='hard_limit' x2='1080'")
   expect svg.contains("hard 100 B")
 }
 
 test "a user with no data can be drawn" {
-  expect draw("", "", [short_grace], [0]).contains("points='0.0,170.0'")
+  expect draw_whole([short_grace], [0]).contains("points='0.0,170.0'")
 }
 
 test "a policy's name can't add markup" {
-  svg = draw("", "", [Policy { ..short_grace, name: "<b>R&D" }], [1])
+  svg = draw_whole([Policy { ..short_grace, name: "<b>R&D" }], [1])
   expect svg.contains("&lt;b&gt;R&amp;D")
 }
 
 fn panel_of(policy: Policy, demand: [Bytes]) -> Panel {
-  picture.parse(draw("", "", [policy], demand)).panels[0]
+  picture.parse(draw_whole([policy], demand)).panels[0]
 }
 
 // Works out the shade that a minute should have, from the usage, and why a write was refused.
@@ -73,7 +79,8 @@ test "a timeline opens in a browser, whatever its texts and its history" (
   levels: Levels,
 ) {
   policies = names.map(name => Policy { ..short_grace, name })
-  drawing = picture.parse(draw(title, subtitle, policies, levels.map(level => Bytes(level * 20))))
+  drawing =
+    picture.parse(draw_whole(policies, levels.map(level => Bytes(level * 20)), title, subtitle))
   expect drawing.panels.size == names.size
 }
 
@@ -85,7 +92,7 @@ test "a timeline opens in a browser, with markup or what XML forbids in a name" 
 
 test "each panel is shaded for its own policy" {
   loose = Policy { ..short_grace, soft_limit: 150, hard_limit: 200, grace_length: 2 }
-  panels = picture.parse(draw("", "", [short_grace, loose], [50, 160, 170, 160, 20, 20, 20])).panels
+  panels = picture.parse(draw_whole([short_grace, loose], [50, 160, 170, 160, 20, 20, 20])).panels
   expect shades_seen(panels[0], 7) == [
     "plot", "refused_at_hard_limit", "refused_for_grace", "run_out", "recovery", "recovery", "plot",
   ]
@@ -164,7 +171,7 @@ test "no band is hidden by another shade, however many minutes share a pixel" (
 test "a band that's under a grid line can be pointed at" {
   var demand = List.filled(86_400, Bytes(5))
   demand[14_394] = 101
-  drawing = picture.parse(draw("", "", [short_grace], demand))
+  drawing = picture.parse(draw_whole([short_grace], demand))
   panel = drawing.panels[0]
   band = panel.of_class("refused_at_hard_limit")[0]
   line = panel.of_class("grid").first_where(line => is_near(line.x("x1"), band.x()))
@@ -173,7 +180,7 @@ test "a band that's under a grid line can be pointed at" {
 }
 
 test "nothing that's drawn over the bands takes the pointer from them" {
-  drawing = picture.parse(draw("", "", [short_grace], [50, 160, 170, 160, 20, 20, 20]))
+  drawing = picture.parse(draw_whole([short_grace], [50, 160, 170, 160, 20, 20, 20]))
   marks = drawing.panels[0].elements.filter(element => {
     element.tag.name is not "g" | "rect" | "title" | "text" | "tspan"
   })
@@ -250,7 +257,7 @@ test "each label has a grid line" {
 
 test "the panels go down the page in order, and none covers another or the key" {
   policies = List.filled_by(each(1, 2, 5), at => Policy { ..short_grace, name: "policy {at}" })
-  drawing = picture.parse(draw("", "", policies, List.filled(1440, Bytes(100))))
+  drawing = picture.parse(draw_whole(policies, List.filled(1440, Bytes(100))))
   page = drawing.header[0]
   expect page.tag.get("viewbox") == "0 0 {page.number("width")} {page.number("height")}"
   expect drawing.panels.map(panel => panel.heading()[0]) == policies.map(policy => policy.name)
@@ -279,7 +286,7 @@ test "the headings say whose timeline it is, and give each policy's own numbers"
     recovery_window: 90,
   }
 
-  drawing = picture.parse(draw("User 7", "over a day", [week, short_grace], [1]))
+  drawing = picture.parse(draw_whole([week, short_grace], [1], "User 7", "over a day"))
   expect named(drawing.header, "tspan").map(part => part.text) == ["User 7", "over a day"]
   expect drawing.panels.map(panel => panel.heading()) == [
     ["week", "soft 1.0 KiB · hard 3.0 KiB · grace 7d · recovery 1h 30m"],
@@ -289,7 +296,7 @@ test "the headings say whose timeline it is, and give each policy's own numbers"
 
 test "the panels share one scale, which has room for the limits near the demand" {
   roomy = Policy { ..short_grace, soft_limit: 150, hard_limit: 200 }
-  panels = picture.parse(draw("", "", [short_grace, roomy], [100])).panels
+  panels = picture.parse(draw_whole([short_grace, roomy], [100])).panels
   heights = panels.map(panel => {
     panel.size_labels().map(label => ((label.position - panel.plot().y()).to_fixed(1), label.value))
   })
@@ -299,7 +306,7 @@ test "the panels share one scale, which has room for the limits near the demand"
 }
 
 test "the key names each shade and line, in a place of its own" {
-  drawing = picture.parse(draw("", "", [short_grace], [1]))
+  drawing = picture.parse(draw_whole([short_grace], [1]))
   key = drawing.key()
   expect key.map(((swatch, label)) => "{swatch.class()}: {label.text}") == [
     "grace: Grace running",
@@ -321,7 +328,7 @@ test "the key names each shade and line, in a place of its own" {
 }
 
 test "the key's swatches can be seen, and only the recovery has a reset's marker" {
-  drawing = picture.parse(draw("", "", [short_grace], [1]))
+  drawing = picture.parse(draw_whole([short_grace], [1]))
   for (swatch, label) in drawing.key() {
     length = swatch.number(if swatch.tag.name == "rect" { "width" } else { "x2" })
     expect length > 10.0 and swatch.x() + length < label.x()
@@ -335,7 +342,7 @@ test "the key's swatches can be seen, and only the recovery has a reset's marker
 }
 
 test "the shades have the colors that README.md gives, and the lines can be told apart" {
-  drawing = picture.parse(draw("", "", [short_grace], [1]))
+  drawing = picture.parse(draw_whole([short_grace], [1]))
   expect drawing.style("grace", "fill") == "#fdeab0"                  // yellow
   expect drawing.style("run_out", "fill") == "#fbcfae"                // orange
   expect drawing.style("refused_for_grace", "fill") == "#f2837c"      // red
@@ -368,7 +375,7 @@ test "a long curve shows a peak and a dip of one minute, where they happened" {
 }
 
 fn dated(start: Str, demand: [Bytes]) -> picture.Picture {
-  picture.parse(draw("", "", [short_grace], demand, calendar.parse(start)))
+  picture.parse(draw("", "", [short_grace], demand, clock_from(start), spans.whole(demand.size)))
 }
 
 fn time_texts(panel: Panel) -> List<picture.Element> {
@@ -438,7 +445,7 @@ test "a log's labels are exact, and overlap neither each other nor the page's ed
 
 // The demand's first minute is 09:00.
 fn panel_in(policy: Policy, demand: [Bytes], start: Size, end: Size) -> Panel {
-  svg = draw("", "", [policy], demand, calendar.parse("2027-01-04 09:00"), Span { start, end })
+  svg = draw("", "", [policy], demand, clock_from("2027-01-04 09:00"), Span { start, end })
   picture.parse(svg).panels[0]
 }
 
