@@ -2,12 +2,9 @@
 import unicode
 import units { format_bytes, format_minutes }
 import engine/policy { Policy }
-import engine/spans { Span }
 import engine/tally { Tally }
 import plot/timeline
-import units/calendar
 import ./population { UserNumber }
-import ./recording { Recording }
 import ./study { Results, Study }
 
 const nobody_blocked = "Nobody was blocked."
@@ -15,7 +12,7 @@ const nobody_blocked = "Nobody was blocked."
 pub fn text(study: Study, results: Results, drawn: [UserNumber]) -> Text {
   ending = match study.users {
     :made_up(_, _) => worst_cases(results)
-    :recorded(log, period) => blocked_list(study.policies, log, period, results, Set.of(drawn))
+    :recorded(_, _) => blocked_list(study, results, Set.of(drawn))
   }
 
   """
@@ -39,13 +36,7 @@ fn worst_cases(results: Results) -> Text {
 }
 
 // Says whom to warn.
-fn blocked_list(
-  policies: [Policy],
-  log: Recording,
-  period: Span,
-  results: Results,
-  drawn: Set<UserNumber>,
-) -> Text {
+fn blocked_list(study: Study, results: Results, drawn: Set<UserNumber>) -> Text {
   blocked = results.blocked()
   if blocked.is_empty() { return nobody_blocked }
 
@@ -55,9 +46,9 @@ fn blocked_list(
   for row in blocked {
     first_minute = row.tally.first_blocked else panic("a block has a first minute")
     rows.push([
-      log.users[row.user - 1].name,
-      policies[row.policy].name,
-      calendar.format(log.first + period.start + first_minute),
+      study.users.name(row.user),
+      study.policies[row.policy].name,
+      study.users.clock().format(first_minute),
       row.tally.blocks.with_commas(),
       format_minutes(row.tally.minutes_refused()),
       if drawn.has(row.user) { timeline.file_name(row.user) } else { "-" },

@@ -2,7 +2,6 @@
 import units { format_bytes, minutes_per_day }
 import engine/policy { Bytes }
 import engine/spans { Span }
-import units/calendar
 import units/run_clock { RunClock }
 import ./population { Population, UserNumber }
 import ./recording { Recording }
@@ -58,10 +57,6 @@ pub fn Users.describe(self) -> Text {
       days = population.days.with_noun("day", "days")
       "over {days}, at a scale of {format_bytes(population.scale)}, with seed {population.seed}"
     }
-    :recorded(log, period) => {
-      first = calendar.format(log.first + period.start)
-      last = calendar.format(log.first + period.end - 1)
-      "from {first} to {last}, as recorded"
-    }
+    :recorded(_, period) => "{@clock().describe(period)}, as recorded"
   }
 }

@@ -4,7 +4,7 @@ pub module
 import ./policy { Bytes, Policy }
 import ./replay { Minute, Refusal }
 
-// The minutes from `start` up to, but not including, `end`.
+// The minutes from `start` up to, but not including, `end`. Minute 0 is the first of the run.
 pub data Span { start: Size, end: Size }
 
 pub fn Span.length(self) -> Int { @end - @start }
@@ -151,21 +151,16 @@ pub fn recoveries(policy: Policy, minutes: [Minute]) -> List<Span> {
     .map(now => Span { start: now + 1 - max(policy.recovery_window, 1), end: now + 1 })
 }
 
-// Returns the part of each span that's in the period, with its minutes counted from the period's
-// start.
+// Returns the part of each span that's in the period.
 pub fn crop(spans: [Span], period: Span) -> List<Span> {
-  claim every part in result { part.start < part.end <= period.end - period.start }
-  claim every now in period.start..period.end {
-    covers(result, now - period.start) == covers(spans, now)
-  }
+  claim every part in result { period.start <= part.start < part.end <= period.end }
+  claim every now in period.start..period.end { covers(result, now) == covers(spans, now) }
 
   var parts = List<Span>()
   for span in spans {
     start = max(span.start, period.start)
     end = min(span.end, period.end)
-    if start < end {
-      parts.push(Span { start: start - period.start, end: end - period.start })
-    }
+    if start < end { parts.push(Span { start, end }) }
   }
 
   parts

@@ -50,10 +50,10 @@ test "with no recovery window, a reset takes the first minute of a dip" {
   expect bounds(recoveries(lenient, replay.replay(lenient, [11, 10, 11, 9, 9]))) == [(1, 2), (3, 4)]
 }
 
-test "cropping keeps the parts in the period, and counts them from its start" {
+test "cropping keeps the parts in the period" {
   stretches = [(0, 2), (3, 6), (7, 8), (9, 12)].map(((start, end)) => Span { start, end })
-  expect bounds(crop(stretches, Span { start: 4, end: 10 })) == [(0, 2), (3, 4), (5, 6)]
-  expect bounds(crop(stretches, Span { start: 4, end: 5 })) == [(0, 1)]
+  expect bounds(crop(stretches, Span { start: 4, end: 10 })) == [(4, 6), (7, 8), (9, 10)]
+  expect bounds(crop(stretches, Span { start: 4, end: 5 })) == [(4, 5)]
   expect crop(stretches, Span { start: 2, end: 3 }).is_empty()
   expect crop(stretches, whole(12)) == stretches
 }

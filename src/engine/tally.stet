@@ -9,7 +9,7 @@ import ./spans { Span }
 pub data Tally {
   blocked_users: Int = 0,
   blocks: Int = 0,
-  first_blocked: Size? = none,  // the first refused minute, from the period's start
+  first_blocked: Size? = none,  // the first minute of the period with a refused write
   minutes_refused_for_grace: Int = 0,
   minutes_refused_at_hard_limit: Int = 0,
   minutes_above_soft_limit: Int = 0,
@@ -25,7 +25,8 @@ pub fn Tally.of_user(policy: Policy, history: [Minute], period: Span) -> Tally {
   claim result.blocked_users
     == if counted.any(minute => minute.refusal is not none) { 1 } else { 0 }
   claim result.blocks == range_list(0, counted.size).count(now => spans.starts_block(counted, now))
-  claim result.first_blocked == counted.find_where(minute => minute.refusal is not none)
+  claim result.first_blocked
+    == counted.find_where(minute => minute.refusal is not none).map(at => period.start + at)
   claim result.minutes_refused_for_grace
     == counted.count(minute => minute.refusal is some(:grace_ran_out))
   claim result.minutes_refused_at_hard_limit
@@ -50,7 +51,7 @@ pub fn Tally.of_user(policy: Policy, history: [Minute], period: Span) -> Tally {
   Tally {
     blocked_users: if blocks.is_empty() { 0 } else { 1 },
     blocks: blocks.size,
-    first_blocked: blocks.first()?.start,
+    first_blocked: blocks.first().map(block => period.start + block.start),
     minutes_refused_for_grace: minutes.count(minute => minute.refusal == :grace_ran_out),
     minutes_refused_at_hard_limit: minutes.count(minute => minute.refusal == :hard_limit),
     minutes_above_soft_limit: lengths.sum(),

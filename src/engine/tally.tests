@@ -75,13 +75,13 @@ test "a block and a stay that began before the period count from their first min
   expect tally_in(lockout, 5, 8) == Tally {
     blocked_users: 1,
     blocks: 1,
-    first_blocked: 0,
+    first_blocked: 5,
     minutes_refused_for_grace: 2,
     minutes_above_soft_limit: 3,
     longest_above_soft_limit: 3,
   }
 
-  expect tally_in(lockout, 6, 11).first_blocked == 1
+  expect tally_in(lockout, 6, 11).first_blocked == 7
 }
 
 test "a block with no refused write in the period doesn't count" {

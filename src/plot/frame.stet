@@ -1,14 +1,16 @@
 // The geometry of a panel: where a minute and a size go, and which of them get a tick.
 import units { minutes_per_day, minutes_per_hour }
 import engine/policy { Bytes }
+import engine/spans { Span }
 import units/calendar { DateTime }
 import units/run_clock { RunClock }
 
 internal const plot_width = 1080
 internal const plot_height = 170
 
-// A plot of `length` minutes, with `peak` bytes just below its top. Its origin is its top left.
-internal data Frame { length: Size, peak: Bytes, clock: RunClock } where length > 0, peak > 0
+// A plot of the period's minutes, with `peak` bytes just below its top. Its origin is its top left.
+internal data Frame { period: Span, peak: Bytes, clock: RunClock }
+  where period.start < period.end, peak > 0
 
 // The right margin has room for half of a time label, whose baseline is `label_drop` below the
 // plot. A date reaches under the size labels, so it goes lower. A log can be so short that its last
@@ -30,7 +32,9 @@ const headroom = 1.1
 // A curve has up to two points in this many pixels.
 const column_width = 3
 
-internal fn Frame.x(self, minute: Int) -> F64 { F64(plot_width) * F64(minute) / F64(@length) }
+internal fn Frame.x(self, minute: Int) -> F64 {
+  F64(plot_width) * F64(minute - @period.start) / F64(@period.length())
+}
 
 internal fn Frame.y(self, bytes: Bytes) -> F64 {
   F64(plot_height) * (1.0 - F64(bytes) / (F64(@peak) * headroom))
@@ -38,19 +42,20 @@ internal fn Frame.y(self, bytes: Bytes) -> F64 {
 
 internal fn Frame.time_ticks(self) -> List<Int> {
   match @clock {
-    :elapsed => elapsed_ticks(@length)
-    :dated(run_start) => date_ticks(run_start, @length)
+    :elapsed => elapsed_ticks(@period)
+    :dated(run_start) => date_ticks(run_start, @period)
   }
 }
 
-fn elapsed_ticks(length: Size) -> List<Int> {
+fn elapsed_ticks(period: Span) -> List<Int> {
+  length = period.length()
   step = if length <= 3 * minutes_per_day {
     6 * minutes_per_hour
   } else {
     round_step(length / minutes_per_day, 12) * minutes_per_day
   }
 
-  multiples(step, length)
+  steps(period.start, period.end, step)
 }
 
 // A date and time is about 110 pixels wide, so the plot has room for this many steps between them.
@@ -60,11 +65,12 @@ const most_date_steps = 8
 const clock_steps = [1, 2, 5, 10, 15, 30, 60, 120, 180, 360, 720]
 
 // Returns the minutes that begin at round times on the clock, or at midnight in a long run.
-fn date_ticks(start: DateTime, length: Size) -> List<Int> {
+fn date_ticks(run_start: DateTime, period: Span) -> List<Int> {
+  length = period.length()
   step = clock_steps.first_where(step => length <= step * most_date_steps)
     else (round_step(length / minutes_per_day, most_date_steps - 1) * minutes_per_day)
-  first = start.round_up(min(step, minutes_per_day)) - start
-  multiples(step, length - first).map(minute => first + minute)
+  first = (run_start + period.start).round_up(min(step, minutes_per_day)) - run_start
+  steps(first, period.end, step)
 }
 
 // A tick has to be exact in the unit that its label uses. One at 1,500 MiB would say "1.5 GiB".
@@ -72,7 +78,7 @@ internal fn Frame.size_ticks(self) -> List<Int> {
   var unit = 1
   while @peak / unit >= 1024 { unit *= 1024 }
   step = if unit > 1 and @peak / unit < 2 { unit / 2 } else { round_step(@peak / unit, 5) * unit }
-  multiples(step, @peak)
+  steps(0, @peak, step)
 }
 
 // Returns the first of 1, 2, 5, 10, 20, 50 and so on that fits in `extent` at most `most` times.
@@ -87,13 +93,16 @@ fn round_step(extent: Int, most: Int) -> Int {
   }
 }
 
-fn multiples(step: Int, last: Int) -> List<Int> { List.filled_by(last / step + 1, at => at * step) }
+// Returns `first`, and each step after it that doesn't pass `last`.
+fn steps(first: Int, last: Int, step: Int) -> List<Int> {
+  List.filled_by((last - first) / step + 1, at => first + at * step)
+}
 
-// Returns the points of an SVG polyline through a value for each minute.
+// Returns the points of an SVG polyline through a value for each minute of the period.
 internal fn Frame.curve(self, values: [Bytes]) -> Text {
   var points =
-    extremes(values, plot_width / column_width).map(minute => @point(minute, values[minute]))
-  if @layout().curves_reach_end { points.push(@point(@length, values[@length - 1])) }
+    extremes(values, plot_width / column_width).map(at => @point(@period.start + at, values[at]))
+  if @layout().curves_reach_end { points.push(@point(@period.end, values[values.size - 1])) }
   points.join(" ")
 }
 

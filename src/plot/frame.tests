@@ -2,7 +2,9 @@ import units/run_clock { clock_from }
 
 const gib = 1 << 30
 
-fn frame_of(length: Size, peak: Bytes) -> Frame { Frame { length, peak, clock: :elapsed } }
+fn frame_of(length: Size, peak: Bytes) -> Frame {
+  Frame { period: spans.whole(length), peak, clock: :elapsed }
+}
 
 test "time runs to the right, and size goes up" {
   frame = frame_of(4, 100)
@@ -36,7 +38,7 @@ test "a curve keeps a dip and a peak that last one minute" {
 }
 
 fn date_labels(start: Str, length: Size) -> List<Text> {
-  frame = Frame { length, peak: 1, clock: clock_from(start) }
+  frame = Frame { period: spans.whole(length), peak: 1, clock: clock_from(start) }
   frame.time_ticks().map(minute => frame.clock.format(minute))
 }
 
@@ -51,7 +53,7 @@ test "a log's ticks are at round times, wherever it starts" {
 }
 
 fn check_date_ticks(start: DateTime, length: Size) {
-  frame = Frame { length, peak: 1, clock: :dated(start) }
+  frame = Frame { period: spans.whole(length), peak: 1, clock: :dated(start) }
   xs = frame.time_ticks().map(minute => frame.x(minute))
   expect xs.size >= 2 and xs.all(x => 0.0 <= x <= 1080.0)
   expect (every at in 1..xs.size { xs[at] - xs[at - 1] > 134.9 })

@@ -34,7 +34,8 @@ fn Shade.find(self, policy: Policy, minutes: [Minute]) -> List<Span> {
 }
 
 // The frame holds just the period. A minute's shade can depend on the history on either side of it.
-internal fn bands(frame: Frame, policy: Policy, history: [Minute], period: Span) -> List<Html> {
+internal fn bands(frame: Frame, policy: Policy, history: [Minute]) -> List<Html> {
+  period = frame.period
   var parts = List<Html>(), markers = List<Html>()
   for shade in Shade.all {
     found = shade.find(policy, history)

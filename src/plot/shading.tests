@@ -10,9 +10,8 @@ const short_grace = Policy {
 }
 
 fn bands_of(demand: [Bytes]) -> List<Text> {
-  frame = Frame { length: demand.size, peak: 30, clock: :elapsed }
-  bands(frame, short_grace, replay.replay(short_grace, demand), spans.whole(demand.size))
-    .map(part => part.xml())
+  frame = Frame { period: spans.whole(demand.size), peak: 30, clock: :elapsed }
+  bands(frame, short_grace, replay.replay(short_grace, demand)).map(part => part.xml())
 }
 
 fn rect(class: Str, x: Int, width: Int, height: Int, title: Str) -> Text {

@@ -30,16 +30,12 @@ pub fn draw(
 ) -> Text {
   require not demand.is_empty()
 
-  frame = Frame {
-    length: period.length(),
-    peak: highest_to_show(policies, demand[period.start..period.end]),
-    clock: if clock is :dated(run_start) { :dated(run_start + period.start) } else { clock },
-  }
+  frame = Frame { period, peak: highest_to_show(policies, demand[period.start..period.end]), clock }
 
   var panels = List<Html>()
   for at, policy in policies {
     top = header_height + at * panel_height + panel_title_height
-    content = panel(frame, policy, demand, period)
+    content = panel(frame, policy, demand)
     panels.push("<g class='panel' transform='translate({left_margin} {top})'>{content}</g>\n")
   }
 
@@ -72,7 +68,8 @@ fn highest_to_show(policies: [Policy], demand: [Bytes]) -> Bytes {
   highest
 }
 
-fn panel(frame: Frame, policy: Policy, all_demand: [Bytes], period: Span) -> Html {
+fn panel(frame: Frame, policy: Policy, all_demand: [Bytes]) -> Html {
+  period = frame.period
   history = replay.replay(policy, all_demand)
   usage = history[period.start..period.end].map(minute => minute.usage)
   demand = all_demand[period.start..period.end]
@@ -82,7 +79,7 @@ fn panel(frame: Frame, policy: Policy, all_demand: [Bytes], period: Span) -> Htm
   """
     <text y="-9"><tspan class="name">{policy.name}</tspan><tspan dx="12">{describe(policy)}</tspan></text>
     <rect class="plot" width="{plot_width}" height="{plot_height}"/>
-    {shading.bands(frame, policy, history, period)}
+    {shading.bands(frame, policy, history)}
     {axes(frame)}
     {limit_line(frame, policy.soft_limit, :soft_limit)}
     {limit_line(frame, policy.hard_limit, :hard_limit)}

@@ -1,6 +1,7 @@
 // Says when the minutes of a run are. They're counted from 0, at the run's start.
 pub module
 
+import engine/spans { Span }
 import ./calendar { DateTime }
 import ./units { format_minutes }
 
@@ -13,4 +14,9 @@ pub fn RunClock.format(self, minute: Int) -> Text {
     :elapsed => format_minutes(minute)
     :dated(run_start) => calendar.format(run_start + minute)
   }
+}
+
+// Names the span's first and last minutes.
+pub fn RunClock.describe(self, span: Span) -> Text {
+  "from {@format(span.start)} to {@format(span.end - 1)}"
 }
