@@ -35,19 +35,20 @@ fn Shade.find(self, policy: Policy, minutes: [Minute]) -> List<Span> {
 
 // The frame holds just the period. A minute's shade can depend on the history on either side of it.
 internal fn bands(frame: Frame, policy: Policy, history: [Minute]) -> List<Html> {
-  period = frame.period
-  var parts = List<Html>(), markers = List<Html>()
-  for shade in Shade.all {
-    found = shade.find(policy, history)
-    for span in spans.crop(found, period) { parts.push(band(frame, shade, span)) }
-    if shade is :recovery {
-      // A recovery that the period cuts short has no reset in it.
-      completed = spans.crop(found.filter(span => span.end <= period.end), period)
-      markers = completed.map(span => reset_marker(frame.x(span.end)))
-    }
+  stretches = Map.of(Shade.all, shade => (shade, shade.find(policy, history)))
+  var parts = List<Html>()
+  for shade, found in stretches {
+    for span in spans.crop(found, frame.period) { parts.push(band(frame, shade, span)) }
   }
 
-  parts + markers  // The markers go last, so that no band hides one.
+  parts + reset_markers(frame, stretches[:recovery])  // They go last, so that no band hides one.
+}
+
+// Grace resets at the end of a recovery, so one that the period cuts short has no marker.
+fn reset_markers(frame: Frame, recoveries: [Span]) -> List<Html> {
+  recoveries
+    .filter(span => frame.period.start < span.end <= frame.period.end)
+    .map(span => reset_marker(frame.x(span.end)))
 }
 
 // A browser shows the title when the pointer rests on the band.
