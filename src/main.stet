@@ -145,18 +145,13 @@ fn warn_of_old_timelines(drawn: [UserNumber], folder: Path) {
   // The timelines are saved by now, so a folder that can't be listed doesn't fail the run.
   names = io.list_names(folder) catch _ { return }
   written = Set.of(drawn.map(user => timeline.file_name(user)))
-  count = names.count(name => is_named_like_timeline(name) and not written.has(name))
+  count = names.count(name => timeline.is_file_name(name) and not written.has(name))
   if count > 0 {
     Log.line("graceplot: timelines left from earlier runs: {count}")
   }
 }
 
 fn timeline_path(folder: Path, user: UserNumber) -> Path { "{folder}/{timeline.file_name(user)}" }
-
-fn is_named_like_timeline(name: Str) -> Bool {
-  digits = name.strip_prefix("user-")?.strip_suffix(".svg") else return false
-  digits.size >= 4 and digits.bytes.all(byte => byte.is_digit())
-}
 
 fn read_policies(file: cli.File) -> List<Policy> {
   text = io.read_text(file.path()) catch e { fail Failure.bad_input("{e}") }
@@ -211,15 +206,14 @@ fn recorded_users(options: Options, file: cli.File) -> Users {
   log = read_log(file)
   period = log.period(from, to) else {
     given = options.for_dates().join(" and ")
-    dates = "from {calendar.format(log.first)} to {calendar.format(log.last)}"
-    fail Failure.bad_input("{given} would leave no minute of the log, which runs {dates}")
+    fail Failure.bad_input("{given} would leave no minute of the log, which runs {log.describe()}")
   }
 
   :recorded(log, period)
 }
 
 fn bad_time(option: Str) -> Failure {
-  :bad_input("{option} has to be a real time from 1970 to 9999, such as 2027-01-04 09:30")
+  :bad_input("{option} has to be a real time {calendar.valid_times}")
 }
 
 fn read_log(file: cli.File) -> Recording {

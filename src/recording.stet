@@ -3,6 +3,7 @@ import engine/policy { Bytes, Policy }
 import engine/replay
 import engine/spans { Span }
 import units/calendar { DateTime }
+import units/run_clock { RunClock }
 import ./population { UserNumber }
 
 pub data Reading { time: DateTime, used: Bytes }
@@ -42,6 +43,11 @@ fn in_order(by_time: Map<DateTime, Bytes>) -> List<Reading> {
 }
 
 pub fn Recording.length(self) -> Size { @last - @first + 1 }
+
+pub fn Recording.clock(self) -> RunClock { :dated(@first) }
+
+// Names the run's first and last minutes.
+pub fn Recording.describe(self) -> Text { @clock().describe(spans.whole(@length())) }
 
 // Returns the run's minutes from `from` to `to`, including both, or none if it has no such minute.
 pub fn Recording.period(self, from: DateTime?, to: DateTime?) -> Span? {

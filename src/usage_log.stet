@@ -16,8 +16,8 @@ pub fn parse(contents: [u8]) -> Recording {
 
   log = Recording(readings)
   if log.length() > most_days * minutes_per_day {
-    dates = "from {calendar.format(log.first)} to {calendar.format(log.last)}"
-    fail Invalid { message: "the run {dates} is longer than {most_days.with_commas()} days" }
+    limit = "{most_days.with_commas()} days"
+    fail Invalid { message: "the run {log.describe()} is longer than {limit}" }
   }
 
   log
@@ -53,8 +53,6 @@ fn read_rows(text: Str) -> Readings {
 }
 
 fn read_time(row: csv.Reader) -> DateTime {
-  calendar.parse(cell(row, "time")) else fail invalid_row(
-    row,
-    "time has to be a real one from 1970 to 9999, such as 2027-01-04 09:30",
-  )
+  calendar.parse(cell(row, "time"))
+    else fail invalid_row(row, "time has to be a real one {calendar.valid_times}")
 }

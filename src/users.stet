@@ -31,7 +31,7 @@ pub fn Users.period(self) -> Span {
 pub fn Users.clock(self) -> RunClock {
   match self {
     :made_up(_, _) => :elapsed
-    :recorded(log, _) => :dated(log.first)
+    :recorded(log, _) => log.clock()
   }
 }
 

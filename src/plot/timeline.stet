@@ -19,6 +19,12 @@ const panel_height = panel_title_height + plot_height + 34
 
 pub fn file_name(user_number: Int) -> Text { "user-{user_number.zero_pad(4)}.svg" }
 
+// Returns true if the name has the form that `file_name` gives, whatever its number.
+pub fn is_file_name(name: Str) -> Bool {
+  digits = name.strip_prefix("user-")?.strip_suffix(".svg") else return false
+  digits.size >= 4 and digits.bytes.all(byte => byte.is_digit())
+}
+
 // Replays each policy over the whole run's demand, and returns an SVG file that shows the period.
 pub fn draw(
   title: Str,

@@ -14,6 +14,8 @@ fn draw_whole(policies: [Policy], demand: [Bytes], title: Str = "", subtitle: St
   draw(title, subtitle, policies, demand, :elapsed, spans.whole(demand.size))
 }
 
+test "every user's file is known by its name" (user: Size) { expect is_file_name(file_name(user)) }
+
 test "each policy has a panel with its own usage, beside the demand" {
   tight = Policy { ..short_grace, name: "tight", hard_limit: 55 }
   panels = draw_whole([short_grace, tight], [0, 100]).split_text("class='panel'").list()

@@ -10,6 +10,9 @@ const end_of_time = 2_932_897 * minutes_per_day
 // The minutes since the start of 1970.
 pub type DateTime = Int where 0 <= it <= end_of_time
 
+// This ends a message about a time that `parse` refuses.
+pub const valid_times = "from 1970 to 9999, such as 2027-01-04 09:30"
+
 const date_size = "2027-01-04".size
 
 // Reads "2027-01-04 09:30", with a space or a T, and drops any seconds. A date alone is midnight.
