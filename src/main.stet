@@ -1,51 +1,18 @@
-// The command line, and all of the program's input and output.
+// All of the program's input and output.
 import cli
 import cores
 import io
 import system
-import units
 import engine/policy { Policy }
 import plot/timeline
-import units/calendar
+import ./options { BadOptions, Options }
 import ./policy_file
-import ./population { Days, Population, Scale, UserNumber }
+import ./population { UserNumber }
 import ./recording { Recording }
 import ./study { Study }
 import ./summary
 import ./usage_log
-import ./users { UserCount, Users }
-
-// Replays quota grace policies over synthetic or recorded users, compares them and draws timelines.
-//
-// POLICIES is a CSV file such as:
-//   name,soft,hard,grace,recovery
-//   week,10G,15G,7d,12h
-//
-// A log of usage is a CSV file such as:
-//   user,time,used
-//   ann,2027-01-04 09:30,8G
-data Options {
-  policies: cli.File,
-  out: cli.File?,     // the folder for the timelines (default: timelines)
-  usage: cli.File?,   // replay this log of usage, in place of made-up users
-  from: Text?,        // show the log from this date, or date and time (default: its start)
-  to: Text?,          // show it up to and including this one (default: its end)
-  users: UserCount?,  // how many users to make up (100 by default)
-  days: Days?,        // how long to follow them (60 by default)
-  seed: u64?,         // another seed gives other users (1 by default)
-  scale: Text?,       // about what the busier users hold (default: the median soft limit)
-  draw: Size?,        // draw only the N users who were blocked longest, and not everyone
-}
-
-Options is cli.Cli {
-  policies as "POLICIES",
-  out as "-o --out FOLDER",
-  usage as "--usage FILE",
-  from as "--from TIME",
-  to as "--to TIME",
-  users as "-u --users",
-  scale as "--scale SIZE"
-}
+import ./users { Users }
 
 // Each case holds the message for the user.
 type Failure = bad_input(Text) | write_failed(Text)
@@ -75,11 +42,11 @@ fn run(options: Options) {
   claim never uses Stdout except [io.write_stdout]
 
   policies = read_policies(options.policies)
-  plan = Study { policies, users: choose_users(options, policies) }
+  users = choose_users(options, policies) catch BadOptions(e) { fail Failure.bad_input(e.message) }
+  plan = Study { policies, users }
   results = plan.run()
-  drawn = results.most_blocked(options.draw else plan.users.count())
-  folder: Path = if options.out is some(out) { out.path() } else { "timelines" }
-  write_output(summary.text(plan, results, drawn), plan, drawn, folder)
+  drawn = results.most_blocked(options.most_to_draw(plan.users))
+  write_output(summary.text(plan, results, drawn), plan, drawn, options.folder())
 }
 
 fn write_output(text: Str, plan: Study, drawn: [UserNumber], folder: Path) {
@@ -159,61 +126,14 @@ fn read_policies(file: cli.File) -> List<Policy> {
 }
 
 fn choose_users(options: Options, policies: [Policy]) -> Users {
-  if options.usage is some(file) {
-    given = options.for_made_up_users()
-    if not given.is_empty() {
-      fail Failure.bad_input("--usage can't be used with {given.join(" or ")}")
-    }
+  options.check_clashes()
+  file = options.usage else return options.made_up_users(policies)
 
-    return recorded_users(options, file)
-  }
-
-  dates = options.for_dates()
-  if not dates.is_empty() {
-    fail Failure.bad_input("{dates.join(" and ")} can't be used without --usage")
-  }
-
-  population = Population {
-    seed: options.seed else 1,
-    scale: choose_scale(options.scale, policies),
-    days: options.days else 60,
-  }
-
-  :made_up(population, options.users else 100)
-}
-
-// Returns the options that were given, of those that say which users to make up.
-fn Options.for_made_up_users(self) -> List<Text> {
-  var given = List<Text>()
-  if @users is not none { given.push("--users") }
-  if @days is not none { given.push("--days") }
-  if @seed is not none { given.push("--seed") }
-  if @scale is not none { given.push("--scale") }
-  given
-}
-
-// Returns the options that were given, of those that say which dates to show.
-fn Options.for_dates(self) -> List<Text> {
-  var given = List<Text>()
-  if @from is not none { given.push("--from") }
-  if @to is not none { given.push("--to") }
-  given
-}
-
-fn recorded_users(options: Options, file: cli.File) -> Users {
-  from = options.from.map(text => calendar.parse(text.trim()) else fail bad_time("--from"))
-  to = options.to.map(text => calendar.parse_last(text.trim()) else fail bad_time("--to"))
+  // A log can take long to read, so a bad time is reported first.
+  dates = options.dates()
   log = read_log(file)
-  period = log.period(from, to) else {
-    given = options.for_dates().join(" and ")
-    fail Failure.bad_input("{given} would leave no minute of the log, which runs {log.describe()}")
-  }
-
+  period = dates.period_in(log)
   :recorded(log, period)
-}
-
-fn bad_time(option: Str) -> Failure {
-  :bad_input("{option} has to be a real time {calendar.valid_times}")
 }
 
 fn read_log(file: cli.File) -> Recording {
@@ -227,16 +147,6 @@ fn read_log(file: cli.File) -> Recording {
   }
 
   log
-}
-
-fn choose_scale(given: Text?, policies: [Policy]) -> Scale {
-  if given is some(text) {
-    if units.parse_bytes(text) is some(bytes) and Scale.of(bytes) is some(scale) { return scale }
-    fail Failure.bad_input("--scale has to be a size from 1 byte to 128P, such as 10G")
-  }
-
-  Scale.of(study.median_soft_limit(policies))
-    else fail Failure.bad_input("give --scale, since the median soft limit is 0 or above 128P")
 }
 
 fn report_error(exit_code: u8, message: Str) -> u8 {

@@ -1,6 +1,6 @@
 // Replays every policy over every user.
 import cores
-import engine/policy { Bytes, Policy }
+import engine/policy { Policy }
 import engine/replay
 import engine/tally { Tally }
 import ./population { UserNumber }
@@ -175,14 +175,6 @@ fn user_numbers(count: Size) -> List<UserNumber> {
   claim result == range_list(1, count + 1)
 
   List.filled_by(count, index => UserNumber(index + 1))
-}
-
-// Returns the middle soft limit, or the lower of the middle two. Users of that size test the
-// policies, where much smaller or larger ones would never or always be blocked.
-pub fn median_soft_limit(policies: [Policy]) -> Bytes {
-  require not policies.is_empty()
-
-  policies.map(policy => policy.soft_limit).sorted()[(policies.size - 1) / 2]
 }
 
 // The results have each user's own tallies, and the totals are those of these.

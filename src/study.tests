@@ -1,3 +1,4 @@
+import engine/policy { Bytes }
 import engine/spans { Span }
 import ./population { Population }
 import ./usage_log
@@ -65,9 +66,6 @@ test "the most blocked users come first" {
   expect results.most_blocked(9) == [3, 1, 4, 2]
   expect results.most_blocked(0).is_empty()
 }
-
-expect median_soft_limit([policy_with(9), policy_with(1), policy_with(5)]) == 5
-expect median_soft_limit([policy_with(9), policy_with(1)]) == 1
 
 test "recorded users are replayed by the same rules, each over the whole run" {
   log = usage_log.parse(
