@@ -8,6 +8,7 @@ import plot/timeline
 import ./options { BadOptions, Options }
 import ./policy_file
 import ./population { UserNumber }
+import ./ranking
 import ./recording { Recording }
 import ./study { Study }
 import ./summary
@@ -45,7 +46,7 @@ fn run(options: Options) {
   users = choose_users(options, policies) catch BadOptions(e) { fail Failure.bad_input(e.message) }
   plan = Study { policies, users }
   results = plan.run()
-  drawn = results.most_blocked(options.most_to_draw(plan.users))
+  drawn = ranking.most_blocked(results, options.most_to_draw(plan.users))
   write_output(summary.text(plan, results, drawn), plan, drawn, options.folder())
 }
 

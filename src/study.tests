@@ -1,9 +1,10 @@
 import engine/policy { Bytes }
 import engine/spans { Span }
 import ./population { Population }
+import ./ranking
 import ./usage_log
 
-fn policy_with(
+pub fn policy_with(
   soft_limit: Bytes,
   grace_length: Size = 1440,
   recovery_window: Size = 720,
@@ -60,13 +61,6 @@ test "each user's refusals are kept under their own number" {
   }
 }
 
-test "the most blocked users come first" {
-  results = Results { totals: [], minutes_refused: [5, 0, 9, 5] }
-  expect results.most_blocked(2) == [3, 1]
-  expect results.most_blocked(9) == [3, 1, 4, 2]
-  expect results.most_blocked(0).is_empty()
-}
-
 test "recorded users are replayed by the same rules, each over the whole run" {
   log = usage_log.parse(
     "user,time,used\na,2027-01-04,9\nb,2027-01-04 00:05,6\nb,2027-01-04 00:09,10"
@@ -75,24 +69,6 @@ test "recorded users are replayed by the same rules, each over the whole run" {
   results = Study { policies: [policy_with(5, grace_length: 2)], users }.run()
   expect results.minutes_refused == [0, 3]
   expect results.totals[0].minutes_above_soft_limit == 10 + 5
-}
-
-test "each block is listed under its user and policy, with the most blocked users first" {
-  log = usage_log.parse("""
-    user,time,used
-    a,2027-01-04,6
-    a,2027-01-04 00:03,9
-    b,2027-01-04,1
-    c,2027-01-04 00:04,6
-    c,2027-01-04 00:09,11
-    d,2027-01-04,6
-    d,2027-01-04 00:03,9
-    """)
-  policies = [policy_with(5, grace_length: 4), policy_with(5, grace_length: 2)]
-  rows = Study { policies, users: :recorded(log, spans.whole(log.length())) }.run().blocked()
-  expect rows.map(
-    row => (row.user, row.policy, row.tally.first_blocked, row.tally.minutes_refused())
-  ) == [(3, 0, 8, 2), (3, 1, 6, 4), (1, 1, 2, 2), (4, 1, 2, 2)]
 }
 
 test "made-up users' own tallies aren't kept" {
@@ -109,9 +85,9 @@ test "users are counted and ranked by the period alone, with the grace that they
     """)
   policies = [policy_with(5, grace_length: 2)]
   all = Study { policies, users: :recorded(log, spans.whole(10)) }.run()
-  expect all.minutes_refused == [6, 4] and all.most_blocked(1) == [1]
+  expect all.minutes_refused == [6, 4] and ranking.most_blocked(all, 1) == [1]
 
   late = Study { policies, users: :recorded(log, Span { start: 7, end: 9 }) }.run()
-  expect late.minutes_refused == [1, 2] and late.most_blocked(1) == [2]
+  expect late.minutes_refused == [1, 2] and ranking.most_blocked(late, 1) == [2]
   expect late.totals[0].minutes_above_soft_limit == 2 + 2
 }

@@ -4,7 +4,9 @@ import units { format_bytes, format_minutes }
 import engine/policy { Policy }
 import engine/tally { Tally }
 import plot/timeline
+import ./blocked_list
 import ./population { UserNumber }
+import ./ranking
 import ./study { Results, Study }
 
 const nobody_blocked = "Nobody was blocked."
@@ -12,7 +14,7 @@ const nobody_blocked = "Nobody was blocked."
 pub fn text(study: Study, results: Results, drawn: [UserNumber]) -> Text {
   ending = match study.users {
     :made_up(_, _) => worst_cases(results)
-    :recorded(_, _) => blocked_list(study, results, Set.of(drawn))
+    :recorded(_, _) => whom_to_warn(study, results, Set.of(drawn))
   }
 
   """
@@ -30,14 +32,13 @@ pub fn text(study: Study, results: Results, drawn: [UserNumber]) -> Text {
 
 // Says whose timelines to look at first.
 fn worst_cases(results: Results) -> Text {
-  blocked = results.most_blocked(5).filter(user => results.minutes_refused[user - 1] > 0)
+  blocked = ranking.most_blocked(results, 5).filter(user => results.minutes_refused[user - 1] > 0)
   if blocked.is_empty() { return nobody_blocked }
   "Blocked longest, over all policies: {blocked.map(user => "user {user}").join(", ")}."
 }
 
-// Says whom to warn.
-fn blocked_list(study: Study, results: Results, drawn: Set<UserNumber>) -> Text {
-  blocked = results.blocked()
+fn whom_to_warn(study: Study, results: Results, drawn: Set<UserNumber>) -> Text {
+  blocked = blocked_list.of_results(results)
   if blocked.is_empty() { return nobody_blocked }
 
   var rows: List<List<Text>> = [
