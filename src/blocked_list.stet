@@ -1,17 +1,18 @@
 // Lists the recorded users whom each policy blocked.
-import engine/tally { Tally }
+import engine/tally { Outcome, Tally }
 import ./population { UserNumber }
 import ./ranking
 import ./study { Results, tally_at }
 
 // How a user fared under a policy that blocked them. `policy` is its position in the study.
-pub data Blocked { user: UserNumber, policy: Size, tally: Tally }
+pub data Blocked { user: UserNumber, policy: Size, outcome: Outcome }
 
 // Returns each recorded user and policy with a block, by the users' ranking and then by policy.
 pub fn of_results(results: Results) -> List<Blocked> {
-  require results.tallies.size == results.minutes_refused.size
+  require results.outcomes.size == results.minutes_refused.size
   claim every row in result {
-    results.tallies.get(row.user - 1)?.get(row.policy) == row.tally and row.tally.blocks > 0
+    results.outcomes.get(row.user - 1)?.get(row.policy) == row.outcome
+      and row.outcome.tally.blocks > 0
   }
 
   // For each policy, the list adds up to the table.
@@ -21,7 +22,7 @@ pub fn of_results(results: Results) -> List<Blocked> {
     }
   }
 
-  ranked = ranking.most_blocked(results, results.tallies.size)
+  ranked = ranking.most_blocked(results, results.outcomes.size)
   var rows = List<Blocked>()
   for place, user in ranked {
     invariant if results.is_itemized() {
@@ -33,7 +34,7 @@ pub fn of_results(results: Results) -> List<Blocked> {
       }
     }
 
-    rows.append(blocks_of(user, results.tallies[user - 1]))
+    rows.append(blocks_of(user, results.outcomes[user - 1]))
   }
 
   prove every at in 0..results.totals.size, column: Column {
@@ -48,27 +49,27 @@ pub fn of_results(results: Results) -> List<Blocked> {
   rows
 }
 
-fn blocks_of(user: UserNumber, tallies: [Tally]) -> List<Blocked> {
+fn blocks_of(user: UserNumber, outcomes: [Outcome]) -> List<Blocked> {
   claim every row in result {
-    row.user == user and tallies.get(row.policy) == row.tally and row.tally.blocks > 0
+    row.user == user and outcomes.get(row.policy) == row.outcome and row.outcome.tally.blocks > 0
   }
 
-  claim if (every tally in tallies { tally.is_of_one_user() }) {
+  claim if (every outcome in outcomes { outcome.tally.is_of_one_user() }) {
     every at: Size, column: Column {
-      listed(result, at, column) == column.in_table(tally_at(tallies, at))
+      listed(result, at, column) == column.in_table(tally_at(outcomes, at))
     }
   }
 
   var rows = List<Blocked>()
-  for policy, tally in tallies {
-    invariant if (every own in tallies { own.is_of_one_user() }) {
+  for policy, outcome in outcomes {
+    invariant if (every own in outcomes { own.tally.is_of_one_user() }) {
       every at: Size, column: Column {
         listed(rows, at, column)
-          == if at < policy { column.in_table(tally_at(tallies, at)) } else { 0 }
+          == if at < policy { column.in_table(tally_at(outcomes, at)) } else { 0 }
       }
     }
 
-    if tally.blocks > 0 { rows.push(Blocked { user, policy, tally }) }
+    if outcome.tally.blocks > 0 { rows.push(Blocked { user, policy, outcome }) }
   }
 
   rows
@@ -92,26 +93,30 @@ spec fn listed(rows: [Blocked], at: Int, column: Column) -> Int {
   } else if column is :users_blocked {
     1
   } else {
-    column.in_table(row.tally)
+    column.in_table(row.outcome.tally)
   })
 }
 
 spec fn tally_of(results: Results, user: Int, at: Int) -> Tally {
-  if 1 <= user <= results.tallies.size { tally_at(results.tallies[user - 1], at) } else { Tally {} }
+  if 1 <= user <= results.outcomes.size {
+    tally_at(results.outcomes[user - 1], at)
+  } else {
+    Tally {}
+  }
 }
 
 // The order in which the users are taken doesn't change a total.
 proof fn ranking_adds_up(results: Results, ranked: [UserNumber], at: Size, column: Column) {
   require results.is_itemized() and at < results.totals.size
-  require is_permutation(ranked, range_list(1, results.tallies.size + 1))
+  require is_permutation(ranked, range_list(1, results.outcomes.size + 1))
   claim ranked.sum(user => column.in_table(tally_of(results, user, at)))
     == column.in_table(results.totals[at])
 
-  spec numbers = range_list(1, results.tallies.size + 1)
+  spec numbers = range_list(1, results.outcomes.size + 1)
   permutation_sum(ranked, numbers, user => column.in_table(tally_of(results, user, at)))
   prove numbers.map(user => column.in_table(tally_of(results, user, at)))
-    == results.tallies.map(row => column.in_table(tally_at(row, at)))
-  prove results.tallies.sum(row => column.in_table(tally_at(row, at)))
+    == results.outcomes.map(row => column.in_table(tally_at(row, at)))
+  prove results.outcomes.sum(row => column.in_table(tally_at(row, at)))
       == column.in_table(results.totals[at]) by {
     cases column
   }

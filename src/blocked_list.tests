@@ -16,6 +16,6 @@ test "each block is listed under its user and policy, with the most blocked user
   policies = [policy_with(5, grace_length: 4), policy_with(5, grace_length: 2)]
   rows = of_results(Study { policies, users: :recorded(log, spans.whole(log.length())) }.run())
   expect rows.map(
-    row => (row.user, row.policy, row.tally.first_blocked, row.tally.minutes_refused())
+    row => (row.user, row.policy, row.outcome.first_blocked, row.outcome.tally.minutes_refused())
   ) == [(3, 0, 8, 2), (3, 1, 6, 4), (1, 1, 2, 2), (4, 1, 2, 2)]
 }

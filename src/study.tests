@@ -57,7 +57,7 @@ test "each user's refusals are kept under their own number" {
   results = plan.run()
   for user in 1..=12 {
     expect results.minutes_refused[user - 1]
-      == plan.tally_user(user).sum(tally => tally.minutes_refused())
+      == plan.replay_user(user).sum(outcome => outcome.tally.minutes_refused())
   }
 }
 
@@ -71,8 +71,8 @@ test "recorded users are replayed by the same rules, each over the whole run" {
   expect results.totals[0].minutes_above_soft_limit == 10 + 5
 }
 
-test "made-up users' own tallies aren't kept" {
-  expect study_of([policy_with(0)]).run().tallies.is_empty()
+test "made-up users' own outcomes aren't kept" {
+  expect study_of([policy_with(0)]).run().outcomes.is_empty()
 }
 
 test "users are counted and ranked by the period alone, with the grace that they had left" {

@@ -45,13 +45,13 @@ fn whom_to_warn(study: Study, results: Results, drawn: Set<UserNumber>) -> Text 
     ["User", "Policy", "First blocked", "Blocks", "Time refused", "Timeline"],
   ]
   for row in blocked {
-    first_minute = row.tally.first_blocked else panic("a block has a first minute")
+    first_minute = row.outcome.first_blocked else panic("a block has a first minute")
     rows.push([
       study.users.name(row.user),
       study.policies[row.policy].name,
       study.users.clock().format(first_minute),
-      row.tally.blocks.with_commas(),
-      format_minutes(row.tally.minutes_refused()),
+      row.outcome.tally.blocks.with_commas(),
+      format_minutes(row.outcome.tally.minutes_refused()),
       if drawn.has(row.user) { timeline.file_name(row.user) } else { "-" },
     ])
   }

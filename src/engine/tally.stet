@@ -9,7 +9,6 @@ import ./spans { Span }
 pub data Tally {
   blocked_users: Int = 0,
   blocks: Int = 0,
-  first_blocked: Size? = none,  // the first minute of the period with a refused write
   minutes_refused_for_grace: Int = 0,
   minutes_refused_at_hard_limit: Int = 0,
   minutes_above_soft_limit: Int = 0,
@@ -17,26 +16,34 @@ pub data Tally {
   resets: Int = 0,
 }
 
+// How a policy treated one user. Only the tally can be added to other users'.
+pub data Outcome {
+  tally: Tally,
+  first_blocked: Size?,  // the first minute of the period with a refused write
+}
+
 // Counts just the period's part of a replay. A block counts if it has a refused write there.
-pub fn Tally.of_user(policy: Policy, history: [Minute], period: Span) -> Tally {
+pub fn Outcome.of(policy: Policy, history: [Minute], period: Span) -> Outcome {
   require period.start <= period.end <= history.size
 
   spec counted = history[period.start..period.end]
-  claim result.blocked_users
+  claim result.tally.blocked_users
     == if counted.any(minute => minute.refusal is not none) { 1 } else { 0 }
-  claim result.blocks == range_list(0, counted.size).count(now => spans.starts_block(counted, now))
+  claim result.tally.blocks
+    == range_list(0, counted.size).count(now => spans.starts_block(counted, now))
   claim result.first_blocked
     == counted.find_where(minute => minute.refusal is not none).map(at => period.start + at)
-  claim result.minutes_refused_for_grace
+  claim result.tally.minutes_refused_for_grace
     == counted.count(minute => minute.refusal is some(:grace_ran_out))
-  claim result.minutes_refused_at_hard_limit
+  claim result.tally.minutes_refused_at_hard_limit
     == counted.count(minute => minute.refusal is some(:hard_limit))
-  claim result.minutes_refused_for_grace + result.minutes_refused_at_hard_limit
+  claim result.tally.minutes_refused_for_grace + result.tally.minutes_refused_at_hard_limit
     == counted.count(minute => minute.refusal is not none)
-  claim result.minutes_above_soft_limit == counted.count(minute => minute.usage > policy.soft_limit)
-  claim is_longest_stay(policy, counted, result.longest_above_soft_limit)
-  claim result.resets == spans.reset_count(history, period)
-  claim result.is_of_one_user()
+  claim result.tally.minutes_above_soft_limit
+    == counted.count(minute => minute.usage > policy.soft_limit)
+  claim is_longest_stay(policy, counted, result.tally.longest_above_soft_limit)
+  claim result.tally.resets == spans.reset_count(history, period)
+  claim result.tally.is_of_one_user()
 
   minutes = history[period.start..period.end]
   blocks = spans.blocks(minutes)
@@ -48,16 +55,17 @@ pub fn Tally.of_user(policy: Policy, history: [Minute], period: Span) -> Tally {
   prove is_stay(policy, minutes, 0, 0)
   prove every span in stays_above { is_stay(policy, minutes, span.start, span.end - span.start) }
   prove longest == 0 or any span in stays_above { span.end - span.start == longest }
-  Tally {
+  tally = Tally {
     blocked_users: if blocks.is_empty() { 0 } else { 1 },
     blocks: blocks.size,
-    first_blocked: blocks.first().map(block => period.start + block.start),
     minutes_refused_for_grace: minutes.count(minute => minute.refusal == :grace_ran_out),
     minutes_refused_at_hard_limit: minutes.count(minute => minute.refusal == :hard_limit),
     minutes_above_soft_limit: lengths.sum(),
     longest_above_soft_limit: longest,
     resets: spans.resets(history, period).size,
   }
+
+  Outcome { tally, first_blocked: blocks.first().map(block => period.start + block.start) }
 }
 
 pub fn Tally.minutes_refused(self) -> Int {
@@ -67,10 +75,6 @@ pub fn Tally.minutes_refused(self) -> Int {
 pub fn Tally.add(edit self, other: Tally) {
   @blocked_users += other.blocked_users
   @blocks += other.blocks
-  if other.first_blocked is some(minute) {
-    @first_blocked = min(@first_blocked else minute, minute)
-  }
-
   @minutes_refused_for_grace += other.minutes_refused_for_grace
   @minutes_refused_at_hard_limit += other.minutes_refused_at_hard_limit
   @minutes_above_soft_limit += other.minutes_above_soft_limit

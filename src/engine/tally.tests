@@ -12,19 +12,24 @@ const short_grace = Policy {
 fn tally_of(demand: [Bytes]) -> Tally { tally_in(demand, 0, demand.size) }
 
 fn tally_in(demand: [Bytes], start: Size, end: Size) -> Tally {
-  Tally.of_user(short_grace, replay.replay(short_grace, demand), Span { start, end })
+  outcome_in(demand, start, end).tally
+}
+
+fn outcome_in(demand: [Bytes], start: Size, end: Size) -> Outcome {
+  Outcome.of(short_grace, replay.replay(short_grace, demand), Span { start, end })
 }
 
 test "a user who stays within the soft limit adds nothing" {
-  expect tally_of([0, 10, 5]) == Tally {}
+  expect outcome_in([0, 10, 5], 0, 3) == Outcome { tally: Tally {}, first_blocked: none }
 }
 
-test "users add up, apart from the first block and the longest stay above the soft limit" {
-  var total = tally_of([5, 11, 10, 12, 13, 14, 7, 7, 8, 30, 31, 32])
+test "users add up, apart from the longest stay above the soft limit" {
+  first = outcome_in([5, 11, 10, 12, 13, 14, 7, 7, 8, 30, 31, 32], 0, 12)
+  expect first.first_blocked == 4
+  var total = copy first.tally
   expect total == Tally {
     blocked_users: 1,
     blocks: 2,
-    first_blocked: 4,
     minutes_refused_for_grace: 2,
     minutes_refused_at_hard_limit: 3,
     minutes_above_soft_limit: 7,
@@ -32,12 +37,13 @@ test "users add up, apart from the first block and the longest stay above the so
     resets: 1,
   }
 
-  total.add(tally_of([21, 22, 23, 24, 0, 0]))
+  second = outcome_in([21, 22, 23, 24, 0, 0], 0, 6)
+  expect second.first_blocked == 0
+  total.add(second.tally)
   total.add(tally_of([11, 0, 0]))
   expect total == Tally {
     blocked_users: 2,
     blocks: 3,
-    first_blocked: 0,
     minutes_refused_for_grace: 3,
     minutes_refused_at_hard_limit: 6,
     minutes_above_soft_limit: 12,
@@ -64,7 +70,7 @@ test "blocks are the runs of refusals among a user's writes, whatever comes betw
     }
   }
 
-  tally = Tally.of_user(policy, replay.replay(policy, demand), spans.whole(demand.size))
+  tally = Outcome.of(policy, replay.replay(policy, demand), spans.whole(demand.size)).tally
   expect tally.blocks == writes.words().count()
 }
 
@@ -75,23 +81,25 @@ test "a block and a stay that began before the period count from their first min
   expect tally_in(lockout, 5, 8) == Tally {
     blocked_users: 1,
     blocks: 1,
-    first_blocked: 5,
     minutes_refused_for_grace: 2,
     minutes_above_soft_limit: 3,
     longest_above_soft_limit: 3,
   }
 
-  expect tally_in(lockout, 6, 11).first_blocked == 7
+  expect outcome_in(lockout, 5, 8).first_blocked == 5
+  expect outcome_in(lockout, 6, 11).first_blocked == 7
 }
 
 test "a block with no refused write in the period doesn't count" {
   expect tally_in(lockout, 6, 7)
     == Tally { minutes_above_soft_limit: 1, longest_above_soft_limit: 1 }
+  expect outcome_in(lockout, 6, 7).first_blocked is none
 }
 
 test "a reset counts in the period that has its minute, wherever its recovery began" {
   expect tally_in(lockout, 9, 10) == Tally { resets: 1 }
   expect tally_in(lockout, 8, 9) == Tally {} and tally_in(lockout, 10, 11) == Tally {}
+  expect [8, 9, 10].all(start => outcome_in(lockout, start, start + 1).first_blocked is none)
 }
 
 test "two periods that meet count each minute and reset once, and share at most one block" (
