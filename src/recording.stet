@@ -105,7 +105,7 @@ fn between(earlier: Reading, later: Reading, time: DateTime) -> Bytes {
   earlier.used + change
 }
 
-// What follows states the rules in the ticket's terms, and shares no logic with the code above.
+// What follows states README.md's rules for a log, and shares no logic with the code above.
 
 spec fn is_in_order(readings: [Reading]) -> Bool {
   readings.size > 0 and every later in 0..readings.size {

@@ -3,19 +3,11 @@ pub module
 
 part replay_proofs
 
-import ./policy { Bytes, Policy }
-
-pub type Refusal = grace_ran_out | hard_limit
-
-// How a minute ended.
-pub data Minute {
-  requested: Bytes,  // what usage would be if this minute's write or deletion were accepted
-  usage: Bytes,
-  grace_start: Size?,  // the minute in which grace started, until it resets
-  refusal: Refusal?,
+import ./behavior {
+  Behavior, demand_before, fall_start, is_kept, kept_shrinks, request_follows_demand,
 }
-
-const empty_account = Minute { requested: 0, usage: 0, grace_start: none, refusal: none }
+import ./minute { Minute, Refusal, empty_account, minute_before }
+import ./policy { Bytes, Policy }
 
 // Returns what happens in each minute to a user who, with no quota, would hold `demand`.
 pub fn replay(policy: Policy, demand: [Bytes]) -> List<Minute> {
@@ -42,16 +34,13 @@ pub fn replay(policy: Policy, demand: [Bytes]) -> List<Minute> {
   claim every now in 0..result.size { deleting_works(demand, result, now) }
   claim every now in 0..result.size { had_full_grace(policy, result, now) }
 
-  var minutes = List<Minute>(), previous = empty_account, previous_demand: Bytes = 0
-  var minutes_within_limit = 0, peak = Peak { held: 0, demand: 0 }
+  var minutes = List<Minute>(), previous = empty_account, minutes_within_limit = 0
+  var user = Behavior()
   minutes.reserve(demand.size)
   for now, current_demand in demand {
     invariant minutes.size == now and previous == minute_before(minutes, now)
-    invariant previous_demand == demand_before(demand, now) and previous.usage <= previous_demand
-    invariant peak.held == minute_before(minutes, fall_start(demand, now)).usage
-    invariant peak.demand == demand_before(demand, fall_start(demand, now))
-    invariant previous_demand <= peak.demand
-    invariant is_kept(policy, previous.usage, peak.held, previous_demand, peak.demand)
+    invariant user.is_up_to(policy, demand, minutes, now)
+    invariant previous.usage <= policy.hard_limit  // Without this, the line above is slow to prove.
     invariant is_run_within_limit(policy, minutes, minutes_within_limit)
     invariant if previous.grace_start is some(start) {
       start < now and minutes[start].usage > policy.soft_limit
@@ -64,22 +53,9 @@ pub fn replay(policy: Policy, demand: [Bytes]) -> List<Minute> {
     invariant every at in 0..now { deleting_works(demand, minutes, at) }
     invariant every at in 0..now { had_full_grace(policy, minutes, at) }
 
-    is_write = current_demand > previous_demand
-    requested: Bytes = if is_write {
-      previous.usage + (current_demand - previous_demand)
-    } else {
-      // Nobody deletes data that they still want, and that fits under the soft limit.
-      max(peak.share_at(current_demand), min(current_demand, policy.soft_limit))
-    }
-
-    if not is_write {
-      proof kept_shrinks(
-        policy, peak.held, peak.demand, previous_demand, previous.usage, current_demand, requested,
-      )
-    }
-
+    requested = user.request(policy, previous.usage, current_demand)
     (usage, refusal) = admit(policy, previous, now, requested)
-    if is_write { peak = Peak { held: usage, demand: current_demand } }
+    user.record(usage, current_demand)
     minutes_within_limit = if usage > policy.soft_limit { 0 } else { minutes_within_limit + 1 }
     grace_start: Size? = if usage > policy.soft_limit {
       previous.grace_start else now
@@ -90,25 +66,10 @@ pub fn replay(policy: Policy, demand: [Bytes]) -> List<Minute> {
     }
 
     previous = Minute { requested, usage, grace_start, refusal }
-    previous_demand = current_demand
     minutes.push(previous)
   }
 
   minutes
-}
-
-// What a user held, and their demand, when they last tried to write. A fall is measured from here,
-// and not from the minute before, so that its rounding doesn't add up.
-type Peak { held: Bytes, demand: Bytes } where held <= demand
-
-// Returns the user's share of what they held, when their demand has fallen to `demand`. They delete
-// in proportion, since they can't delete the data that was refused.
-fn Peak.share_at(self, demand: Bytes) -> Bytes {
-  require demand <= @demand
-  claim is_share(result, @held, demand, @demand) and result <= demand
-
-  if demand == @demand { return @held }
-  @held.mul_div(demand, @demand, :half_up) else never
 }
 
 // Returns the usage that the policy accepts, and its reason if that's less than was requested.
@@ -119,19 +80,8 @@ fn admit(policy: Policy, previous: Minute, now: Size, requested: Bytes) -> (Byte
   (requested, none)
 }
 
-internal fn Minute.is_out_of_grace(self, policy: Policy, now: Size) -> Bool {
-  @grace_start is some(start) and now - start >= policy.grace_length
-}
-
-// What follows states the rules in the spec's terms, and shares no logic with the code above.
-
-spec fn minute_before(minutes: [Minute], now: Int) -> Minute {
-  if 0 < now <= minutes.size { minutes[now - 1] } else { empty_account }
-}
-
-spec fn demand_before(demand: [Bytes], now: Int) -> Int {
-  if 0 < now <= demand.size { demand[now - 1] } else { 0 }
-}
+// What follows states the policy's rules in SPEC.md's terms, and the harms that must never happen.
+// It shares no logic with the code above.
 
 // Exactly the last `length` minutes were at or below the soft limit.
 spec fn is_run_within_limit(policy: Policy, minutes: [Minute], length: Int) -> Bool {
@@ -139,45 +89,6 @@ spec fn is_run_within_limit(policy: Policy, minutes: [Minute], length: Int) -> B
   0 <= first <= minutes.size
     and (first == 0 or minutes[first - 1].usage > policy.soft_limit)
     and every at in first..minutes.size { minutes[at].usage <= policy.soft_limit }
-}
-
-// A user writes as much as their demand rises, and deletes by the rule of `is_kept` when it falls.
-spec fn request_follows_demand(
-  policy: Policy,
-  demand: [Bytes],
-  minutes: [Minute],
-  now: Int,
-) -> Bool {
-  rise = demand[now] - demand_before(demand, now)
-  if rise > 0 {
-    return minutes[now].requested == minute_before(minutes, now).usage + rise
-  }
-
-  start = fall_start(demand, now)
-  held = minute_before(minutes, start).usage
-  is_kept(policy, minutes[now].requested, held, demand[now], demand_before(demand, start))
-}
-
-// The minute after the last one before `now` in which demand rose, or 0 if there's none.
-spec fn fall_start(demand: [Bytes], now: Int) -> Int {
-  claim 0 <= result <= max(now, 0)
-
-  if now <= 0 { return 0 }
-  if demand_before(demand, now) > demand_before(demand, now - 1) { return now }
-  fall_start(demand, now - 1)
-}
-
-// A user who had `held` at a demand of `whole` keeps their share at a demand of `part`, or the
-// lesser of that demand and the soft limit, whichever is more.
-spec fn is_kept(policy: Policy, kept: Int, held: Int, part: Int, whole: Int) -> Bool {
-  least = min(part, policy.soft_limit)
-  (is_share(kept, held, part, whole) and kept >= least)
-    or (kept == least and kept * whole > held * part)
-}
-
-// `kept` is `held * part / whole` to the nearest byte, with a half rounded up.
-spec fn is_share(kept: Int, held: Int, part: Int, whole: Int) -> Bool {
-  if whole == 0 { kept == 0 } else { -whole < 2 * (kept * whole - held * part) <= whole }
 }
 
 // Grace starts the first minute usage exceeds the soft limit.

@@ -57,56 +57,3 @@ proof fn follows_peak(policy: Policy, demand: [Bytes], now: Size) {
 
   if now > 0 { follows_peak(policy, demand, now - 1) }
 }
-
-// Later in a fall, a user keeps no more. It's in proportion to within a byte, unless they'd then
-// hold less than both their demand and the soft limit.
-proof fn kept_shrinks(
-  policy: Policy,
-  held: Int,
-  whole: Int,
-  part: Int,
-  kept: Int,
-  later_part: Int,
-  later_kept: Int,
-) {
-  require 0 <= held <= whole and 0 <= later_part <= part <= whole
-  require is_kept(policy, kept, held, part, whole)
-  require is_kept(policy, later_kept, held, later_part, whole)
-
-  spec excess = later_kept * part - kept * later_part
-  claim later_kept <= kept
-  claim -part <= excess
-  claim excess <= part or later_kept == min(later_part, policy.soft_limit)
-
-  if is_share(kept, held, part, whole) and is_share(later_kept, held, later_part, whole) {
-    share_shrinks(held, whole, part, kept, later_part, later_kept)
-  }
-}
-
-// Two shares of the same whole are in order, and in proportion to within a byte.
-proof fn share_shrinks(
-  held: Int,
-  whole: Int,
-  part: Int,
-  kept: Int,
-  later_part: Int,
-  later_kept: Int,
-) {
-  require 0 <= held and 0 <= later_part <= part <= whole
-  require is_share(kept, held, part, whole) and is_share(later_kept, held, later_part, whole)
-  claim later_kept <= kept
-  claim -part <= later_kept * part - kept * later_part <= part
-
-  if whole > 0 {
-    prove held * later_part <= held * part
-    prove (later_kept - kept) * whole < whole
-    spec error = 2 * (kept * whole - held * part)
-    spec later_error = 2 * (later_kept * whole - held * later_part)
-    spec gap = later_kept * part - kept * later_part
-    prove 2 * gap * whole == later_error * part - error * later_part
-    prove -whole * part <= later_error * part <= whole * part
-    prove -whole * later_part <= error * later_part <= whole * later_part
-    prove whole * later_part <= whole * part
-    prove -part * whole <= gap * whole <= part * whole
-  }
-}

@@ -1,8 +1,9 @@
 // Finds the stretches of a replay that the table counts and the timelines shade.
 pub module
 
+import ./minute { Minute, Refusal }
 import ./policy { Bytes, Policy }
-import ./replay { Minute, Refusal }
+import ./replay
 
 // The minutes from `start` up to, but not including, `end`. Minute 0 is the first of the run.
 pub data Span { start: Size, end: Size }

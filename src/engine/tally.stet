@@ -1,8 +1,8 @@
 // Counts how a policy treated its users.
 pub module
 
+import ./minute { Minute }
 import ./policy { Policy }
-import ./replay { Minute }
 import ./spans { Span }
 
 // A block lasts from a refused write until a write of that user's is accepted in full.

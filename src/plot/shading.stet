@@ -1,7 +1,7 @@
 // Shades grace periods, refused writes and resets, and draws the key to them.
 import markup
+import engine/minute { Minute }
 import engine/policy { Policy }
-import engine/replay { Minute }
 import engine/spans { Span }
 import ./frame { Frame, plot_height }
 

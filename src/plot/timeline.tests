@@ -1,3 +1,4 @@
+import engine/minute { Minute }
 import units/run_clock { clock_from }
 import ./picture { Panel, named, position_of }
 
@@ -50,7 +51,7 @@ fn panel_of(policy: Policy, demand: [Bytes]) -> Panel {
 }
 
 // Works out the shade that a minute should have, from the usage, and why a write was refused.
-fn expected_shade(policy: Policy, minutes: [replay.Minute], now: Int) -> Str {
+fn expected_shade(policy: Policy, minutes: [Minute], now: Int) -> Str {
   if minutes[now].refusal == :hard_limit { return "refused_at_hard_limit" }
   if minutes[now].refusal == :grace_ran_out { return "refused_for_grace" }
 
