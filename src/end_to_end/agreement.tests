@@ -45,7 +45,7 @@ fn check_usage_curve(panel: Panel, usage: [Bytes]) {
   }
 }
 
-test "a saved timeline opens in a browser, and shows a name that has markup in it" with scenarios {
+test "a saved timeline is well-formed SVG, and shows a name that has markup in it" with scenarios {
   with_tool(() => {
     stdout = summary_of("""
       1 user over 30 days, at a scale of 14.0 GiB, with seed 1

@@ -1,13 +1,5 @@
-import ./policy { Bytes }
+import ./policy { Bytes, short_grace }
 import ./replay
-
-const short_grace = Policy {
-  name: "test",
-  soft_limit: 10,
-  hard_limit: 20,
-  grace_length: 3,
-  recovery_window: 2,
-}
 
 // Usage is 5, 11, 10, 12, 12, 12, 6, 6, 6, 20, 20.
 const demand: List<Bytes> = [5, 11, 10, 12, 13, 14, 7, 7, 7, 30, 31]

@@ -1,13 +1,5 @@
-import ./policy { Bytes }
+import ./policy { Bytes, short_grace }
 import ./replay
-
-const short_grace = Policy {
-  name: "test",
-  soft_limit: 10,
-  hard_limit: 20,
-  grace_length: 3,
-  recovery_window: 2,
-}
 
 fn tally_of(demand: [Bytes]) -> Tally { tally_in(demand, 0, demand.size) }
 

@@ -130,10 +130,12 @@ pub fn Panel.shades_down(self, x: F64) -> List<Text> {
 // An axis's label: where it is on the page, and the minutes or bytes that it says.
 pub data Label { position: F64, value: F64 }
 
+pub fn Panel.time_texts(self) -> List<Element> {
+  @elements.filter(element => element.tag.get("text-anchor") == "middle")
+}
+
 pub fn Panel.time_labels(self) -> List<Label> {
-  @elements
-    .filter(element => element.tag.get("text-anchor") == "middle")
-    .map(text => Label { position: text.x(), value: F64(time_in(text.text)) })
+  @time_texts().map(text => Label { position: text.x(), value: F64(time_in(text.text)) })
 }
 
 pub fn Panel.size_labels(self) -> List<Label> {

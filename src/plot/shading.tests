@@ -1,13 +1,5 @@
-import engine/policy { Bytes }
+import engine/policy { Bytes, short_grace }
 import engine/replay
-
-const short_grace = Policy {
-  name: "test",
-  soft_limit: 10,
-  hard_limit: 20,
-  grace_length: 3,
-  recovery_window: 2,
-}
 
 fn bands_of(demand: [Bytes]) -> List<Text> {
   frame = Frame { period: spans.whole(demand.size), peak: 30, clock: :elapsed }

@@ -2,7 +2,7 @@ import engine/minute { Minute }
 import units/run_clock { clock_from }
 import ./picture { Panel, named, position_of }
 
-const short_grace = Policy {
+const minute_of_grace = Policy {
   name: "short",
   soft_limit: 55,
   hard_limit: 100,
@@ -18,8 +18,8 @@ fn draw_whole(policies: [Policy], demand: [Bytes], title: Str = "", subtitle: St
 test "every user's file is known by its name" (user: Size) { expect is_file_name(file_name(user)) }
 
 test "each policy has a panel with its own usage, beside the demand" {
-  tight = Policy { ..short_grace, name: "tight", hard_limit: 55 }
-  panels = draw_whole([short_grace, tight], [0, 100]).split_text("class='panel'").list()
+  tight = Policy { ..minute_of_grace, name: "tight", hard_limit: 55 }
+  panels = draw_whole([minute_of_grace, tight], [0, 100]).split_text("class='panel'").list()
   expect panels.size == 3
   expect panels[1].contains(">short<") and panels[2].contains(">tight<")
   expect panels[1].contains("class='usage' points='0.0,170.0 540.0,15.5'")
@@ -31,18 +31,18 @@ test "each policy has a panel with its own usage, beside the demand" {
 }
 
 test "a limit far above the demand doesn't flatten the plot" {
-  svg = draw_whole([short_grace], [30])
+  svg = draw_whole([minute_of_grace], [30])
   expect svg.contains("class='soft_limit' x2='1080'")
   expect not svg.contains("class='hard_limit' x2='1080'")
   expect svg.contains("hard 100 B")
 }
 
 test "a user with no data can be drawn" {
-  expect draw_whole([short_grace], [0]).contains("points='0.0,170.0'")
+  expect draw_whole([minute_of_grace], [0]).contains("points='0.0,170.0'")
 }
 
 test "a policy's name can't add markup" {
-  svg = draw_whole([Policy { ..short_grace, name: "<b>R&D" }], [1])
+  svg = draw_whole([Policy { ..minute_of_grace, name: "<b>R&D" }], [1])
   expect svg.contains("&lt;b&gt;R&amp;D")
 }
 
@@ -75,27 +75,28 @@ fn shades_seen(panel: Panel, length: Int) -> List<Text> {
   })
 }
 
-test "a timeline opens in a browser, whatever its texts and its history" (
+test "a timeline is well-formed SVG, whatever its texts and its history" (
   title: Text,
   subtitle: Text,
   names: List<Text>,
   levels: Levels,
 ) {
-  policies = names.map(name => Policy { ..short_grace, name })
+  policies = names.map(name => Policy { ..minute_of_grace, name })
   drawing =
     picture.parse(draw_whole(policies, levels.map(level => Bytes(level * 20)), title, subtitle))
   expect drawing.panels.size == names.size
 }
 
-test "a timeline opens in a browser, with markup or what XML forbids in a name" {
+test "a timeline is well-formed SVG, with markup or what XML forbids in a name" {
   name = each("]]>", "<!--", "</svg>", "&nbsp;", "a\u{a0}b", "'\"", "\u{1}", "\u{fffe}\u{ffff}")
   shown = name.replace("\u{1}", "\u{fffd}").replace("\u{fffe}\u{ffff}", "\u{fffd}\u{fffd}")
-  expect panel_of(Policy { ..short_grace, name }, [1]).heading()[0] == shown
+  expect panel_of(Policy { ..minute_of_grace, name }, [1]).heading()[0] == shown
 }
 
 test "each panel is shaded for its own policy" {
-  loose = Policy { ..short_grace, soft_limit: 150, hard_limit: 200, grace_length: 2 }
-  panels = picture.parse(draw_whole([short_grace, loose], [50, 160, 170, 160, 20, 20, 20])).panels
+  loose = Policy { ..minute_of_grace, soft_limit: 150, hard_limit: 200, grace_length: 2 }
+  panels =
+    picture.parse(draw_whole([minute_of_grace, loose], [50, 160, 170, 160, 20, 20, 20])).panels
   expect shades_seen(panels[0], 7) == [
     "plot", "refused_at_hard_limit", "refused_for_grace", "run_out", "recovery", "recovery", "plot",
   ]
@@ -110,13 +111,24 @@ const painting_order: List<Text> = [
 type Level = Int where 0 <= it <= 6
 type Levels = List<Level> where 1 <= it.size <= 100
 
-test "the shade that's seen in each minute is what happened in it" (
-  grace_length: Level,
-  recovery_window: Level,
-  levels: Levels,
-) {
-  policy = Policy { name: "any", soft_limit: 20, hard_limit: 45, grace_length, recovery_window }
-  demand = levels.map(level => Bytes(level * 10))
+// Any short history, under a policy whose limits it can cross.
+data Case { grace_length: Level, recovery_window: Level, levels: Levels }
+
+fn Case.policy(self) -> Policy {
+  Policy {
+    name: "any",
+    soft_limit: 20,
+    hard_limit: 45,
+    grace_length: @grace_length,
+    recovery_window: @recovery_window,
+  }
+}
+
+fn Case.demand(self) -> List<Bytes> { @levels.map(level => Bytes(level * 10)) }
+
+test "the shade that's seen in each minute is what happened in it" (case: Case) {
+  policy = case.policy()
+  demand = case.demand()
   minutes = replay.replay(policy, demand)
   panel = panel_of(policy, demand)
   for now, shade in shades_seen(panel, demand.size) {
@@ -135,7 +147,7 @@ test "one refused minute in 60 days can be seen, even the first or the last" {
   refused = each(0, 43_210, 86_399)
   var demand = List.filled(86_400, Bytes(5))
   demand[refused] = 101
-  panel = panel_of(short_grace, demand)
+  panel = panel_of(minute_of_grace, demand)
   bands = panel.bands().filter(band => band.label == "Refused: hard limit")
   expect bands.map(band => (band.start, band.end)) == [(refused, refused + 1)]
   for across in [0.05, 0.5, 0.95] {
@@ -147,20 +159,18 @@ test "both kinds of refusal can be seen when they fall in one pixel" {
   var demand = List.filled(86_400, Bytes(5))
   demand[43_200] = 101
   demand[43_201] = 102
-  panel = panel_of(short_grace, demand)
+  panel = panel_of(minute_of_grace, demand)
   seen = panel.shades_down(panel.plot().x() + 540.5)
   expect seen.has("refused_at_hard_limit")
   expect seen.has("refused_for_grace")
 }
 
 test "no band is hidden by another shade, however many minutes share a pixel" (
-  grace_length: Level,
-  recovery_window: Level,
+  case: Case,
   minutes_per_pixel: Level,
-  levels: Levels,
 ) {
-  policy = Policy { name: "any", soft_limit: 20, hard_limit: 45, grace_length, recovery_window }
-  var demand = levels.map(level => Bytes(level * 10))
+  policy = case.policy()
+  var demand = case.demand()
   demand.grow_to(minutes_per_pixel * plot_width, 0)
   panel = panel_of(policy, demand)
   for band in panel.bands() {
@@ -174,7 +184,7 @@ test "no band is hidden by another shade, however many minutes share a pixel" (
 test "a band that's under a grid line can be pointed at" {
   var demand = List.filled(86_400, Bytes(5))
   demand[14_394] = 101
-  drawing = picture.parse(draw_whole([short_grace], demand))
+  drawing = picture.parse(draw_whole([minute_of_grace], demand))
   panel = drawing.panels[0]
   band = panel.of_class("refused_at_hard_limit")[0]
   line = panel.of_class("grid").first_where(line => is_near(line.x("x1"), band.x()))
@@ -183,7 +193,7 @@ test "a band that's under a grid line can be pointed at" {
 }
 
 test "nothing that's drawn over the bands takes the pointer from them" {
-  drawing = picture.parse(draw_whole([short_grace], [50, 160, 170, 160, 20, 20, 20]))
+  drawing = picture.parse(draw_whole([minute_of_grace], [50, 160, 170, 160, 20, 20, 20]))
   marks = drawing.panels[0].elements.filter(element => {
     element.tag.name is not "g" | "rect" | "title" | "text" | "tspan"
   })
@@ -201,7 +211,7 @@ test "by the time labels, bands and resets are where they happened" {
   length = each(1, 3, 4, 13, 60, 365) * 1440
   eighth = length / 8
   steps: List<Bytes> = [0, 60, 60, 0, 0, 200, 0, 0]
-  policy = Policy { ..short_grace, grace_length: eighth, recovery_window: eighth }
+  policy = Policy { ..minute_of_grace, grace_length: eighth, recovery_window: eighth }
   panel = panel_of(policy, List.filled_by(length, now => steps[now / eighth]))
   labels = panel.time_labels()
   expect labels.all(label => is_near(label.position, position_of(label.value, labels)))
@@ -221,7 +231,7 @@ test "by the time labels, bands and resets are where they happened" {
 }
 
 fn check_sizes(peak: Bytes) {
-  policy = Policy { ..short_grace, soft_limit: peak / 3, hard_limit: peak / 2 }
+  policy = Policy { ..minute_of_grace, soft_limit: peak / 3, hard_limit: peak / 2 }
   panel = panel_of(policy, [0, peak])
   labels = panel.size_labels()
   expect labels.all(label => is_near(label.position, position_of(label.value, labels)))
@@ -250,7 +260,7 @@ test "a label isn't rounded just above a unit" { check_sizes(each(1500, 16888498
 test "the size labels are right at any size" (peak: Bytes) { check_sizes(max(peak, 1)) }
 
 test "each label has a grid line" {
-  panel = panel_of(short_grace, List.filled(1440, Bytes(100)))
+  panel = panel_of(minute_of_grace, List.filled(1440, Bytes(100)))
   grid = panel.of_class("grid")
   expect grid.filter(line => line.x("x1") == line.x("x2")).map(line => line.x("x1"))
     == panel.time_labels().map(label => label.position)
@@ -259,7 +269,7 @@ test "each label has a grid line" {
 }
 
 test "the panels go down the page in order, and none covers another or the key" {
-  policies = List.filled_by(each(1, 2, 5), at => Policy { ..short_grace, name: "policy {at}" })
+  policies = List.filled_by(each(1, 2, 5), at => Policy { ..minute_of_grace, name: "policy {at}" })
   drawing = picture.parse(draw_whole(policies, List.filled(1440, Bytes(100))))
   page = drawing.header[0]
   expect page.tag.get("viewbox") == "0 0 {page.number("width")} {page.number("height")}"
@@ -289,7 +299,7 @@ test "the headings say whose timeline it is, and give each policy's own numbers"
     recovery_window: 90,
   }
 
-  drawing = picture.parse(draw_whole([week, short_grace], [1], "User 7", "over a day"))
+  drawing = picture.parse(draw_whole([week, minute_of_grace], [1], "User 7", "over a day"))
   expect named(drawing.header, "tspan").map(part => part.text) == ["User 7", "over a day"]
   expect drawing.panels.map(panel => panel.heading()) == [
     ["week", "soft 1.0 KiB · hard 3.0 KiB · grace 7d · recovery 1h 30m"],
@@ -298,8 +308,8 @@ test "the headings say whose timeline it is, and give each policy's own numbers"
 }
 
 test "the panels share one scale, which has room for the limits near the demand" {
-  roomy = Policy { ..short_grace, soft_limit: 150, hard_limit: 200 }
-  panels = picture.parse(draw_whole([short_grace, roomy], [100])).panels
+  roomy = Policy { ..minute_of_grace, soft_limit: 150, hard_limit: 200 }
+  panels = picture.parse(draw_whole([minute_of_grace, roomy], [100])).panels
   heights = panels.map(panel => {
     panel.size_labels().map(label => ((label.position - panel.plot().y()).to_fixed(1), label.value))
   })
@@ -309,7 +319,7 @@ test "the panels share one scale, which has room for the limits near the demand"
 }
 
 test "the key names each shade and line, in a place of its own" {
-  drawing = picture.parse(draw_whole([short_grace], [1]))
+  drawing = picture.parse(draw_whole([minute_of_grace], [1]))
   key = drawing.key()
   expect key.map(((swatch, label)) => "{swatch.class()}: {label.text}") == [
     "grace: Grace running",
@@ -331,7 +341,7 @@ test "the key names each shade and line, in a place of its own" {
 }
 
 test "the key's swatches can be seen, and only the recovery has a reset's marker" {
-  drawing = picture.parse(draw_whole([short_grace], [1]))
+  drawing = picture.parse(draw_whole([minute_of_grace], [1]))
   for (swatch, label) in drawing.key() {
     length = swatch.number(if swatch.tag.name == "rect" { "width" } else { "x2" })
     expect length > 10.0 and swatch.x() + length < label.x()
@@ -345,7 +355,7 @@ test "the key's swatches can be seen, and only the recovery has a reset's marker
 }
 
 test "the shades have the colors that README.md gives, and the lines can be told apart" {
-  drawing = picture.parse(draw_whole([short_grace], [1]))
+  drawing = picture.parse(draw_whole([minute_of_grace], [1]))
   expect drawing.style("grace", "fill") == "#fdeab0"                  // yellow
   expect drawing.style("run_out", "fill") == "#fbcfae"                // orange
   expect drawing.style("refused_for_grace", "fill") == "#f2837c"      // red
@@ -361,7 +371,7 @@ test "a long curve shows a peak and a dip of one minute, where they happened" {
   var demand = List.filled(86_400, Bytes(30))
   demand[minute] = 50
   demand[minute + 1] = 10
-  panel = panel_of(short_grace, demand)
+  panel = panel_of(minute_of_grace, demand)
   points = panel.of_class("usage")[0].points()
   for (now, bytes) in [(minute, 50), (minute + 1, 10)] {
     expect points.any(((x, y)) => {
@@ -378,11 +388,9 @@ test "a long curve shows a peak and a dip of one minute, where they happened" {
 }
 
 fn dated(start: Str, demand: [Bytes]) -> picture.Picture {
-  picture.parse(draw("", "", [short_grace], demand, clock_from(start), spans.whole(demand.size)))
-}
-
-fn time_texts(panel: Panel) -> List<picture.Element> {
-  panel.elements.filter(element => element.tag.get("text-anchor") == "middle")
+  picture.parse(
+    draw("", "", [minute_of_grace], demand, clock_from(start), spans.whole(demand.size))
+  )
 }
 
 test "a log's bands give dates and times" {
@@ -397,7 +405,7 @@ test "a log's bands give dates and times" {
 
 test "a log's last minute can be the last of 9999" {
   panel = dated("9999-12-31 23:59", [60]).panels[0]
-  expect time_texts(panel).map(label => label.text) == ["9999-12-31 23:59", "10000-01-01 00:00"]
+  expect panel.time_texts().map(label => label.text) == ["9999-12-31 23:59", "10000-01-01 00:00"]
   expect panel.of_class("grace")[0].text
     == "Grace running, from 9999-12-31 23:59 to 10000-01-01 00:00"
 }
@@ -435,7 +443,7 @@ test "a log's labels are exact, and overlap neither each other nor the page's ed
 
   // A wide digit takes 8 pixels, and a line of text 15.
   var right = 0.0
-  for label in time_texts(panel) {
+  for label in panel.time_texts() {
     half_width = 4.0 * F64(label.text.size)
     expect right < label.x() - half_width
     right = label.x() + half_width
@@ -453,7 +461,7 @@ fn panel_in(policy: Policy, demand: [Bytes], start: Size, end: Size) -> Panel {
 }
 
 test "bands are cut at the period's ends, and a recovery that's cut short has no marker" {
-  panel = panel_in(short_grace, [5, 60, 60, 61, 62, 0, 0], 4, 6)
+  panel = panel_in(minute_of_grace, [5, 60, 60, 61, 62, 0, 0], 4, 6)
   expect panel.bands().map(band => band.rect.text) == [
     "Grace run out, from 2027-01-04 09:04 to 2027-01-04 09:06",
     "Recovery, then reset, from 2027-01-04 09:05 to 2027-01-04 09:06",
@@ -463,8 +471,8 @@ test "bands are cut at the period's ends, and a recovery that's cut short has no
 }
 
 test "the axes and the curves are those of the period alone" {
-  panel = panel_in(short_grace, [9000, 0, 10, 20, 9000], 2, 4)
-  expect time_texts(panel).map(label => label.text)
+  panel = panel_in(minute_of_grace, [9000, 0, 10, 20, 9000], 2, 4)
+  expect panel.time_texts().map(label => label.text)
     == ["2027-01-04 09:02", "2027-01-04 09:03", "2027-01-04 09:04"]
   expect panel.size_labels().map(label => label.value) == [0.0, 5.0, 10.0, 15.0, 20.0]
   expect panel.of_class("usage")[0].tag.get("points") == "0.0,92.7 540.0,15.5 1080.0,15.5"
@@ -472,7 +480,7 @@ test "the axes and the curves are those of the period alone" {
 }
 
 test "a write that was refused before the period is still missing in it" {
-  panel = panel_in(short_grace, [200, 100], 1, 2)
+  panel = panel_in(minute_of_grace, [200, 100], 1, 2)
   expect panel.bands().all(band => not band.label.starts_with("Refused"))
   for (class, bytes) in [("usage", 55.0), ("demand", 100.0)] {
     points = panel.of_class(class)[0].points()
@@ -481,14 +489,12 @@ test "a write that was refused before the period is still missing in it" {
 }
 
 test "a period shows what happened in each of its minutes, and nothing from outside it" (
-  grace_length: Level,
-  recovery_window: Level,
-  levels: Levels,
+  case: Case,
   one: u8,
   other: u8,
 ) {
-  policy = Policy { name: "any", soft_limit: 20, hard_limit: 45, grace_length, recovery_window }
-  demand = levels.map(level => Bytes(level * 10))
+  policy = case.policy()
+  demand = case.demand()
   minutes = replay.replay(policy, demand)
   start = min(one % demand.size, other % demand.size)
   end = max(one % demand.size, other % demand.size) + 1
