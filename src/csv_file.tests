@@ -1,19 +1,22 @@
 import ./policy_file
 import ./usage_log
 
-table Kind | header: Str                     | values: Str {
-  log      | "user,time,used"                | "2027-01-04,1"
-  policies | "name,soft,hard,grace,recovery" | "1,2,3,4"
+pub table Kind | header: Str                     | values: Str {
+  log          | "user,time,used"                | "2027-01-04,1"
+  policies     | "name,soft,hard,grace,recovery" | "1,2,3,4"
 }
 
-fn Kind.problem_with(self, text: Str) -> Text {
-  match self {
-    :log => {
-      _ = usage_log.parse(text) catch e { return e.message }
+// Returns the message with which this kind of file is refused. Only a log is read from raw bytes.
+pub fn Kind.problem_with(self, contents: [u8]) -> Text {
+  {
+    match self {
+      :log => { _ = usage_log.parse(contents) }
+      :policies => {
+        _ = policy_file.parse(contents.utf8() else panic("it isn't text"))
+      }
     }
-    :policies => {
-      _ = policy_file.parse(text) catch e { return e.message }
-    }
+  } catch e {
+    return e.message
   }
 
   "nothing"

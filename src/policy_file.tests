@@ -1,9 +1,6 @@
-const header = "name,soft,hard,grace,recovery\n"
+import ./csv_file { Kind }
 
-fn problem_with(text: Str) -> Text {
-  _ = parse(text) catch e { return e.message }
-  "nothing"
-}
+const header = "name,soft,hard,grace,recovery\n"
 
 test "policies are read in order" {
   expect parse("{header}week,1K,2K,7d,12h\n\"none, at all\",5,5,0,0\n") == [
@@ -31,32 +28,34 @@ test "a spreadsheet's or a hand-aligned file is accepted" {
 }
 
 test "a file needs the five columns and a policy" {
-  expect problem_with(
+  expect Kind.policies.problem_with(
     each("", "a,1,2,3,4\n", "name,soft,hard,grace\n", "name,soft,hard,grace,recovery,x\n")
   ) == "the first line has to name the columns name,soft,hard,grace,recovery"
-  expect problem_with(header) == "there are no policies"
+  expect Kind.policies.problem_with(header) == "there are no policies"
 }
 
 test "a bad row is reported with its line" {
-  expect problem_with("{header}a,1,2,3,4\n\na,1,2,3,4")
+  expect Kind.policies.problem_with("{header}a,1,2,3,4\n\na,1,2,3,4")
     == "line 4: an earlier policy has the same name"
-  expect problem_with("{header}a,1,2,3,4\nb,1,2,3,4\na,5,6,7,8")
+  expect Kind.policies.problem_with("{header}a,1,2,3,4\nb,1,2,3,4\na,5,6,7,8")
     == "line 4: an earlier policy has the same name"
-  expect problem_with("{header} ,1,2,3,4") == "line 2: the name is empty"
-  expect problem_with("{header}\"a\nb\",1,2,3,4") == "line 2: the name has a control character"
-  expect problem_with("{header}a,3,2,3,4") == "line 2: the soft limit is above the hard limit"
-  expect problem_with("{header}a,-1,2,3,4")
+  expect Kind.policies.problem_with("{header} ,1,2,3,4") == "line 2: the name is empty"
+  expect Kind.policies.problem_with("{header}\"a\nb\",1,2,3,4")
+    == "line 2: the name has a control character"
+  expect Kind.policies.problem_with("{header}a,3,2,3,4")
+    == "line 2: the soft limit is above the hard limit"
+  expect Kind.policies.problem_with("{header}a,-1,2,3,4")
     == "line 2: soft has to be a size, such as 4096, 500M or 1.5G"
-  expect problem_with("{header}a,1,2,3,30s")
+  expect Kind.policies.problem_with("{header}a,1,2,3,30s")
     == "line 2: recovery has to be whole minutes, such as 90, 12h or 1d12h"
-  expect problem_with("{header}a,1,2,3")
+  expect Kind.policies.problem_with("{header}a,1,2,3")
     == "a row has a different number of cells than the header, on line 2"
 }
 
 test "a name that only looks like an earlier one, or looks empty, is refused" {
-  expect problem_with("{header}week,1,2,3,4\nweek\u{a0},5,6,7,8")
+  expect Kind.policies.problem_with("{header}week,1,2,3,4\nweek\u{a0},5,6,7,8")
     == "line 3: an earlier policy has the same name"
-  expect problem_with("{header}\u{a0},1,2,3,4") == "line 2: the name is empty"
+  expect Kind.policies.problem_with("{header}\u{a0},1,2,3,4") == "line 2: the name is empty"
 }
 
 // Each row has ways to type the same thing, and no two rows look alike.
@@ -75,7 +74,7 @@ test "names clash just when they look the same, however they're typed" {
   for first in spellings[first_look] {
     for second in spellings[second_look] {
       for blank in blanks {
-        expect problem_with("{header}{blank}{first},1,2,3,4\n{second}{blank},1,2,3,4")
+        expect Kind.policies.problem_with("{header}{blank}{first},1,2,3,4\n{second}{blank},1,2,3,4")
           == if first_look == second_look {
             "line 3: an earlier policy has the same name"
           } else {
@@ -87,11 +86,13 @@ test "names clash just when they look the same, however they're typed" {
 }
 
 test "a name has to have something to see" {
-  expect problem_with("{header}{each(blanks)},1,2,3,4") == "line 2: the name is empty"
+  expect Kind.policies.problem_with("{header}{each(blanks)},1,2,3,4") == "line 2: the name is empty"
 }
 
 test "a damaged file is read or refused, and never panics" (position: u16, new_char: Char?) {
   text = "{header}a,1.5K,2M,1d 2h,4\n\"b\",0,0,0,0\n"
   at = Int(position) % text.size
-  _ = problem_with(if new_char is some(c) { "{text[..at]}{c}{text[at + 1..]}" } else { text[..at] })
+  _ = Kind.policies.problem_with(
+    if new_char is some(c) { "{text[..at]}{c}{text[at + 1..]}" } else { text[..at] }
+  )
 }

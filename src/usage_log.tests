@@ -1,11 +1,7 @@
+import ./csv_file { Kind }
 import ./recording { Reading, User }
 
 const header = "user,time,used\n"
-
-fn problem_with(contents: [u8]) -> Text {
-  _ = parse(contents) catch e { return e.message }
-  "nothing"
-}
 
 test "each user has their own readings, in order" {
   log = parse("{header}bob,1970-01-02,1.5K\n\"a, b\",1970-01-01T00:07:59,0\nbob,1970-01-01 01:00,3")
@@ -25,9 +21,9 @@ test "a spreadsheet's or a hand-aligned log is accepted" {
 }
 
 test "a log needs the three columns and a reading" {
-  expect problem_with(each("", "a,2027-01-04,1\n", "user,time\n", "user,time,used,x\n"))
+  expect Kind.log.problem_with(each("", "a,2027-01-04,1\n", "user,time\n", "user,time,used,x\n"))
     == "the first line has to name the columns user,time,used"
-  expect problem_with(header) == "there are no readings"
+  expect Kind.log.problem_with(header) == "there are no readings"
 }
 
 table BadRow  | text: Str                        | problem: Str {
@@ -44,15 +40,18 @@ table BadRow  | text: Str                        | problem: Str {
 test "the first bad row is reported with its line, which is the later of two that disagree" {
   row = each(BadRow.all)
   good = "e \u{e9},2027-01-04,1\n"
-  expect problem_with("{header}{good}\n{good}{row.text}\n{good}{each(BadRow.all).text}")
+  expect Kind.log.problem_with("{header}{good}\n{good}{row.text}\n{good}{each(BadRow.all).text}")
     == "line 5: {row.problem}"
 }
 
 test "a row that's cut short, or isn't UTF-8, is reported with its line" {
-  expect problem_with("{header}a,2027-01-04,1\na,2027-01-05")
+  expect Kind.log.problem_with("{header}a,2027-01-04,1\na,2027-01-05")
     == "a row has a different number of cells than the header, on line 3"
-  expect problem_with(concat(["{header}a,2027-01-04,1\r\nJos", [u8(0xe9)], ",2027-01-04,1\r\n"]))
-    == "line 3: the text isn't UTF-8"
+  expect Kind.log.problem_with(concat([
+    "{header}a,2027-01-04,1\r\nJos",
+    [u8(0xe9)],
+    ",2027-01-04,1\r\n",
+  ])) == "line 3: the text isn't UTF-8"
 }
 
 test "names that differ in case are different users, who may share a minute" {
@@ -67,9 +66,9 @@ test "one size in one minute counts once, however it's written" {
 
 test "a run can have 3,650 days of minutes, and no more, whoever's readings they are" {
   expect parse("{header}a,2027-01-04,1\nb,2036-12-31 23:59,1").length() == 3650 * 1440
-  expect problem_with("{header}a,2027-01-04,1\nb,2037-01-01,1")
+  expect Kind.log.problem_with("{header}a,2027-01-04,1\nb,2037-01-01,1")
     == "the run from 2027-01-04 00:00 to 2037-01-01 00:00 is longer than 3,650 days"
-  expect problem_with("{header}a,9999-12-31 23:59,1\na,1970-01-01,1")
+  expect Kind.log.problem_with("{header}a,9999-12-31 23:59,1\na,1970-01-01,1")
     == "the run from 1970-01-01 00:00 to 9999-12-31 23:59 is longer than 3,650 days"
 }
 
@@ -77,5 +76,5 @@ test "a damaged log is read or refused, and never panics" (position: u16, new_by
   var contents = copy "{header}a,2027-01-04 09:30:05,1.5K\n\"\u{e9}\",2027-01-05,0\n".bytes
   at = Int(position) % contents.size
   if new_byte is some(byte) { contents[at] = byte } else { contents.truncate(at) }
-  _ = problem_with(contents)
+  _ = Kind.log.problem_with(contents)
 }
