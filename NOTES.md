@@ -20,9 +20,9 @@
 10. Every timeline is well-formed SVG, though a very large one may be too much for a browser.
 11. Under a policy that refuses nothing, a recorded user holds exactly each reading in its minute,
     and between two readings holds neither more than both nor less than both.
-12. No minute outside the dates of `--from` and `--to` is counted or drawn, and they never change
-    what happens in a minute or how it's shaded. Dates that cover the whole log give the same
-    summary and timelines as giving none.
+12. No minute outside the period is counted or drawn, and choosing one with `--from` and `--to`
+    never changes what happens in a minute or how it's shaded. Dates that cover the whole log give
+    the same summary and timelines as giving none.
 
 ## Other rules
 These are the ones that neither SPEC.md nor README.md gives.
@@ -59,8 +59,7 @@ These are the ones that neither SPEC.md nor README.md gives.
 - A time in a log, `--from` or `--to` is a real one from 1970 to 9999, with no fraction of a second.
   Spaces around it are ignored.
 - A user's readings in one minute count once if they're the same size, or else are refused.
-- A log's limit of 3,650 days counts both its first and its last minute, whatever dates are asked
-  for.
+- A log's limit of 3,650 days counts both its first and its last minute, whatever the period.
 - `--usage` is refused with an option for made-up users even if that's given its default.
 - A bad log's or policy file's message gives the line on which its first faulty row begins. Of two
   rows that disagree, that's the later. But a log that isn't UTF-8 is refused for that first, and
@@ -73,20 +72,20 @@ These are the ones that neither SPEC.md nor README.md gives.
 ### The summary
 - For made-up users, it names up to five who were blocked. For a log, it lists them all, with each
   user's policies in the order given. In a tie, the lower number comes first.
-- Every user counts for all of the dates in the share of time.
-- A reset counts, and has its marker, if the last minute of its recovery window is in the dates.
+- Every user counts for all of the period in the share of time.
+- A reset counts, and has its marker, if the last minute of its recovery window is in the period.
 - The limits in the table, and in a timeline's headings, are printed to one decimal but replayed
   exactly, so 10G and 10.04G both read "10.0 GiB".
 
 ### Timelines
-- A user's panels share one scale. A limit over about twice the user's peak demand in the dates may
+- A user's panels share one scale. A limit over about twice the user's peak demand in the period may
   be off it.
 - Every band is at least a pixel wide, and bands are never merged. Refusals are painted over
   recovery, and recovery over grace. A block's minutes without a refused write aren't shaded as
   refused.
-- A band's times are the start of its first minute in the dates and the end of its last. So a band
-  or an axis that lasts to the end of the dates ends a minute after the time in the heading. A
-  recovery that's completed after the dates is shaded up to their end.
+- A band's times are the start of its first minute in the period and the end of its last. So a band
+  or an axis that lasts to the end of the period ends a minute after the time in the heading. A
+  recovery that's completed after the period is shaded up to its end.
 - An axis's labels are exact. A log's timeline has a whole date and time in each, and they never
   overlap. Its curves go on to the end of the last minute, so that a run of one minute can be seen.
 - Once a run has saved them all, it counts as left from earlier runs the other entries directly in
