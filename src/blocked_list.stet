@@ -62,6 +62,7 @@ fn blocks_of(user: UserNumber, outcomes: [Outcome]) -> List<Blocked> {
 
   var rows = List<Blocked>()
   for policy, outcome in outcomes {
+    // The rows so far account for just the policies before this one.
     invariant if (every own in outcomes { own.tally.is_of_one_user() }) {
       every at: Size, column: Column {
         listed(rows, at, column)
